@@ -1,0 +1,88 @@
+// A piece is a racecourse of buoys, and the conditions in which the fleet sails it.
+import ./phrases { Phrase }
+
+pub const fleet_size = 12
+pub const min_buoys = 2
+pub const max_buoys = 10
+pub const max_lead = 4
+pub const max_laps = 3
+pub const max_patience = 8
+pub const min_tempo = 60
+pub const max_tempo = 180
+pub const winds = 1_000_000
+
+// The most boats that may play at a buoy at once.
+pub type CrowdLimit = Int where 1 <= it <= fleet_size
+
+// The most buoys by which the leader may be ahead of the last boat.
+pub type Lead = Int where 1 <= it <= max_lead
+pub type Laps = Int where 1 <= it <= max_laps
+
+// How many times an average boat plays a phrase, if nothing hurries it or holds it.
+pub type Patience = Int where 1 <= it <= max_patience
+
+// In beats a minute. There are two pulses to a beat.
+pub type Tempo = Int where min_tempo <= it <= max_tempo
+
+// The seed of all that's left to chance, so that a piece always plays the same way.
+pub type Wind = Int where 0 <= it < winds
+
+// A buoy keeps its letter and its color wherever it's moved on the course.
+pub table Flag | letter: Str | color: Literal {
+  a            | "A"         | "#ffd166"
+  b            | "B"         | "#f9a55b"
+  c            | "C"         | "#f4a3c0"
+  d            | "D"         | "#c3a1f5"
+  e            | "E"         | "#86aefc"
+  f            | "F"         | "#5fd3ea"
+  g            | "G"         | "#5fdcb0"
+  h            | "H"         | "#b9e26f"
+  i            | "I"         | "#e9e4d4"
+  j            | "J"         | "#c9a583"
+}
+
+pub data Buoy { key flag: Flag, phrase: Phrase, limit: CrowdLimit }
+
+// The lead is less than a lap, so that the leader never catches the last boat from behind.
+pub data Piece {
+  buoys: List<Buoy>,
+  lead: Lead = 1,
+  laps: Laps = 1,
+  patience: Patience = 3,
+  tempo: Tempo = 120,
+  wind: Wind = 0,
+} where min_buoys <= buoys.size <= max_buoys and lead < buoys.size and have_own_flags(buoys)
+
+fn have_own_flags(buoys: [Buoy]) -> Bool {
+  buoys.all(buoy => buoys.count(other => other.flag == buoy.flag) == 1)
+}
+
+// A mark is a place in the race. Marks count the buoys from 0 and keep rising from lap to lap, and
+// the last of them is the finish line.
+pub fn Piece.finish(self) -> Size { @buoys.size * @laps }
+
+pub fn Piece.index_at(self, mark: Size) -> Size { mark % @buoys.size }
+
+pub fn Piece.buoy_at(self, mark: Size) -> read Buoy { @buoys[@index_at(mark)] }
+
+pub fn Piece.index_of(self, flag: Flag) -> Size? { @buoys.find_where(buoy => buoy.flag == flag) }
+
+pub fn Piece.pulse_seconds(self) -> F64 { 30.0 / F64(@tempo) }
+
+// Adds a buoy with a silent phrase, and returns its flag, or none if the course is full.
+pub fn Piece.add_buoy(edit self, index: Size) -> Flag? {
+  require index <= @buoys.size
+
+  flag = try Flag.all.first_where(it => @index_of(it) is none)
+  @buoys.insert(index, Buoy { flag, phrase: Phrase.silent(8), limit: 6 })
+  flag
+}
+
+// Does nothing if the course is as short as it can be.
+pub fn Piece.remove_buoy(edit self, index: Size) {
+  require index < @buoys.size
+
+  if @buoys.size == min_buoys { return }
+  @lead = min(@lead, @buoys.size - 2)
+  _ = @buoys.remove(index)
+}
