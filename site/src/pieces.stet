@@ -75,10 +75,11 @@ pub fn Piece.add_buoy(edit self, index: Size) -> Flag? {
 
   flag = try Flag.all.first_where(it => @index_of(it) is none)
   @buoys.insert(index, Buoy { flag, phrase: Phrase.silent(8), limit: 6 })
-  flag
+  flag  // allow(slow-guard): there are at most ten buoys.
 }
 
 // Does nothing if the course is as short as it can be.
+// allow(slow-guard): there are at most ten buoys.
 pub fn Piece.remove_buoy(edit self, index: Size) {
   require index < @buoys.size
 

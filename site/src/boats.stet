@@ -1,0 +1,19 @@
+// Where one boat is, and what it's doing on the present pulse.
+import ./phrases { Phrase }
+
+// A boat has its own copy of the phrase, so that an edit can't cut a repetition short.
+pub data Repetition { phrase: Phrase, step: Size } where step < phrase.steps.size
+
+pub type Activity = sailing(pulses_left: Size) | waiting(since: Int) | playing(Repetition) | home
+
+// `mark` is where the boat is, or is sailing to, and `repeats` counts what it has finished there.
+pub data Boat { mark: Size, activity: Activity, repeats: Size = 0 }
+
+pub fn Boat.is_playing_at(self, mark: Int) -> Bool { @mark == mark and @activity is :playing(_) }
+
+pub fn Repetition.is_on_last_step(self) -> Bool { @step + 1 == @phrase.steps.size }
+
+pub fn Repetition.stepped(self) -> Repetition { Repetition { ..self, step: @step + 1 } }
+
+// How many boats are playing at a mark.
+pub fn crowd(boats: [Boat], mark: Int) -> Size { boats.count(boat => boat.is_playing_at(mark)) }

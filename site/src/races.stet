@@ -1,0 +1,160 @@
+// A race is one performance of a piece. It moves a pulse at a time, and only this file can move it.
+import random
+import ./boats { Boat, Repetition, crowd }
+import ./fleet { Crew }
+import ./helm
+import ./pieces { Piece, fleet_size }
+import ./racing_rules { is_fair_move, keeps_crowd_limits }
+
+// The boats cross the starting line this many pulses apart.
+const start_gap = 5
+
+// A leg takes at least this many pulses, and up to three more. That puts the boats out of step.
+const shortest_leg = 4
+
+pub type Race {
+  pub readonly piece: Piece,
+  pub readonly boats: List<Boat>,
+  pub readonly pulse: Size,
+}
+  claim @boats.size == fleet_size
+  // The leader is never more than the chosen number of buoys ahead of the last boat.
+  claim every leader in @boats {
+    every last in @boats { leader.mark - last.mark <= @piece.lead }
+  }
+  // Nobody sails past the finish, or stops short of it.
+  claim every boat in @boats {
+    if boat.activity is :home { boat.mark == @piece.finish() } else { boat.mark < @piece.finish() }
+  }
+
+pub fn Race.new(take piece: Piece) -> Race {
+  claim result.piece == piece and result.pulse == 0
+  claim every boat in result.boats { boat.mark == 0 and boat.activity is :sailing(_) }
+
+  starters =
+    List.filled_by(fleet_size, i => Boat { mark: 0, activity: :sailing(1 + i * start_gap) })
+  Race { piece, boats: starters, pulse: 0 }
+}
+
+pub fn Race.is_over(self) -> Bool { @boats.all(boat => boat.activity is :home) }
+
+pub fn Race.leading_mark(self) -> Size {
+  @boats.map(boat => boat.mark).max() else panic("a race has boats")
+}
+
+pub fn Race.last_mark(self) -> Size {
+  @boats.map(boat => boat.mark).min() else panic("a race has boats")
+}
+
+// Moves the whole fleet on by one pulse.
+pub fn Race.advance(edit self) {
+  claim @pulse == old @pulse + 1 and identical(@piece, old @piece)
+  claim every i in 0..fleet_size { is_fair_move((old @boats)[i], @boats[i], @piece) }
+  claim keeps_crowd_limits(old @boats, @boats, @piece)
+
+  spec before = @boats
+  for i in 0..fleet_size {
+    invariant every j in 0..i { is_fair_move(before[j], @boats[j], @piece) }
+    invariant every j in i..fleet_size { identical(@boats[j], before[j]) }
+    invariant keeps_crowd_limits(before, @boats, @piece)
+
+    @move(i)
+  }
+
+  // This comes second, so that a place that's given up is taken on the same pulse.
+  for i in 0..fleet_size {
+    invariant every j in 0..fleet_size { is_fair_move(before[j], @boats[j], @piece) }
+    invariant keeps_crowd_limits(before, @boats, @piece)
+
+    @admit(i)
+  }
+
+  @pulse += 1
+}
+
+// Carries on with a changed piece, unless the fleet is somewhere that the new piece doesn't allow.
+pub fn Race.amend(edit self, take piece: Piece) -> Bool {
+  claim identical(@boats, old @boats) and @pulse == old @pulse
+  claim if result { @piece == piece } else { identical(@piece, old @piece) }
+
+  is_same_course = piece.buoys.map(buoy => buoy.flag) == @piece.buoys.map(buoy => buoy.flag)
+  is_same_finish = piece.finish() == @piece.finish()
+  is_finish_ahead = @leading_mark() < min(piece.finish(), @piece.finish())
+  if not is_same_course or not (is_same_finish or is_finish_ahead) { return false }
+  if @leading_mark() - @last_mark() > piece.lead { return false }
+  @piece = piece
+  true
+}
+
+fn Race.move(edit self, i: Size) {
+  require i < fleet_size
+
+  boat = @boats[i]
+  @boats[i] = match boat.activity {
+    :home | :waiting(_) => return
+    :sailing(0) => Boat { ..boat, activity: :waiting(@pulse) }
+    :sailing(left) => Boat { ..boat, activity: :sailing(left - 1) }
+    :playing(it) if it.is_on_last_step() => @after_repetition(i)
+    :playing(it) => Boat { ..boat, activity: :playing(it.stepped()) }
+  }
+}
+
+fn Race.after_repetition(self, i: Size) -> Boat {
+  require i < fleet_size
+
+  (mark, repeats) = (@boats[i].mark, @boats[i].repeats + 1)
+
+  // Luck depends on the place and not the time, so an edit disturbs the rest of the race less.
+  var luck = random.stream(@piece.wind, mark * fleet_size + i)
+  gust = luck.below(2 * helm.max_gust + 1) - helm.max_gust
+  if not @is_held(mark) and helm.wants_to_sail(@outlook(i, repeats, gust)) {
+    if mark + 1 == @piece.finish() { return Boat { mark: mark + 1, activity: :home } }
+    return Boat { mark: mark + 1, activity: :sailing(shortest_leg + luck.below(4)) }
+  }
+
+  // A crowd is only over its limit if that has just been lowered.
+  if crowd(@boats, mark) > @piece.buoy_at(mark).limit {
+    return Boat { mark, repeats, activity: :waiting(@pulse) }
+  }
+
+  Boat { mark, repeats, activity: :playing(@fresh_repetition(mark)) }
+}
+
+// Whether leaving this mark would put a boat too far ahead of the last one.
+pub fn Race.is_held(self, mark: Size) -> Bool {
+  @boats.any(other => mark - other.mark >= @piece.lead)
+}
+
+fn Race.outlook(self, i: Size, repeats: Size, gust: Int) -> helm.Outlook {
+  mark = @boats[i].mark
+  helm.Outlook {
+    repeats,
+    patience: @piece.patience,
+    temper: Crew.all[i].temper,
+    room: @room_at(mark),
+    is_next_full: mark + 1 < @piece.finish() and @room_at(mark + 1) <= 0,
+    behind: @leading_mark() - mark,
+    gust,
+  }
+}
+
+fn Race.room_at(self, mark: Size) -> Int {
+  @piece.buoy_at(mark).limit - @boats.count(boat => boat.mark == mark)
+}
+
+// Lets a waiting boat play, if there's room for it and for those that have waited longer.
+fn Race.admit(edit self, i: Size) {
+  require i < fleet_size
+
+  mark = @boats[i].mark
+  :waiting(since) = @boats[i].activity else return
+  ahead =
+    @boats.count(other => other.mark == mark and other.activity is :waiting(at) and at < since)
+  if crowd(@boats, mark) + ahead < @piece.buoy_at(mark).limit {
+    @boats[i].activity = :playing(@fresh_repetition(mark))
+  }
+}
+
+fn Race.fresh_repetition(self, mark: Size) -> Repetition {
+  Repetition { phrase: @piece.buoy_at(mark).phrase, step: 0 }
+}

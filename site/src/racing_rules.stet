@@ -1,0 +1,42 @@
+// What one pulse may do to the fleet. None of this runs: races.stet is proved to keep to it.
+import ./boats { Boat, crowd }
+import ./pieces { Piece }
+
+// A boat stays where it is, or else it has just played its phrase's last step, and goes to the very
+// next mark.
+pub spec fn leaves_in_order(before: Boat, after: Boat) -> Bool {
+  if after.mark == before.mark { return true }
+  :playing(played) = before.activity else return false
+  played.step == played.phrase.steps.size - 1 and after.mark == before.mark + 1
+}
+
+// A boat that's partway through a phrase, of whatever length, moves on by exactly one step.
+pub spec fn keeps_the_pulse(before: Boat, after: Boat) -> Bool {
+  :playing(played) = before.activity else return true
+  if played.step == played.phrase.steps.size - 1 { return true }
+  :playing(playing) = after.activity else return false
+  playing.phrase == played.phrase and playing.step == played.step + 1
+}
+
+// Any other boat that plays is on the first step of its own buoy's phrase.
+pub spec fn starts_at_the_top(before: Boat, after: Boat, piece: Piece) -> Bool {
+  :playing(playing) = after.activity else return true
+  if before.activity is :playing(played) and played.step < played.phrase.steps.size - 1 {
+    return true
+  }
+
+  playing.step == 0 and playing.phrase == piece.buoys[after.mark % piece.buoys.size].phrase
+}
+
+pub spec fn is_fair_move(before: Boat, after: Boat, piece: Piece) -> Bool {
+  leaves_in_order(before, after)
+    and keeps_the_pulse(before, after)
+    and starts_at_the_top(before, after, piece)
+}
+
+// No crowd grows past its buoy's limit. One that's over a lowered limit can only shrink.
+pub spec fn keeps_crowd_limits(before: [Boat], after: [Boat], piece: Piece) -> Bool {
+  every mark: Size {
+    crowd(after, mark) <= max(crowd(before, mark), piece.buoy_at(mark).limit)
+  }
+}
