@@ -1,0 +1,66 @@
+// How two phrases sound when they loop against each other.
+import ./phrases { Length, Phrase }
+import ./pitches { Pitch }
+
+pub const harsh_percent = 25
+
+pub type Verdict = sweet | tangy | harsh
+
+// Two looping phrases come back into line every `pulses` pulses. `clashes` is on how many of those
+// they clash, when they're lined up in the worst way.
+pub data Friction { clashes: Size, pulses: Size } where pulses > 0
+
+// Semitones, tritones and major sevenths clash. Boats play in several octaves, so those are
+// ignored.
+pub fn is_clash(a: Pitch, b: Pitch) -> Bool { (a - b).floor_mod(12) is 1 | 6 | 11 }
+
+pub fn Friction.between(a: Phrase, b: Phrase) -> Friction {
+  // However the loops start, the steps that meet are those whose distance apart leaves one certain
+  // remainder by the lengths' common divisor. So each remainder is one way of lining them up.
+  lineups = common_divisor(a.length(), b.length())
+  var clashes = List.filled(lineups, 0)
+  others = b.sounding()
+  for i, sound in a.sounding() {
+    pitch = sound else continue
+    for j, other in others {
+      if is_clash(pitch, other else continue) { clashes[(i - j).floor_mod(lineups)] += 1 }
+    }
+  }
+
+  worst = clashes.max() else panic("there's always a lineup")
+  Friction { clashes: worst, pulses: a.length() * b.length() / lineups }
+}
+
+fn common_divisor(a: Length, b: Length) -> Size {
+  var divisor: Int = min(a, b)
+  while a % divisor != 0 or b % divisor != 0 { divisor -= 1 }
+  divisor
+}
+
+// This rounds down, except that any clash at all counts as 1%.
+pub fn Friction.percent(self) -> Int {
+  if @clashes == 0 { 0 } else { max(1, 100 * @clashes / @pulses) }
+}
+
+pub fn Friction.verdict(self) -> Verdict {
+  claim (result is :sweet) == (@clashes == 0)
+  claim (result is :harsh) == (4 * @clashes >= @pulses)
+
+  if @clashes == 0 { return :sweet }
+  if @percent() >= harsh_percent { :harsh } else { :tangy }
+}
+
+// The letters that clash between two phrases, such as "E against F", each pair once.
+pub fn culprits(a: Phrase, b: Phrase) -> List<Text> {
+  var found = List<Text>()
+  others = b.notes()
+  for note in a.notes() {
+    for other in others.filter(it => is_clash(note.pitch, it.pitch)) {
+      (ours, theirs) = (pitches.letter(note.pitch), pitches.letter(other.pitch))
+      pair = "{ours} against {theirs}"
+      if not found.has(pair) and not found.has("{theirs} against {ours}") { found.push(pair) }
+    }
+  }
+
+  found
+}
