@@ -1,0 +1,69 @@
+// Which phrases could be heard together, and how they'd sound.
+import ./clashes { Friction }
+import ./pieces { Piece, fleet_size }
+import ./races { Race }
+
+// Two buoys, by their places on the course. They're the same one for a phrase against itself.
+pub data Pairing { first: Size, second: Size, friction: Friction }
+
+pub fn Pairing.has(self, index: Size) -> Bool { @first == index or @second == index }
+
+pub fn Pairing.partner_of(self, index: Size) -> Size {
+  if @first == index { @second } else { @first }
+}
+
+// Whether one boat could be playing at each of these buoys on the same pulse.
+pub fn can_meet(piece: Piece, a: Size, b: Size) -> Bool {
+  require a < piece.buoys.size
+
+  if a == b { return piece.buoys[a].limit > 1 }
+  apart = (a - b).abs()
+
+  // The end of the course only meets its start if there's another lap.
+  apart <= piece.lead or (piece.laps > 1 and piece.buoys.size - apart <= piece.lead)
+}
+
+// Wherever two boats of any race are, the check has counted on their buoys meeting.
+pub proof fn no_meeting_is_missed(race: Race, one: Size, other: Size) {
+  require one < fleet_size and other < fleet_size
+  require race.boats[one].activity is :playing(_) and race.boats[other].activity is :playing(_)
+
+  spec a = race.piece.index_at(race.boats[one].mark)
+  spec b = race.piece.index_at(race.boats[other].mark)
+  claim a == b or can_meet(race.piece, a, b)
+}
+
+pub fn find(piece: Piece) -> List<Pairing> {
+  claim every it in result {
+    it.first <= it.second < piece.buoys.size and can_meet(piece, it.first, it.second)
+  }
+
+  claim every a in 0..piece.buoys.size { has_row(result, piece, a, piece.buoys.size) }
+
+  var found = List<Pairing>()
+  for first in 0..piece.buoys.size {
+    invariant every a in 0..first { has_row(found, piece, a, piece.buoys.size) }
+
+    for second in first..piece.buoys.size {
+      invariant every a in 0..first { has_row(found, piece, a, piece.buoys.size) }
+      invariant has_row(found, piece, first, second)
+
+      if not can_meet(piece, first, second) { continue }
+      friction = Friction.between(piece.buoys[first].phrase, piece.buoys[second].phrase)
+      found.push(Pairing { first, second, friction })
+    }
+  }
+
+  found
+}
+
+// Whether every buoy from `a` up to `end` that can meet `a` is paired with it.
+spec fn has_row(found: [Pairing], piece: Piece, a: Size, end: Size) -> Bool {
+  require a < piece.buoys.size
+
+  every b in a..end {
+    if can_meet(piece, a, b) {
+      any it in found { it.first == a and it.second == b }
+    }
+  }
+}
