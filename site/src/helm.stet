@@ -4,7 +4,7 @@ import ./pieces { Patience, fleet_size, max_lead }
 pub const max_gust = 20
 
 // No boat asks for more repetitions than this, so every race ends.
-pub const most_repeats = 40
+pub const most_repeats = 60
 
 // A boat's own patience, as a percentage of the fleet's.
 pub type Temper = Int where 50 <= it <= 150
@@ -16,6 +16,8 @@ pub data Outlook {
   temper: Temper,
   // The crowd limit here, less every boat that's here or on its way. It's negative in a crush.
   room: Int where -fleet_size <= it <= fleet_size,
+  // How many boats have yet to set out for this buoy.
+  followers: Int where 0 <= it < fleet_size,
   is_next_full: Bool,
   // How many buoys ahead the leader is.
   behind: Int where 0 <= it <= max_lead,
@@ -29,11 +31,17 @@ pub fn wants_to_sail(outlook: Outlook) -> Bool {
   patience_spent >= outlook.patience * outlook.temper * willingness(outlook)
 }
 
-// The percentage of its patience that a boat will spend here. Spare room makes it wait for company,
-// which is how a wide buoy gathers a pileup.
+// The percentage of its patience that a boat will spend here.
 fn willingness(outlook: Outlook) -> Int {
-  claim result <= 300
+  claim result <= 500
 
   queue_ahead = if outlook.is_next_full { 30 } else { 0 }
-  100 + 12 * outlook.room + queue_ahead - 25 * outlook.behind + outlook.gust
+  100 + pull_of_the_crowd(outlook) + queue_ahead - 25 * outlook.behind + outlook.gust
+}
+
+// A boat waits for company that there's room for, which is how a wide buoy gathers a pileup.
+fn pull_of_the_crowd(outlook: Outlook) -> Int {
+  if outlook.room < 0 { return 12 * outlook.room }
+  expected = min(outlook.room, outlook.followers)
+  if expected > 0 { 100 + 20 * expected } else { 0 }
 }

@@ -3,6 +3,7 @@ const calm = Outlook {
   patience: 8,
   temper: 100,
   room: 0,
+  followers: 0,
   is_next_full: false,
   behind: 0,
   gust: 0,
@@ -21,8 +22,9 @@ test "a boat that nothing hurries stays for as long as its patience lasts" {
   expect stay(Outlook { ..calm, temper: 50 }) == 4
 }
 
-test "room holds a boat, a crush moves it on, and a full buoy ahead holds it" {
-  expect stay(Outlook { ..calm, room: 4 }) == 12
+test "room for company holds a boat, a crush moves it on, and a full buoy ahead holds it" {
+  expect stay(Outlook { ..calm, room: 4, followers: 2 }) == 20
+  expect stay(Outlook { ..calm, room: 4 }) == 8
   expect stay(Outlook { ..calm, room: -4 }) == 5
   expect stay(Outlook { ..calm, is_next_full: true }) == 11
 }

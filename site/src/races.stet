@@ -132,6 +132,7 @@ fn Race.outlook(self, i: Size, repeats: Size, gust: Int) -> helm.Outlook {
     patience: @piece.patience,
     temper: Crew.all[i].temper,
     room: @room_at(mark),
+    followers: @boats.count(boat => boat.mark < mark),
     is_next_full: mark + 1 < @piece.finish() and @room_at(mark + 1) <= 0,
     behind: @leading_mark() - mark,
     gust,
