@@ -20,4 +20,7 @@ pub table Crew | title: Str | instrument: Instrument | octave: Int | temper: Tem
   eider        | "Eider"    | :clarinet              | 0           | 130
 }
 
+// The color of the boat's jib, in degrees.
+pub fn Crew.hue(self) -> Int { Int(self) * 30 }
+
 expect Crew.all.size == fleet_size

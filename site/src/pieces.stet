@@ -67,7 +67,7 @@ pub fn Piece.buoy_at(self, mark: Size) -> read Buoy { @buoys[@index_at(mark)] }
 
 pub fn Piece.index_of(self, flag: Flag) -> Size? { @buoys.find_where(buoy => buoy.flag == flag) }
 
-pub fn Piece.pulse_seconds(self) -> F64 { 30.0 / F64(@tempo) }
+pub fn Piece.pulse_length(self) -> Duration { 30s / @tempo }
 
 // Adds a buoy with a silent phrase, and returns its flag, or none if the course is full.
 pub fn Piece.add_buoy(edit self, index: Size) -> Flag? {

@@ -6,7 +6,7 @@ import ./helm
 import ./pieces { Piece, fleet_size }
 import ./racing_rules { is_fair_move, keeps_crowd_limits }
 
-// The boats cross the starting line this many pulses apart.
+// The boats set out this many pulses apart.
 const start_gap = 5
 
 // A leg takes at least this many pulses, and up to three more. That puts the boats out of step.
@@ -37,6 +37,12 @@ pub fn Race.new(take piece: Piece) -> Race {
 }
 
 pub fn Race.is_over(self) -> Bool { @boats.all(boat => boat.activity is :home) }
+
+// A boat lies at its mooring until it's time for its first leg.
+pub fn Race.has_set_out(self, i: Size) -> Bool {
+  :sailing(left) = @boats[i].activity else return true
+  @pulse > 0 and (@boats[i].mark > 0 or left <= shortest_leg)
+}
 
 pub fn Race.leading_mark(self) -> Size {
   @boats.map(boat => boat.mark).max() else panic("a race has boats")
@@ -139,7 +145,8 @@ fn Race.outlook(self, i: Size, repeats: Size, gust: Int) -> helm.Outlook {
   }
 }
 
-fn Race.room_at(self, mark: Size) -> Int {
+// A buoy's crowd limit, less every boat that's there or on its way.
+pub fn Race.room_at(self, mark: Size) -> Int {
   @piece.buoy_at(mark).limit - @boats.count(boat => boat.mark == mark)
 }
 

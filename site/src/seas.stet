@@ -1,0 +1,92 @@
+// Where things are on the chart.
+import math { pi, tau }
+import ./pieces { CrowdLimit, fleet_size }
+import ./races { Race }
+
+pub data Point { x: F64, y: F64 }
+
+pub fn Point.distance_to(self, other: Point) -> F64 { (other.x - @x).hypot(other.y - @y) }
+
+pub fn Point.angle_to(self, other: Point) -> F64 { (other.y - @y).atan2(other.x - @x) }
+
+pub fn Point.moved(self, angle: F64, distance: F64) -> Point {
+  Point { x: @x + distance * angle.cos(), y: @y + distance * angle.sin() }
+}
+
+pub fn Point.toward(self, other: Point, share: F64) -> Point {
+  Point { x: @x + (other.x - @x) * share, y: @y + (other.y - @y) * share }
+}
+
+// As an SVG path or transform has it.
+pub fn Point.text(self) -> Text { "{@x.to_fixed(1)} {@y.to_fixed(1)}" }
+
+// The chart lies on its side on a phone.
+pub table Sea | width: F64 | height: F64 {
+  wide        | 1060.0     | 580.0
+  tall        | 580.0      | 1060.0
+}
+
+// The course is shaped like a running track.
+const bend_radius = 175.0
+const straight = 470.0
+const half_lap: F64 = straight + pi * bend_radius
+
+pub fn Sea.island(self) -> Point { Point { x: @width / 2.0, y: @height / 2.0 } }
+
+// The buoys are evenly spaced, clockwise from the top left.
+pub fn Sea.buoy(self, index: Size, count: Size) -> Point {
+  start = if self is :wide { 0.0 } else { 2.0 * half_lap - 0.5 * pi * bend_radius }
+  offset = along_track(start + 2.0 * half_lap * F64(index) / F64(count))
+  (x, y) = if self is :wide { (offset.x, offset.y) } else { (-offset.y, offset.x) }
+  Point { x: @island().x + x, y: @island().y + y }
+}
+
+fn along_track(distance: F64) -> Point {
+  if distance >= half_lap {
+    opposite = along_track(distance - half_lap)
+    return Point { x: -opposite.x, y: -opposite.y }
+  }
+
+  if distance < straight {
+    return Point { x: distance - straight / 2.0, y: -bend_radius }
+  }
+
+  Point { x: straight / 2.0, y: 0.0 }.moved(
+    (distance - straight) / bend_radius - pi / 2.0,
+    bend_radius,
+  )
+}
+
+pub fn ring_radius(limit: CrowdLimit) -> F64 { 44.0 + 4.0 * F64(limit) }
+
+// Where a boat is heading. It plays inside its buoy's ring, and waits outside it. `drift` is the
+// angle by which the boats have circled their buoys.
+pub fn Sea.berth(self, race: Race, index: Size, drift: F64) -> Point {
+  boat = race.boats[index]
+  if not race.has_set_out(index) or boat.activity is :home { return @mooring(index) }
+
+  limit = race.piece.buoy_at(boat.mark).limit
+  is_inside = boat.activity is :playing(_) or race.room_at(boat.mark) >= 0
+
+  // Boats with neighboring numbers tend to travel together, so they're put far apart.
+  angle = drift + tau * F64(index * 5) / F64(fleet_size)
+  @buoy(race.piece.index_at(boat.mark), race.piece.buoys.size)
+    .moved(angle, ring_radius(limit) + (if is_inside { -16.0 } else { 20.0 }))
+}
+
+fn Sea.mooring(self, index: Size) -> Point {
+  angle = tau * (F64(index) + 0.5) / F64(fleet_size)
+  (across, down) = if self is :wide { (135.0, 52.0) } else { (72.0, 110.0) }
+  Point { x: @island().x - across * angle.cos(), y: @island().y + 6.0 - down * angle.sin() }
+}
+
+test "the widest rings fit on the chart, and never overlap" {
+  sea = each(Sea.wide, Sea.tall)
+  count = each(2..11)
+  widest = ring_radius(fleet_size)
+  for i in 0..count {
+    at = sea.buoy(i, count)
+    expect widest < at.x < sea.width - widest and widest < at.y < sea.height - widest
+    for j in 0..i { expect at.distance_to(sea.buoy(j, count)) > 2.0 * widest }
+  }
+}
