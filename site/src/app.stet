@@ -1,6 +1,9 @@
 import widgets/tooltips
 import ./chart { Chart }
+import ./speaker { Loudspeaker, Speaker }
 import ./transport { Transport }
+
+with Speaker = Loudspeaker {}
 
 view Page() {
   <div class="page dark">

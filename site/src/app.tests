@@ -1,6 +1,7 @@
 import test_tabs { BrowserTab, becomes_true, css, open_tab, wait }
+import ./listener { Listener }
 
-with test_tabs
+with test_tabs, Speaker = Listener {}
 
 fn playing(tab: BrowserTab) -> Int { tab.count(css(".chart .boat.playing")) }
 
@@ -9,7 +10,7 @@ test "the boats come in one at a time, hold still in a pause, and go back to the
   wait(2s)
   expect tab.count(css(".chart .boat")) == 12 and playing(tab) == 0
 
-  // A pulse is 259 ms, and boats come in on pulses 2, 7 and 12.
+  // A pulse is 259 ms, and boats come in on pulses 3, 8 and 13.
   tab.click("Set sail")
   wait(1s)
   expect playing(tab) == 1

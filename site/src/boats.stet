@@ -4,10 +4,17 @@ import ./phrases { Phrase }
 // A boat has its own copy of the phrase, so that an edit can't cut a repetition short.
 pub data Repetition { phrase: Phrase, step: Size } where step < phrase.steps.size
 
-pub type Activity = sailing(pulses_left: Size) | waiting(since: Int) | playing(Repetition) | home
+pub type Activity =
+  | moored(pulses_left: Size)
+  | sailing(pulses_left: Size)
+  | waiting(since: Int)
+  | playing(Repetition)
+  | home
 
 // `mark` is where the boat is, or is sailing to, and `repeats` counts what it has finished there.
 pub data Boat { mark: Size, activity: Activity, repeats: Size = 0 }
+
+pub fn Boat.is_moored(self) -> Bool { @activity is :moored(_) }
 
 pub fn Boat.is_playing_at(self, mark: Int) -> Bool { @mark == mark and @activity is :playing(_) }
 

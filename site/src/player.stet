@@ -1,19 +1,28 @@
 // The race that's being played, and the clock that moves it.
 import ./presets { Preset }
 import ./races { Race }
+import ./speaker { Speaker }
+import ./tones
 
 // After a longer stall than this, the music picks up where it was, and doesn't rush to catch up.
 const longest_stall = 100ms
 
 pub var race = Race(Preset.harbor.piece())
 pub var is_playing = false
+pub var has_knock = true
+
+pub fn set_knock(is_on: Bool) { @has_knock = is_on }
 
 pub fn toggle() {
   if @race.is_over() { rewind() }
+  Speaker.hush()
   @is_playing = not @is_playing
 }
 
-pub fn rewind() { @race = Race(@race.piece) }
+pub fn rewind() {
+  Speaker.hush()
+  @race = Race(@race.piece)
+}
 
 task keep_time {
   run while @is_playing
@@ -21,6 +30,7 @@ task keep_time {
   var due = Clock.monotonic()
   while not @race.is_over() {
     @race.advance()
+    Speaker.pulse(tones.struck(@race), @race.piece.pulse_length(), @has_knock)
     now = Clock.monotonic()
     if now - due > longest_stall { due = now }
     due += @race.piece.pulse_length()

@@ -9,6 +9,9 @@ import ./racing_rules { is_fair_move, keeps_crowd_limits }
 // The boats set out this many pulses apart.
 const start_gap = 5
 
+// The leg from the moorings is short, so that the music starts promptly.
+const first_leg = 1
+
 // A leg takes at least this many pulses, and up to three more. That puts the boats out of step.
 const shortest_leg = 4
 
@@ -29,20 +32,13 @@ pub type Race {
 
 pub fn Race.new(take piece: Piece) -> Race {
   claim result.piece == piece and result.pulse == 0
-  claim every boat in result.boats { boat.mark == 0 and boat.activity is :sailing(_) }
+  claim every boat in result.boats { boat.mark == 0 and boat.is_moored() }
 
-  starters =
-    List.filled_by(fleet_size, i => Boat { mark: 0, activity: :sailing(1 + i * start_gap) })
+  starters = List.filled_by(fleet_size, i => Boat { mark: 0, activity: :moored(i * start_gap) })
   Race { piece, boats: starters, pulse: 0 }
 }
 
 pub fn Race.is_over(self) -> Bool { @boats.all(boat => boat.activity is :home) }
-
-// A boat lies at its mooring until it's time for its first leg.
-pub fn Race.has_set_out(self, i: Size) -> Bool {
-  :sailing(left) = @boats[i].activity else return true
-  @pulse > 0 and (@boats[i].mark > 0 or left <= shortest_leg)
-}
 
 pub fn Race.leading_mark(self) -> Size {
   @boats.map(boat => boat.mark).max() else panic("a race has boats")
@@ -98,6 +94,8 @@ fn Race.move(edit self, i: Size) {
   boat = @boats[i]
   @boats[i] = match boat.activity {
     :home | :waiting(_) => return
+    :moored(0) => Boat { ..boat, activity: :sailing(first_leg) }
+    :moored(left) => Boat { ..boat, activity: :moored(left - 1) }
     :sailing(0) => Boat { ..boat, activity: :waiting(@pulse) }
     :sailing(left) => Boat { ..boat, activity: :sailing(left - 1) }
     :playing(it) if it.is_on_last_step() => @after_repetition(i)
@@ -138,7 +136,7 @@ fn Race.outlook(self, i: Size, repeats: Size, gust: Int) -> helm.Outlook {
     patience: @piece.patience,
     temper: Crew.all[i].temper,
     room: @room_at(mark),
-    followers: @boats.count(boat => boat.mark < mark),
+    followers: @boats.count(boat => boat.mark < mark or boat.is_moored()),
     is_next_full: mark + 1 < @piece.finish() and @room_at(mark + 1) <= 0,
     behind: @leading_mark() - mark,
     gust,
@@ -147,7 +145,7 @@ fn Race.outlook(self, i: Size, repeats: Size, gust: Int) -> helm.Outlook {
 
 // A buoy's crowd limit, less every boat that's there or on its way.
 pub fn Race.room_at(self, mark: Size) -> Int {
-  @piece.buoy_at(mark).limit - @boats.count(boat => boat.mark == mark)
+  @piece.buoy_at(mark).limit - @boats.count(boat => boat.mark == mark and not boat.is_moored())
 }
 
 // Lets a waiting boat play, if there's room for it and for those that have waited longer.

@@ -63,7 +63,7 @@ pub fn ring_radius(limit: CrowdLimit) -> F64 { 44.0 + 4.0 * F64(limit) }
 // angle by which the boats have circled their buoys.
 pub fn Sea.berth(self, race: Race, index: Size, drift: F64) -> Point {
   boat = race.boats[index]
-  if not race.has_set_out(index) or boat.activity is :home { return @mooring(index) }
+  if boat.activity is :moored(_) | :home { return @mooring(index) }
 
   limit = race.piece.buoy_at(boat.mark).limit
   is_inside = boat.activity is :playing(_) or race.room_at(boat.mark) >= 0

@@ -26,5 +26,14 @@ pub view Transport() {
     >
       <Icon name={icons.skip_back}/>
     </button>
+    <label class="end">
+      <input
+        type="checkbox"
+        role="switch"
+        checked={player.has_knock}
+        on.change={player.set_knock(checked)}
+      />
+      "Tap the pulse"
+    </label>
   </div>
 }

@@ -1,0 +1,33 @@
+import test_tabs { open_tab, wait }
+import ./listener { Listener, keys_heard }
+import ./speaker { Speaker }
+
+with test_tabs, Speaker = Listener {}
+
+test "the first two boats play the first phrase, five pulses and an octave apart" {
+  tab = open_tab("/")
+  tab.click("Set sail")
+  wait(2.7s)
+  expect keys_heard() == [[], [], [60], [], [67], [], [72], [48], [67], [55], [60]]
+}
+
+test "the pulse doesn't drift, and a pause silences it" {
+  tab = open_tab("/")
+  tab.set_frame_rate(1)
+  tab.click("Set sail")
+  wait(29.9s)
+  expect Speaker.pulse.calls.size == 116
+  hushes = Speaker.hush.calls.size
+  tab.click("Pause")
+  wait(5s)
+  expect Speaker.pulse.calls.size == 116 and Speaker.hush.calls.size == hushes + 1
+}
+
+test "the knock can be turned off" {
+  tab = open_tab("/")
+  tab.click("Set sail")
+  wait(100ms)
+  tab.click("Tap the pulse")
+  wait(300ms)
+  expect Speaker.pulse.calls.map(call => call.args.has_knock) == [true, false]
+}

@@ -1,0 +1,65 @@
+// The page's way out to the loudspeaker. It's a port so that tests can listen in.
+import browser
+import ./synth
+import ./tones { Tone }
+
+pub port Speaker {
+  // Starts these notes together, on the next pulse.
+  pulse(struck: List<Tone>, length: Duration, has_knock: Bool)
+
+  // Cuts short all that's sounding.
+  hush()
+}
+
+// `channel` carries every note since the last hush, and `next_pulse` is a time on the audio clock.
+data Rig { context: AudioContext, stage: AudioNode, channel: GainNode, next_pulse: F64 = 0.0 }
+
+// A browser only allows sound after a click or a key, so this is made for the first note.
+var rig: Rig? = none
+
+fn open_rig() -> Rig? {
+  if not window.supports("AudioContext") { return none }
+  context = AudioContext()
+  stage = synth.soundstage(context)
+  Rig { context, stage, channel: open_channel(stage) }
+}
+
+fn open_channel(stage: AudioNode) -> GainNode {
+  channel = GainNode(stage.context)
+  channel.connect(stage)
+  channel
+}
+
+// If the browser refuses, the next pulse asks again.
+action wake(context: AudioContext) {
+  restart if running
+
+  await context.resume() catch _ {}
+}
+
+pub data Loudspeaker {}
+
+pub Loudspeaker is Speaker {
+  fn pulse(self, struck: List<Tone>, length: Duration, has_knock: Bool) {
+    play(struck, length, has_knock)
+  }
+
+  fn hush(self) { fade_out() }
+}
+
+fn play(struck: [Tone], length: Duration, has_knock: Bool) {
+  if @rig is none { @rig = open_rig() }
+  it = @rig else return
+  if it.context.state is not :running { wake(it.context) }
+
+  start = tones.start_time(it.next_pulse, it.context.current_time)
+  for tone in struck { synth.play(it.channel, tone, start, length) }
+  if has_knock { synth.knock(it.channel, start) }
+  @rig = Rig { ..it, next_pulse: start + length.float_seconds() }
+}
+
+fn fade_out() {
+  it = @rig else return
+  it.channel.gain.set_target_at_time(0, it.context.current_time, 0.03)
+  @rig = Rig { ..it, channel: open_channel(it.stage), next_pulse: 0.0 }
+}

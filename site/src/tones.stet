@@ -1,0 +1,34 @@
+// What the fleet plays, and when.
+import ./fleet { Crew }
+import ./races { Race }
+
+// A note as a boat plays it. `key` is a MIDI number in that boat's own octave.
+pub data Tone { crew: Crew, key: Int, pulses: Size }
+
+// The notes that begin on the race's present pulse.
+pub fn struck(race: Race) -> List<Tone> {
+  var tones = List<Tone>()
+  for i, boat in race.boats {
+    :playing(repetition) = boat.activity else continue
+    note = repetition.phrase.note_struck_at(repetition.step) else continue
+    crew = Crew.all[i]
+    tones.push(Tone { crew, key: note.pitch + 12 * crew.octave, pulses: note.length })
+  }
+
+  tones
+}
+
+pub fn frequency(key: Int) -> F64 { 440.0 * (F64(key - 69) / 12.0).exp2() }
+
+// Sound is scheduled this many seconds ahead, so that a late timer isn't heard.
+const cushion = 0.125
+
+// When a pulse should sound, on the audio clock. It follows the last one exactly, unless the page's
+// timer has strayed so far from that clock that the count has to start afresh.
+pub fn start_time(expected: F64, now: F64) -> F64 {
+  if now < expected < now + 3.0 * cushion { expected } else { now + cushion }
+}
+
+expect frequency(69) == 440.0 and frequency(57) == 220.0
+expect start_time(10.0, each(9.8, 9.875, 9.99)) == 10.0
+expect start_time(each(0.0, 9.0, 12.0), 10.0) == 10.125
