@@ -1,4 +1,5 @@
 // The race that's being played, and the clock that moves it.
+import ./logbooks { Logbook }
 import ./presets { Preset }
 import ./races { Race }
 import ./speaker { Speaker }
@@ -8,6 +9,7 @@ import ./tones
 const longest_stall = 100ms
 
 pub var race = Race(Preset.harbor.piece())
+pub var logbook = Logbook(@race)
 pub var is_playing = false
 pub var has_knock = true
 
@@ -22,6 +24,13 @@ pub fn toggle() {
 pub fn rewind() {
   Speaker.hush()
   @race = Race(@race.piece)
+  @logbook = Logbook(@race)
+}
+
+// A race only goes forward, so an earlier pulse is reached by sailing a new one to it.
+pub fn seek(pulse: Size) {
+  if pulse < @race.pulse { rewind() } else { Speaker.hush() }
+  while @race.pulse < pulse and not @race.is_over() { @race.advance() }
 }
 
 task keep_time {

@@ -1,0 +1,37 @@
+// The shape of the whole piece, which is also the control for moving about in it.
+import ./player
+import ./streams
+
+live buoy_count = player.race.piece.buoys.size
+live outlines = streams.bands(player.logbook, @buoy_count).map(band => band.outline())
+
+pub live pulses = player.logbook.entries.size
+
+// How long this many pulses last, as in "2:05".
+pub fn clock(pulses: Size) -> Text {
+  seconds = (player.race.piece.pulse_length() * pulses).seconds()
+  "{seconds / 60}:{(seconds % 60).zero_pad(2)}"
+}
+
+pub view Timeline() {
+  live now = streams.width * F64(player.race.pulse) / F64(@pulses)
+
+  <div class="timeline">
+    <svg viewBox="0 -6.5 {streams.width} 13" preserveAspectRatio="none" aria-hidden="true">
+      for i, outline in @outlines key i {
+        <path class="band" d={outline} fill={player.race.piece.buoys[i].flag.color}/>
+      }
+      <rect class="heard" y="-6.5" width={@now} height="13"/>
+      <path class="playhead" d="M{@now} -6.5v13"/>
+    </svg>
+    <input
+      type="range"
+      aria-label="Place in the piece"
+      aria-valuetext={clock(player.race.pulse)}
+      min="0"
+      max={@pulses}
+      value={player.race.pulse}
+      on.input={player.seek(value)}
+    />
+  </div>
+}

@@ -1,0 +1,46 @@
+import test_tabs { BrowserTab, css, open_tab, wait }
+import ./listener { Listener, keys_heard }
+import ./speaker { Speaker }
+
+with test_tabs, Speaker = Listener {}
+
+test "the clock gives the length of what's then played" {
+  tab = open_tab("/")
+  tab.set_frame_rate(1)
+  expect tab.texts(css(".clock")) == ["0:00 / 2:11"]
+  tab.click("Set sail")
+  wait(130s)
+  expect tab.texts(css(".clock")) == ["2:10 / 2:11"] and tab.is_visible("Pause")
+  wait(2s)
+  expect tab.is_visible("Sail again")
+}
+
+test "a jump either way plays just what sailing there does" {
+  tab = open_tab("/")
+  tab.set_frame_rate(1)
+  tab.click("Set sail")
+  wait(30s)
+  sailed = keys_heard()
+  for place in [40, 100] {
+    tab.type("Place in the piece", "{place}")
+    so_far = keys_heard().size
+    wait(3s)
+    expect keys_heard()[so_far..so_far + 10] == sailed[place..place + 10]
+  }
+}
+
+// The most boats that a band's outline stands for.
+pub fn thickest(tab: BrowserTab, band: Int) -> F64 {
+  outline = tab.attribute(css(".band:nth-child({band})"), "d") else panic("there's no such band")
+  heights =
+    outline.replace("Z", "").split('L').list().filter_map(point => point.cut(' ').1?.to_float())
+  var most = 0.0
+  for i in 1..heights.size / 2 { most = max(most, heights[heights.size - i] - heights[i]) }
+  most.round()
+}
+
+test "each band is as thick as its buoy's crowd" {
+  tab = open_tab("/")
+  expect [1, 4, 5, 6, 8].map(band => thickest(tab, band)) == [3.0, 1.0, 2.0, 5.0, 4.0]
+  expect thickest(tab, 3) >= 10.0
+}
