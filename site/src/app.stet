@@ -1,17 +1,41 @@
+import widgets/shortcuts
 import widgets/tooltips
 import ./chart { Chart }
+import ./player
 import ./speaker { Loudspeaker, Speaker }
+import ./studio
+import ./toolbar { Toolbar }
 import ./transport { Transport }
 
 with Speaker = Loudspeaker {}
 
+type Command = undo | redo | play
+
+const commands: List<shortcuts.Command<Command>> = [
+  shortcuts.Command { id: Command.undo, label: "Undo", keys: "mod+z" },
+  shortcuts.Command { id: Command.redo, label: "Redo", keys: "mod+shift+z" },
+  shortcuts.Command { id: Command.play, label: "Play or pause", keys: "p" },
+]
+
+var keys = shortcuts.Listener()
+
+fn press(event: KeyEvent) {
+  command = @keys.press(event, commands) else return
+  match command {
+    :undo => studio.step_back()
+    :redo => studio.step_forward()
+    :play => player.toggle()
+  }
+}
+
 view Page() {
-  <div class="page dark">
+  <div class="page dark" on.keydown={press(event)}>
     <header class="masthead">
       <hgroup>
         <h1>"A Regatta of Phrases"</h1>
         <p>"Twelve boats play their way round your phrases, each at its own pace."</p>
       </hgroup>
+      <Toolbar/>
     </header>
     <main>
       <section class="panel stage" aria-label="The race">

@@ -1,6 +1,7 @@
 // The racecourse, seen from above.
 import math { pi }
 import ./flotilla { Flotilla }
+import ./marker { Marker }
 import ./pieces { Buoy }
 import ./player
 import ./seas { Point, Sea, ring_radius }
@@ -30,6 +31,7 @@ pub view Chart() {
       for i, buoy in @piece.buoys { <Ring buoy={buoy} at={@places[i]}/> }
       <Flotilla sea={@sea} key={@sea}/>
     </svg>
+    for i, buoy in @piece.buoys { <Marker buoy={buoy} at={@places[i]} sea={@sea}/> }
   </div>
 }
 

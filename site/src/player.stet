@@ -1,14 +1,15 @@
 // The race that's being played, and the clock that moves it.
 import ./logbooks { Logbook }
-import ./presets { Preset }
+import ./pieces { Piece }
 import ./races { Race }
 import ./speaker { Speaker }
+import ./studio
 import ./tones
 
 // After a longer stall than this, the music picks up where it was, and doesn't rush to catch up.
 const longest_stall = 100ms
 
-pub var race = Race(Preset.harbor.piece())
+pub var race = Race(studio.piece)
 pub var logbook = Logbook(@race)
 pub var is_playing = false
 pub var has_knock = true
@@ -23,8 +24,14 @@ pub fn toggle() {
 
 pub fn rewind() {
   Speaker.hush()
-  @race = Race(@race.piece)
+  @race = Race(studio.piece)
   @logbook = Logbook(@race)
+}
+
+// Takes up an edit to the piece. If the fleet couldn't keep the rules from where it is, it starts
+// over.
+pub fn follow(piece: Piece) {
+  if @race.amend(piece) { @logbook.forecast(@race) } else { rewind() }
 }
 
 // A race only goes forward, so an earlier pulse is reached by sailing a new one to it.

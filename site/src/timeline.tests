@@ -1,5 +1,6 @@
-import test_tabs { BrowserTab, css, open_tab, wait }
+import test_tabs { css, open_tab, wait }
 import ./listener { Listener, keys_heard }
+import ./readings { thickest }
 import ./speaker { Speaker }
 
 with test_tabs, Speaker = Listener {}
@@ -27,16 +28,6 @@ test "a jump either way plays just what sailing there does" {
     wait(3s)
     expect keys_heard()[so_far..so_far + 10] == sailed[place..place + 10]
   }
-}
-
-// The most boats that a band's outline stands for.
-pub fn thickest(tab: BrowserTab, band: Int) -> F64 {
-  outline = tab.attribute(css(".band:nth-child({band})"), "d") else panic("there's no such band")
-  heights =
-    outline.replace("Z", "").split('L').list().filter_map(point => point.cut(' ').1?.to_float())
-  var most = 0.0
-  for i in 1..heights.size / 2 { most = max(most, heights[heights.size - i] - heights[i]) }
-  most.round()
 }
 
 test "each band is as thick as its buoy's crowd" {

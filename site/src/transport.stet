@@ -31,7 +31,7 @@ pub view Transport() {
 view Controls() {
   <div class="controls stack">
     <div class="row">
-      <button class="primary" on.click={player.toggle()}>
+      <button class="primary" data-tip="Play or pause" data-tip-keys="P" on.click={player.toggle()}>
         <Icon name={if player.is_playing { icons.pause } else { icons.play }}/>
         {@play_label}
       </button>

@@ -1,0 +1,91 @@
+// A buoy on the chart, with the tag on its ring that sets its crowd limit. Either can be dragged.
+import icons { Icon }
+import ./pieces { Buoy, CrowdLimit, fleet_size }
+import ./seas { Point, Sea, ring_radius }
+import ./studio
+
+const pixels_per_boat = 9.0
+
+data Grip { pointer: Int, y: F64, limit: CrowdLimit }
+
+pub view Marker(buoy: Buoy, at: Point, sea: Sea) {
+  var grip: Grip? = none
+
+  fn grab(event: PointerEvent) {
+    if event.button != 0 { return }
+    studio.choose(buoy.flag)
+    @grip = Grip { pointer: event.id, y: event.client_y, limit: buoy.limit }
+  }
+
+  fn pull(event: PointerEvent) {
+    start = @grip else return
+    if event.id != start.pointer { return }
+    wanted = F64(start.limit) + (start.y - event.client_y) / pixels_per_boat
+    studio.preview_limit(buoy.flag, wanted.round().to_int_clamped(1, fleet_size))
+  }
+
+  fn let_go() {
+    if @grip.take() is not none { studio.commit() }
+  }
+
+  fn give_up() {
+    if @grip.take() is not none { studio.cancel() }
+  }
+
+  left = 100.0 * at.x / sea.width
+
+  <div
+    class="marker"
+    style.color={buoy.flag.color}
+    on.pointerdown={grab(event)}
+    on.pointermove={pull(event)}
+    on.pointerup={let_go()}
+    on.pointercancel={give_up()}
+    on.keydown.escape={give_up()}
+  >
+    <button
+      class="plain buoy"
+      aria-label="Buoy {buoy.flag.letter}"
+      aria-pressed={studio.chosen.flag == buoy.flag}
+      style.left="{left}%"
+      style.top="{100.0 * at.y / sea.height}%"
+      on.click={studio.choose(buoy.flag)}
+    >
+      <span>{buoy.flag.letter}</span>
+    </button>
+    <LimitTag buoy={buoy} left={left} top={100.0 * (at.y - ring_radius(buoy.limit)) / sea.height}/>
+  </div>
+}
+
+view LimitTag(buoy: Buoy, left: F64, top: F64) {
+  <div
+    class="tag"
+    role="slider"
+    tabindex="0"
+    aria-label="Crowd limit at {buoy.flag.letter}"
+    aria-orientation="vertical"
+    aria-valuemin="1"
+    aria-valuemax={fleet_size}
+    aria-valuenow={buoy.limit}
+    style.left="{left}%"
+    style.top="{top}%"
+    on.keydown={nudge(buoy, event)}
+  >
+    <Icon name={icons.chevrons_up_down}/>
+    "{buoy.limit}"
+  </div>
+}
+
+fn nudge(buoy: Buoy, event: KeyEvent) {
+  wanted: Int = match event.key {
+    "ArrowUp" | "ArrowRight" => buoy.limit + 1
+    "ArrowDown" | "ArrowLeft" => buoy.limit - 1
+    "Home" => 1
+    "End" => fleet_size
+    else => return
+  }
+
+  event.prevent_default()
+  studio.preview_limit(buoy.flag, wanted.clamp(1, fleet_size))
+  studio.commit()
+}

@@ -1,0 +1,55 @@
+// The piece that's being written. Every edit goes through here, and is passed on to the player.
+import extra/undo
+import ./pieces { Buoy, CrowdLimit, Flag, Piece }
+import ./player
+import ./presets { Preset }
+
+var kept = Preset.harbor.piece()
+
+// During a drag, the piece as it would be if that ended now. A whole drag is one step to undo.
+var draft: Piece? = none
+var history = undo.History<Piece>.new()
+var chosen_flag = Flag.a
+
+pub live piece: Piece = @draft else @kept
+pub live chosen_index = @piece.index_of(@chosen_flag) else 0
+pub live chosen: Buoy = @piece.buoys[@chosen_index]
+pub live can_undo = @history.can_undo()
+pub live can_redo = @history.can_redo()
+
+pub fn choose(flag: Flag) { @chosen_flag = flag }
+
+// Shows and plays a change, which lasts only if `commit` follows.
+pub fn preview(make_change: fn(edit Piece)) {
+  var next = @piece
+  make_change(edit next)
+  if next == @piece { return }
+  @draft = next
+  player.follow(@piece)
+}
+
+pub fn commit() {
+  next = @draft.take() else return
+  if next == @kept { return }
+  @history.record(@kept)
+  @kept = next
+}
+
+pub fn cancel() {
+  if @draft.take() is not none { player.follow(@piece) }
+}
+
+pub fn preview_limit(flag: Flag, limit: CrowdLimit) {
+  index = @piece.index_of(flag) else return
+  preview(it => it.buoys[index].limit = limit)
+}
+
+pub fn step_back() {
+  commit()
+  if @history.undo(edit @kept) { player.follow(@piece) }
+}
+
+pub fn step_forward() {
+  commit()
+  if @history.redo(edit @kept) { player.follow(@piece) }
+}
