@@ -8,6 +8,8 @@
   --card: #0c2236;
   --popover: #102b43;
   --muted: #15334d;
+  --secondary: #1b3d5a;
+  --input: #5b7f9b;
   --accent: #1b3d5a;
   --border: #1f405c;
   --foreground: #eef4f7;
@@ -22,9 +24,15 @@
 .masthead { display: flex; flex-wrap: wrap; align-items: center; justify-content: space-between; gap: 0.75rem; margin-bottom: 1rem; }
 .masthead h1 { font-size: 1.9rem; font-style: italic; font-weight: 500; }
 
+main { display: grid; grid-template-columns: minmax(0, 1fr) 22rem; gap: 1rem; }
+
 .panel { min-width: 0; padding: 1rem; border: 1px solid var(--border); border-radius: 14px; background: var(--card); }
 .panel h2 { font-size: 1.2rem; font-weight: 500; }
 .stage { padding: 0; overflow: hidden; }
+
+@media (width < 1000px) {
+  main { grid-template-columns: minmax(0, 1fr); }
+}
 
 @media (width < 600px) {
   .page { padding-inline: 0.6rem; }

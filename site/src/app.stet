@@ -1,6 +1,7 @@
 import widgets/shortcuts
 import widgets/tooltips
 import ./chart { Chart }
+import ./editor { Editor }
 import ./player
 import ./speaker { Loudspeaker, Speaker }
 import ./studio
@@ -42,6 +43,7 @@ view Page() {
         <Transport/>
         <Chart/>
       </section>
+      <Editor buoy={studio.chosen} key={studio.chosen.flag}/>
     </main>
     <tooltips.Tooltips/>
   </div>

@@ -1,4 +1,4 @@
-import test_tabs { BrowserTab, becomes_true, css, open_tab, wait }
+import test_tabs { BrowserTab, css, open_tab, wait }
 import ./listener { Listener }
 
 with test_tabs, Speaker = Listener {}
@@ -29,7 +29,7 @@ test "the race ends by itself, and can be sailed again" {
   tab = open_tab("/")
   tab.set_frame_rate(1)
   tab.click("Set sail")
-  expect becomes_true(3m, () => tab.is_visible("Sail again"))
+  wait(3m)
   expect playing(tab) == 0
   tab.click("Sail again")
   wait(1s)

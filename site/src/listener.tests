@@ -7,6 +7,8 @@ pub data Listener {}
 pub Listener is Speaker {
   fn pulse(self, _struck: List<Tone>, _length: Duration, _has_knock: Bool) {}
 
+  fn sample(self, _tone: Tone) {}
+
   fn hush(self) {}
 }
 

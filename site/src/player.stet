@@ -1,10 +1,11 @@
 // The race that's being played, and the clock that moves it.
 import ./logbooks { Logbook }
 import ./pieces { Piece }
+import ./pitches { Pitch }
 import ./races { Race }
 import ./speaker { Speaker }
 import ./studio
-import ./tones
+import ./tones { Tone }
 
 // After a longer stall than this, the music picks up where it was, and doesn't rush to catch up.
 const longest_stall = 100ms
@@ -38,6 +39,13 @@ pub fn follow(piece: Piece) {
 pub fn seek(pulse: Size) {
   if pulse < @race.pulse { rewind() } else { Speaker.hush() }
   while @race.pulse < pulse and not @race.is_over() { @race.advance() }
+}
+
+// Sounds a note that's being written, unless that would disturb the race.
+pub fn audition(pitch: Pitch) {
+  if not @is_playing {
+    Speaker.sample(Tone { crew: :plover, key: pitch, pulses: 1 })
+  }
 }
 
 task keep_time {

@@ -7,6 +7,9 @@ pub port Speaker {
   // Starts these notes together, on the next pulse.
   pulse(struck: List<Tone>, length: Duration, has_knock: Bool)
 
+  // Plays one note at once.
+  sample(tone: Tone)
+
   // Cuts short all that's sounding.
   hush()
 }
@@ -16,6 +19,13 @@ data Rig { context: AudioContext, stage: AudioNode, channel: GainNode, next_puls
 
 // A browser only allows sound after a click or a key, so this is made for the first note.
 var rig: Rig? = none
+
+fn ready_rig() -> Rig? {
+  if @rig is none { @rig = open_rig() }
+  it = try @rig
+  if it.context.state is not :running { wake(it.context) }
+  it
+}
 
 fn open_rig() -> Rig? {
   if not window.supports("AudioContext") { return none }
@@ -44,14 +54,16 @@ pub Loudspeaker is Speaker {
     play(struck, length, has_knock)
   }
 
+  fn sample(self, tone: Tone) {
+    it = ready_rig() else return
+    synth.play(it.channel, tone, it.context.current_time + 0.02, 300ms)
+  }
+
   fn hush(self) { fade_out() }
 }
 
 fn play(struck: [Tone], length: Duration, has_knock: Bool) {
-  if @rig is none { @rig = open_rig() }
-  it = @rig else return
-  if it.context.state is not :running { wake(it.context) }
-
+  it = ready_rig() else return
   start = tones.start_time(it.next_pulse, it.context.current_time)
   for tone in struck { synth.play(it.channel, tone, start, length) }
   if has_knock { synth.knock(it.channel, start) }

@@ -1,5 +1,6 @@
 // The piece that's being written. Every edit goes through here, and is passed on to the player.
 import extra/undo
+import ./phrases { Phrase }
 import ./pieces { Buoy, CrowdLimit, Flag, Piece }
 import ./player
 import ./presets { Preset }
@@ -17,7 +18,10 @@ pub live chosen: Buoy = @piece.buoys[@chosen_index]
 pub live can_undo = @history.can_undo()
 pub live can_redo = @history.can_redo()
 
-pub fn choose(flag: Flag) { @chosen_flag = flag }
+pub fn choose(flag: Flag) {
+  commit()
+  @chosen_flag = flag
+}
 
 // Shows and plays a change, which lasts only if `commit` follows.
 pub fn preview(make_change: fn(edit Piece)) {
@@ -42,6 +46,11 @@ pub fn cancel() {
 pub fn preview_limit(flag: Flag, limit: CrowdLimit) {
   index = @piece.index_of(flag) else return
   preview(it => it.buoys[index].limit = limit)
+}
+
+pub fn preview_phrase(flag: Flag, phrase: Phrase) {
+  index = @piece.index_of(flag) else return
+  preview(it => it.buoys[index].phrase = phrase)
 }
 
 pub fn step_back() {

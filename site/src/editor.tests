@@ -1,0 +1,69 @@
+import test_tabs { BrowserTab, css, open_tab, role, wait }
+import ./listener { Listener, keys_heard }
+import ./speaker { Speaker }
+
+with test_tabs, Speaker = Listener {}
+
+// The first phrase has eight steps, and the grid has 25 rows with C6 at the top.
+fn point_at_cell(tab: BrowserTab, step: Int, pitch: Int) {
+  box = tab.bounding_box(css(".grid"))
+  tab.point_at(
+    css(".grid"),
+    box.width * (F64(step) + 0.5) / 8.0,
+    box.height * (F64(84 - pitch) + 0.5) / 25.0,
+  )
+}
+
+test "a note is drawn where it's dragged, is heard, and goes at a click" {
+  tab = open_tab("/")
+  point_at_cell(tab, 1, 64)
+  tab.pointer_down()
+  point_at_cell(tab, 3, 65)
+  tab.pointer_up()
+  expect tab.value("Notes") == "C4 E4 - - C5 . G4 ."
+  (grid, note) = (tab.bounding_box(css(".grid")), tab.bounding_box(css(".note", text: "E")))
+  expect ((note.x - grid.x) * 8.0 / grid.width).round() == 1.0
+  expect (note.width * 8.0 / grid.width).round() == 3.0
+  expect ((note.y - grid.y) * 25.0 / grid.height).round() == 20.0
+  expect (tab.bounding_box(css(".keyboard div", text: "E4")).y - note.y).abs() < 1.0
+
+  point_at_cell(tab, 2, 64)
+  tab.pointer_down()
+  tab.pointer_up()
+  expect tab.value("Notes") == "C4 . . . C5 . G4 ."
+  expect Speaker.sample.calls.map(call => call.args.tone.key) == [64]
+}
+
+test "a phrase that's typed is drawn and played" {
+  tab = open_tab("/")
+  tab.type("Notes", "d f#5 -")
+  expect tab.texts(css(".note")) == ["D", "F#"] and tab.is_visible("3 steps")
+  tab.click("Set sail")
+  wait(1.5s)
+  expect keys_heard() == [[], [], [62], [78], [], [62]]
+  expect Speaker.pulse.calls[3].args.struck[0].pulses == 2
+}
+
+test "a misspelling is explained, and leaves the phrase as it was" {
+  tab = open_tab("/")
+  tab.type("Notes", "d e")
+  tab.type("Notes", "d e x")
+  expect tab.texts(css(".notation .danger")) == ["“x” isn't a note from C4 to C6, a dash or a dot."]
+  expect tab.texts(css(".note")) == ["C", "G", "C", "G"]
+  tab.click("Shorter")
+  expect tab.value("Notes") == "C4 . G4 . C5 . G4" and tab.count(css(".notation .danger")) == 0
+}
+
+test "typing stays with its own buoy when another is chosen" {
+  tab = open_tab("/")
+  tab.type("Notes", "d e")
+  tab.click(role(:button, "Buoy B"))
+  expect tab.value("Notes") == "E4 G4 A4 G4 E5 ."
+  tab.click(role(:button, "Buoy A"))
+  expect tab.value("Notes") == "D4 E4" and tab.is_disabled("Shorter")
+  tab.click("Longer")
+  tab.click("Clear")
+  expect tab.value("Notes") == ". . ."
+  tab.click("Undo")
+  expect tab.value("Notes") == "D4 E4 ."
+}
