@@ -16,6 +16,7 @@
   --muted-foreground: #a3bccd;
   --primary: #ffd166;
   --primary-foreground: #1c1503;
+  --harsh: #ff7a70;
   --font-heading: "Iowan Old Style", "Palatino Linotype", Palatino, Georgia, serif;
 }
 
@@ -28,7 +29,8 @@ main { display: grid; grid-template-columns: minmax(0, 1fr) 22rem; gap: 1rem; }
 
 .panel { min-width: 0; padding: 1rem; border: 1px solid var(--border); border-radius: 14px; background: var(--card); }
 .panel h2 { font-size: 1.2rem; font-weight: 500; }
-.stage { padding: 0; overflow: hidden; }
+.stage { display: flex; flex-direction: column; padding: 0; overflow: hidden; }
+.stage > footer { flex: 1; justify-content: space-between; padding: 0.5rem 1rem; }
 
 @media (width < 1000px) {
   main { grid-template-columns: minmax(0, 1fr); }

@@ -2,6 +2,7 @@ import widgets/shortcuts
 import widgets/tooltips
 import ./chart { Chart }
 import ./editor { Editor }
+import ./harmony { HarshPairings }
 import ./player
 import ./speaker { Loudspeaker, Speaker }
 import ./studio
@@ -42,6 +43,12 @@ view Page() {
       <section class="panel stage" aria-label="The race">
         <Transport/>
         <Chart/>
+        <footer class="row">
+          <span class="muted">
+            "Click a buoy to write its phrase. Drag it up or down to limit how many boats play there."
+          </span>
+          <HarshPairings/>
+        </footer>
       </section>
       <Editor buoy={studio.chosen} key={studio.chosen.flag}/>
     </main>

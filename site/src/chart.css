@@ -22,6 +22,8 @@ svg { display: block; width: 100%; }
 
 .ring { fill: currentColor; fill-opacity: 0.08; stroke: currentColor; stroke-opacity: 0.55; stroke-width: 1.5; }
 
+.discord { fill: none; stroke: var(--harsh); stroke-width: 2.5; stroke-linejoin: round; }
+
 @media (prefers-reduced-motion: no-preference) {
   .flash { animation: flash 0.5s ease-out; }
 }

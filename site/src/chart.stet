@@ -1,14 +1,16 @@
 // The racecourse, seen from above.
 import math { pi }
 import ./flotilla { Flotilla }
+import ./harmony
 import ./marker { Marker }
 import ./pieces { Buoy }
 import ./player
 import ./seas { Point, Sea, ring_radius }
+import ./studio
 
 var sea = fitting_sea()
 
-live piece = player.race.piece
+live piece = studio.piece
 live places = List.filled_by(@piece.buoys.size, i => @sea.buoy(i, @piece.buoys.size))
 
 fn fitting_sea() -> Sea {
@@ -29,6 +31,7 @@ pub view Chart() {
       <Route/>
       <Island/>
       for i, buoy in @piece.buoys { <Ring buoy={buoy} at={@places[i]}/> }
+      <Discords/>
       <Flotilla sea={@sea} key={@sea}/>
     </svg>
     for i, buoy in @piece.buoys { <Marker buoy={buoy} at={@places[i]} sea={@sea}/> }
@@ -87,4 +90,16 @@ view Ring(buoy: Buoy, at: Point) {
     r={ring_radius(buoy.limit)}
     style.color={buoy.flag.color}
   />
+}
+
+// A harsh pairing is a jagged line between its buoys, or a broken circle round a lone one.
+view Discords() {
+  for it in harmony.harsh key (it.first, it.second) {
+    (from, to) = (@places[it.first], @places[it.second])
+    if it.first == it.second {
+      <circle class="discord" cx={from.x} cy={from.y} r="30" stroke-dasharray="5 5"/>
+    } else {
+      <path class="discord" d={@sea.zigzag(from, to)}/>
+    }
+  }
 }

@@ -1,5 +1,6 @@
 // The panel for the buoy that's chosen.
 import icons { Icon }
+import ./harmony { Neighbors }
 import ./notation
 import ./phrases { Length, Phrase, max_steps, min_steps }
 import ./pieces { Buoy }
@@ -17,6 +18,7 @@ pub view Editor(buoy: Buoy) {
     </header>
     <Roll buoy={buoy}/>
     <NotesField buoy={buoy}/>
+    <Neighbors/>
   </section>
 }
 

@@ -16,6 +16,7 @@
 .note, .playhead { position: absolute; pointer-events: none; }
 .note { display: flex; align-items: center; height: 4%; padding-left: 3px; border-right: 1px solid var(--card); border-radius: 4px; background: currentColor; }
 .note span { color: var(--background); font-size: 10px; font-weight: 700; }
+.culprit { background: var(--harsh); outline: 1px dashed #fff; }
 .playhead { height: 100%; border-top: 3px solid; background: color-mix(in srgb, currentColor 10%, transparent); }
 
 /* A finger needs taller rows, and has to be able to scroll past them. */

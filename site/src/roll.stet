@@ -1,5 +1,6 @@
 // The grid in which a phrase is drawn, with a row for each pitch and a column for each pulse.
 import ./fleet { Crew }
+import ./harmony
 import ./phrases { Note, Phrase }
 import ./pieces { Buoy }
 import ./pitches { highest, lowest }
@@ -76,6 +77,7 @@ view Keyboard() {
 view NoteBar(note: Note, steps: Size) {
   <div
     class="note"
+    class.culprit={harmony.is_culprit(note.pitch)}
     style.left="{100.0 * F64(note.start) / F64(steps)}%"
     style.width="{100.0 * F64(note.length) / F64(steps)}%"
     style.top="{100.0 * F64(highest - note.pitch) / F64(rows)}%"

@@ -80,6 +80,21 @@ fn Sea.mooring(self, index: Size) -> Point {
   Point { x: @island().x - across * angle.cos(), y: @island().y + 6.0 - down * angle.sin() }
 }
 
+// An SVG path between two buoys. It bows toward the island, to miss any buoy that's between them.
+pub fn Sea.zigzag(self, from: Point, to: Point) -> Text {
+  bow = from.toward(to, 0.5).toward(@island(), min(from.distance_to(to) / 500.0, 0.9))
+  teeth = (from.distance_to(to) / 9.0).to_int_clamped(2, 100)
+  var path = "M{from.text()}"
+  for tooth in 1..teeth {
+    share = F64(tooth) / F64(teeth)
+    on_curve = from.toward(bow, share).toward(bow.toward(to, share), share)
+    side = if tooth % 2 == 0 { 4.0 } else { -4.0 }
+    path.add("L{on_curve.moved(from.angle_to(to) + pi / 2.0, side).text()}")
+  }
+
+  "{path}L{to.text()}"
+}
+
 test "the widest rings fit on the chart, and never overlap" {
   sea = each(Sea.wide, Sea.tall)
   count = each(2..11)

@@ -1,0 +1,68 @@
+// What the page says about phrases that could be heard together.
+import icons { Icon }
+import ./clashes
+import ./pairings { Pairing }
+import ./pitches { Pitch }
+import ./studio
+
+live all_pairings = pairings.find(studio.piece)
+pub live harsh = @all_pairings.filter(it => it.friction.verdict() is :harsh)
+
+// Whether this pitch, in the chosen phrase, is to blame for a harsh pairing.
+pub fn is_culprit(pitch: Pitch) -> Bool {
+  @harsh.any(it => {
+    partner = studio.piece.buoys[it.partner_of(studio.chosen_index)]
+    it.has(studio.chosen_index)
+      and partner.phrase.notes().any(note => clashes.is_clash(pitch, note.pitch))
+  })
+}
+
+// Every harsh pairing on the course. Pressing one chooses each of its buoys in turn.
+pub view HarshPairings() {
+  <div class="harsh-pairings row">
+    if @harsh.is_empty() {
+      <span class="status success">"No harsh pairings"</span>
+    } else {
+      <span class="harsh">"Harsh together:"</span>
+    }
+    for it in @harsh key (it.first, it.second) {
+      (first, second) = (studio.piece.buoys[it.first].flag, studio.piece.buoys[it.second].flag)
+      <button
+        class="small harsh"
+        on.click={studio.choose(if studio.chosen.flag == first { second } else { first })}
+      >
+        <Icon name={icons.zap}/>
+        "{first.letter} and {if first == second { "itself" } else { second.letter }}"
+      </button>
+    }
+  </div>
+}
+
+// The phrases that could sound along with the chosen one.
+pub view Neighbors() {
+  <div>
+    <h3>"Could be heard with"</h3>
+    <ul class="neighbors">
+      for it in @all_pairings.filter(it => it.has(studio.chosen_index)) key (it.first, it.second) {
+        <Neighbor pairing={it}/>
+      }
+    </ul>
+  </div>
+}
+
+view Neighbor(pairing: Pairing) {
+  partner = studio.piece.buoys.get(pairing.partner_of(studio.chosen_index)) else return
+  verdict = pairing.friction.verdict()
+
+  <li>
+    <b style.color={partner.flag.color}>
+      if pairing.first == pairing.second { "Itself" } else { {partner.flag.letter} }
+    </b>
+    <span class={verdict.name}>" {verdict.name} "</span>
+    if verdict is not :sweet {
+      culprits = clashes.culprits(studio.chosen.phrase, partner.phrase)
+      named = if culprits.size > 2 { "Several notes" } else { culprits.join(" and ") }
+      <small class="muted">"{named}, up to {pairing.friction.percent()}% of the time"</small>
+    }
+  </li>
+}

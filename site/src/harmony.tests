@@ -1,0 +1,36 @@
+import test_tabs { css, open_tab, role }
+import ./seas { Sea }
+
+with test_tabs
+
+// G sounds a B on 3 of its 7 pulses, and H sounds a C on 5 of its 8. That's 15 pulses in 56.
+test "a harsh pairing is marked on the chart, explained, and traced to its notes" {
+  tab = open_tab("/")
+  expect tab.texts(css(".harsh-pairings button")) == ["G and H"] and tab.count(css(".discord")) == 1
+  line = tab.attribute(css(".discord"), "d") else panic("the mark isn't a line")
+  expect line.starts_with("M{Sea.wide.buoy(6, 8).text()}")
+    and line.ends_with(Sea.wide.buoy(7, 8).text())
+  expect tab.count(css(".culprit")) == 0
+  tab.click("G and H")
+  expect tab.texts(css(".neighbors li"))
+    == ["E sweet", "F sweet", "Itself sweet", "H harsh B against C, up to 26% of the time"]
+  expect tab.texts(css(".culprit")) == ["B", "B"]
+  tab.click("G and H")
+  expect tab.texts(css(".culprit")) == ["C", "C"]
+}
+
+test "the mark goes when the clash is made rare" {
+  tab = open_tab("/")
+  tab.click(role(:button, "Buoy G"))
+  tab.type("Notes", "B4 D5 D5 G5 D5 G4 A4")
+  expect tab.texts(css(".neighbors li")).last() == "H tangy B against C, up to 8% of the time"
+  expect tab.is_visible("No harsh pairings") and tab.count(css(".discord")) == 0
+}
+
+test "a phrase is harsh against itself until it's made a solo" {
+  tab = open_tab("/")
+  tab.type("Notes", "G4 Ab4 . .")
+  expect tab.is_visible("A and itself") and tab.count(css("circle.discord")) == 1
+  tab.press_in("Crowd limit at A", "home")
+  expect not tab.is_visible("A and itself") and tab.count(css("circle.discord")) == 0
+}
