@@ -1,6 +1,8 @@
 import widgets/shortcuts
+import widgets/toasts
 import widgets/tooltips
 import ./chart { Chart }
+import ./conditions { Conditions }
 import ./editor { Editor }
 import ./harmony { HarshPairings }
 import ./player
@@ -51,7 +53,9 @@ view Page() {
         </footer>
       </section>
       <Editor buoy={studio.chosen} key={studio.chosen.flag}/>
+      <Conditions/>
     </main>
+    <toasts.ToastList/>
     <tooltips.Tooltips/>
   </div>
 }

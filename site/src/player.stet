@@ -1,4 +1,5 @@
 // The race that's being played, and the clock that moves it.
+import widgets/toasts
 import ./logbooks { Logbook }
 import ./pieces { Piece }
 import ./pitches { Pitch }
@@ -25,6 +26,10 @@ pub fn toggle() {
 
 pub fn rewind() {
   Speaker.hush()
+  line_up()
+}
+
+fn line_up() {
   @race = Race(studio.piece)
   @logbook = Logbook(@race)
 }
@@ -32,7 +37,10 @@ pub fn rewind() {
 // Takes up an edit to the piece. If the fleet couldn't keep the rules from where it is, it starts
 // over.
 pub fn follow(piece: Piece) {
-  if @race.amend(piece) { @logbook.forecast(@race) } else { rewind() }
+  if @race.pulse == 0 or @race.is_over() { return line_up() }
+  if @race.amend(piece) { return @logbook.forecast(@race) }
+  rewind()
+  toasts.show("The fleet couldn't take that change where it was, so it went back to the start.")
 }
 
 // A race only goes forward, so an earlier pulse is reached by sailing a new one to it.

@@ -43,6 +43,13 @@ pub fn cancel() {
   if @draft.take() is not none { player.follow(@piece) }
 }
 
+// Makes a change as a step of its own.
+pub fn change(make_change: fn(edit Piece)) {
+  commit()
+  preview(make_change)
+  commit()
+}
+
 pub fn preview_limit(flag: Flag, limit: CrowdLimit) {
   index = @piece.index_of(flag) else return
   preview(it => it.buoys[index].limit = limit)
