@@ -3,6 +3,7 @@ import widgets/toasts
 import widgets/tooltips
 import ./chart { Chart }
 import ./conditions { Conditions }
+import ./course { Course }
 import ./editor { Editor }
 import ./harmony { HarshPairings }
 import ./player
@@ -53,6 +54,7 @@ view Page() {
         </footer>
       </section>
       <Editor buoy={studio.chosen} key={studio.chosen.flag}/>
+      <Course/>
       <Conditions/>
     </main>
     <toasts.ToastList/>

@@ -1,0 +1,45 @@
+import test_tabs { BrowserTab, css, open_tab, wait }
+import ./listener { Listener, keys_heard }
+import ./speaker
+
+with test_tabs, speaker.Speaker = Listener {}
+
+// The buoys in their order, on which the chart and the cards have to agree.
+fn order(tab: BrowserTab) -> Text {
+  expect tab.texts(css(".course b")) == tab.texts(css(".buoy"))
+  tab.texts(css(".buoy")).join("")
+}
+
+test "a new buoy follows the chosen one, and is ready to write" {
+  tab = open_tab("/")
+  tab.click("Edit phrase C")
+  tab.click("Add a buoy")
+  expect order(tab) == "ABCIDEFGH" and tab.value("Notes") == ". . . . . . . ."
+  tab.click("Add a buoy")
+  expect order(tab) == "ABCIJDEFGH" and tab.is_disabled("Add a buoy")
+  tab.click("Undo")
+  expect order(tab) == "ABCIDEFGH"
+}
+
+test "buoys can be taken from under a racing fleet, down to the last two" {
+  tab = open_tab("/")
+  tab.type("Place in the piece", "420")
+  tab.click("Sail on")
+  tab.click("Edit phrase H")
+  for letter in "HGFEDC".chars { tab.click("Remove {letter}") }
+  expect order(tab) == "AB" and tab.is_disabled("Remove B")
+  expect tab.is_visible("The leader is never more than 1 buoy ahead of the last boat.")
+  wait(1s)
+  expect tab.count(css(".chart .playing")) == 1
+}
+
+test "a phrase that's moved to the front is played first" {
+  tab = open_tab("/")
+  tab.press_in(css(".course li:nth-child(2) > button:not(.phrase)"), "space")
+  tab.press("left")
+  tab.press("space")
+  expect order(tab) == "BACDEFGH"
+  tab.click("Set sail")
+  wait(1s)
+  expect keys_heard() == [[], [], [64], [67]]
+}
