@@ -7,6 +7,7 @@ import ./course { Course }
 import ./editor { Editor }
 import ./harmony { HarshPairings }
 import ./player
+import ./roster { Roster }
 import ./speaker { Loudspeaker, Speaker }
 import ./studio
 import ./toolbar { Toolbar }
@@ -54,7 +55,10 @@ view Page() {
         </footer>
       </section>
       <Editor buoy={studio.chosen} key={studio.chosen.flag}/>
-      <Course/>
+      <div class="stack">
+        <Course/>
+        <Roster/>
+      </div>
       <Conditions/>
     </main>
     <toasts.ToastList/>

@@ -1,8 +1,8 @@
 import test_tabs { BrowserTab, css, open_tab, wait }
 import ./listener { Listener, keys_heard }
-import ./speaker
+import ./speaker { Speaker }
 
-with test_tabs, speaker.Speaker = Listener {}
+with test_tabs, Speaker = Listener {}
 
 // The buoys in their order, on which the chart and the cards have to agree.
 fn order(tab: BrowserTab) -> Text {
