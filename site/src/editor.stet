@@ -59,8 +59,13 @@ view LengthStepper(buoy: Buoy) {
 data Typing { text: Text, phrase: Phrase, advice: Text? }
 
 view NotesField(buoy: Buoy) {
-  var last_typing: Typing? = none
-  live typing = if @last_typing?.phrase == buoy.phrase { @last_typing } else { none }
+  var typing: Typing? = none
+
+  task follow_phrase {
+    restart on buoy.phrase
+
+    if @typing?.phrase != buoy.phrase { @typing = none }
+  }
 
   fn take_in(text: Str) {
     var advice: Text? = none
@@ -69,7 +74,7 @@ view NotesField(buoy: Buoy) {
       advice = mistake.advice()
     }
 
-    @last_typing = Typing { text, phrase: studio.chosen.phrase, advice }
+    @typing = Typing { text, phrase: studio.chosen.phrase, advice }
   }
 
   <div class="notation">

@@ -1,4 +1,5 @@
 // A piece is a racecourse of buoys, and the conditions in which the fleet sails it.
+import json { Json }
 import ./phrases { Phrase }
 
 pub const fleet_size = 12
@@ -52,6 +53,8 @@ pub data Piece {
   tempo: Tempo = 120,
   wind: Wind = 0,
 } where min_buoys <= buoys.size <= max_buoys and lead < buoys.size and have_own_flags(buoys)
+
+pub Piece is Json
 
 fn have_own_flags(buoys: [Buoy]) -> Bool {
   buoys.all(buoy => buoys.count(other => other.flag == buoy.flag) == 1)

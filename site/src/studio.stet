@@ -1,11 +1,13 @@
 // The piece that's being written. Every edit goes through here, and is passed on to the player.
+import storage
 import extra/undo
 import ./phrases { Phrase }
 import ./pieces { Buoy, CrowdLimit, Flag, Piece }
 import ./player
 import ./presets { Preset }
 
-var kept = Preset.harbor.piece()
+live saved = storage.slot("piece", Preset.harbor.piece(), on.outside_change: follow_other_tab())
+live kept: Piece = @saved.value
 
 // During a drag, the piece as it would be if that ended now. A whole drag is one step to undo.
 var draft: Piece? = none
@@ -36,7 +38,7 @@ pub fn commit() {
   next = @draft.take() else return
   if next == @kept { return }
   @history.record(@kept)
-  @kept = next
+  @saved.set(next)
 }
 
 pub fn cancel() {
@@ -48,6 +50,12 @@ pub fn change(make_change: fn(edit Piece)) {
   commit()
   preview(make_change)
   commit()
+}
+
+pub fn open(other: Piece) {
+  player.rewind()
+  change(it => it = other)
+  choose(other.buoys[0].flag)
 }
 
 pub fn preview_limit(flag: Flag, limit: CrowdLimit) {
@@ -62,10 +70,24 @@ pub fn preview_phrase(flag: Flag, phrase: Phrase) {
 
 pub fn step_back() {
   commit()
-  if @history.undo(edit @kept) { player.follow(@piece) }
+  var earlier = copy @kept
+  if @history.undo(edit earlier) { restore(earlier) }
 }
 
 pub fn step_forward() {
   commit()
-  if @history.redo(edit @kept) { player.follow(@piece) }
+  var later = copy @kept
+  if @history.redo(edit later) { restore(later) }
+}
+
+fn restore(version: Piece) {
+  @saved.set(version)
+  player.follow(@piece)
+}
+
+// The history goes, or Undo would erase the other tab's work.
+fn follow_other_tab() {
+  @draft = none
+  @history.clear()
+  player.follow(@piece)
 }

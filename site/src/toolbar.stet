@@ -1,5 +1,8 @@
 // The buttons that act on the piece as a whole.
 import icons { Icon }
+import widgets/menus
+import widgets/toasts
+import ./presets { Preset }
 import ./studio
 
 pub view Toolbar() {
@@ -22,5 +25,25 @@ pub view Toolbar() {
     >
       <Icon name={icons.redo_2}/>
     </button>
+    <PresetMenu/>
   </div>
+}
+
+view PresetMenu() {
+  <menus.Menu>
+    view label() { <Icon name={icons.map}/> "Pieces" }
+    for preset in Preset.all {
+      <menus.MenuItem on.click={open_preset(preset)}>
+        <span><b>{preset.title}</b><br/><small class="muted">{preset.mood}</small></span>
+      </menus.MenuItem>
+    }
+  </menus.Menu>
+}
+
+fn open_preset(preset: Preset) {
+  if preset.piece() != studio.piece {
+    toasts.show("Opened {preset.title}. Undo brings back the piece that you had.")
+  }
+
+  studio.open(preset.piece())
 }
