@@ -8,6 +8,7 @@ import ./editor { Editor }
 import ./harmony { HarshPairings }
 import ./player
 import ./roster { Roster }
+import ./sharing { Offer }
 import ./speaker { Loudspeaker, Speaker }
 import ./studio
 import ./toolbar { Toolbar }
@@ -61,6 +62,7 @@ view Page() {
       </div>
       <Conditions/>
     </main>
+    <Offer/>
     <toasts.ToastList/>
     <tooltips.Tooltips/>
   </div>

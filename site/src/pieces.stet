@@ -52,12 +52,14 @@ pub data Piece {
   patience: Patience = 3,
   tempo: Tempo = 120,
   wind: Wind = 0,
-} where min_buoys <= buoys.size <= max_buoys and lead < buoys.size and have_own_flags(buoys)
+} where lead < buoys.size and is_course(buoys)
 
 pub Piece is Json
 
-fn have_own_flags(buoys: [Buoy]) -> Bool {
-  buoys.all(buoy => buoys.count(other => other.flag == buoy.flag) == 1)
+// Whether there are the right number of buoys, and each has a flag of its own.
+pub fn is_course(buoys: [Buoy]) -> Bool {
+  min_buoys <= buoys.size <= max_buoys
+    and buoys.all(buoy => buoys.count(other => other.flag == buoy.flag) == 1)
 }
 
 // A mark is a place in the race. Marks count the buoys from 0 and keep rising from lap to lap, and

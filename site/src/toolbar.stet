@@ -3,6 +3,7 @@ import icons { Icon }
 import widgets/menus
 import widgets/toasts
 import ./presets { Preset }
+import ./sharing { ShareButton }
 import ./studio
 
 pub view Toolbar() {
@@ -26,6 +27,7 @@ pub view Toolbar() {
       <Icon name={icons.redo_2}/>
     </button>
     <PresetMenu/>
+    <ShareButton/>
   </div>
 }
 

@@ -1,0 +1,66 @@
+// A piece as text that fits in a link, such as "a.3.A_H-~b.7.EHJ~1.116.5.1.1".
+//
+// Each buoy gives its flag, its limit and its steps, with a capital letter for each pitch. The
+// conditions come last and end in a single digit, so a link that's cut short can't be read.
+import ./phrases { Length, Phrase, Step }
+import ./pieces { Buoy, CrowdLimit, Flag, Laps, Lead, Patience, Piece, Tempo, Wind }
+import ./pitches { Pitch, lowest }
+
+const pitch_codes = "ABCDEFGHIJKLMNOPQRSTUVWXY"
+
+pub fn write(piece: Piece) -> Text {
+  conditions = "{piece.wind}.{piece.tempo}.{piece.patience}.{piece.laps}.{piece.lead}"
+  "{piece.buoys.map(write_buoy).join("~")}~{conditions}"
+}
+
+fn write_buoy(buoy: Buoy) -> Text {
+  "{buoy.flag.name}.{buoy.limit}.{buoy.phrase.steps.map(write_step).join("")}"
+}
+
+fn write_step(step: Step) -> Text {
+  match step {
+    :rest => "_"
+    :hold => "-"
+    :strike(pitch) => pitch_codes[pitch - lowest..pitch - lowest + 1]
+  }
+}
+
+pub fn parse(text: Str) -> Piece? {
+  (course, some(conditions)) = text.cut_last('~') else return none
+  var buoys = List<Buoy>()
+  for part in course.split('~') { buoys.push(try parse_buoy(part)) }
+
+  var numbers = List<Int>()
+  for part in conditions.split('.') { numbers.push(try part.to_int()) }
+  [wind, tempo, patience, laps, lead] = numbers else return none
+  if not pieces.is_course(buoys) or lead >= buoys.size { return none }
+  Piece {
+    buoys,
+    lead: try Lead.of(lead),
+    laps: try Laps.of(laps),
+    patience: try Patience.of(patience),
+    tempo: try Tempo.of(tempo),
+    wind: try Wind.of(wind),
+  }
+}
+
+fn parse_buoy(text: Str) -> Buoy? {
+  parts = text.split('.').list()
+  [flag, limit, codes] = parts else return none
+  var steps = List<Step>()
+  for code in codes.bytes { steps.push(try parse_step(code)) }
+  if Length.of(steps.size) is none { return none }
+  Buoy {
+    flag: try Flag.from_name(flag),
+    phrase: Phrase { steps },
+    limit: try CrowdLimit.of(try limit.to_int()),
+  }
+}
+
+fn parse_step(code: u8) -> Step? {
+  match code {
+    '_' => Step.rest
+    '-' => Step.hold
+    else => Step.strike(lowest + (try pitch_codes.find(code)))
+  }
+}

@@ -1,0 +1,34 @@
+import test_tabs { css, open_tab }
+import ./readings { limits }
+
+with test_tabs
+
+test "a friend who opens the link gets the same piece, and the same race" {
+  mine = open_tab("/")
+  mine.type("Notes", "d e - .")
+  mine.click("Change the wind")
+  mine.click("Copy link")
+  link = mine.copied() else panic("nothing was copied")
+  theirs = open_tab("/#{link.cut('#').1 else ""}", browser: "friend")
+  expect theirs.value("Notes") == "D4 E4 - ." and theirs.address() == "/"
+  band = css(".band:nth-child(7)")
+  expect theirs.attribute(band, "d") == mine.attribute(band, "d")
+}
+
+test "a link asks before it replaces a person's own piece" {
+  tab = open_tab("/")
+  tab.press_in("Crowd limit at A", "up")
+  tab.visit("/#a.3.A_H-~b.7.EHJ~1.116.5.1.1")
+  tab.click("Keep mine")
+  expect limits(tab) == "4 7 12 1 2 5 12 4"
+  tab.visit("/#a.3.A_H-~b.7.EHJ~1.116.5.1.1")
+  tab.click("Open it")
+  expect limits(tab) == "3 7"
+  tab.click("Undo")
+  expect limits(tab) == "4 7 12 1 2 5 12 4"
+}
+
+test "a broken link says so, and changes nothing" {
+  tab = open_tab("/#a.3.A_H-~b.7")
+  expect tab.has_text(css(".toast"), "cut short") and limits(tab) == "3 7 12 1 2 5 12 4"
+}
