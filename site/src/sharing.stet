@@ -1,16 +1,22 @@
-// Sending a piece as a link, and opening one that was sent.
+// Sending a piece as a link or a file, and opening a link that was sent.
 import browser
 import icons { Icon }
 import router
 import widgets/dialog
 import widgets/toasts
 import ./links
+import ./midi
 import ./pieces { Piece }
 import ./presets { Preset }
 import ./studio
 
-pub view ShareButton() {
+pub view ShareButtons() {
   <button on.click={await copy_link()}><Icon name={icons.link}/>"Copy link"</button>
+  <button on.click={save_midi()}><Icon name={icons.download}/>"Save MIDI"</button>
+}
+
+fn save_midi() {
+  Files.download(File([midi.write(studio.piece)], "regatta.mid", type: "audio/midi"))
 }
 
 fn copy_link() {

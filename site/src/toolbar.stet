@@ -3,7 +3,7 @@ import icons { Icon }
 import widgets/menus
 import widgets/toasts
 import ./presets { Preset }
-import ./sharing { ShareButton }
+import ./sharing { ShareButtons }
 import ./studio
 
 pub view Toolbar() {
@@ -27,7 +27,7 @@ pub view Toolbar() {
       <Icon name={icons.redo_2}/>
     </button>
     <PresetMenu/>
-    <ShareButton/>
+    <ShareButtons/>
   </div>
 }
 

@@ -1,0 +1,36 @@
+import codec
+import test_tabs { open_tab }
+
+fn hex(spaced: Str) -> List<u8> {
+  codec.from_hex(spaced.replace(" ", "")) else panic("that isn't hex")
+}
+
+test "delays are written as in the standard's own examples" {
+  (ticks, expected) =
+    each((0, "00"), (0x7f, "7f"), (0x80, "81 00"), (0x3fff, "ff 7f"), (0x4000, "81 80 00"))
+  var events = List<u8>()
+  put_delay(edit events, ticks)
+  expect events == hex(expected)
+}
+
+expect Crew.all.map(crew => Int(Track(crew).channel)) == [0, 1, 2, 3, 4, 5, 6, 7, 8, 10, 11, 12]
+
+test "the file that's saved has the piece's tempo and notes" with test_tabs {
+  tab = open_tab("/")
+  tab.type("Notes", "d - . e")
+  tab.type("Tempo", "120")
+  tab.click("Save MIDI")
+  file = tab.downloads()[0].body
+  expect file.starts_with(concat([
+    "MThd",
+    hex("00000006 0001 000d 0060"),
+    "MTrk",
+    hex("0000000b 00ff5103 07a120 00ff2f00"),
+  ]))
+
+  // Tern comes in after two pulses, with D for two pulses, a rest, and E for one.
+  expect file.contains(concat(["Tern", hex("00c00c 60903e50 60803e00 30904050 30804000")]))
+
+  // Petrel comes in after seven pulses, an octave down.
+  expect file.contains(concat(["Petrel", hex("00c12e 8250913250")]))
+}
