@@ -3,13 +3,13 @@
 @palette { color: #ffd166; gray: cool }
 
 /* It's always dusk here. Each view's own rules are in the style sheet beside it. */
-:root {
+:root:has(.dark) {
   --background: #071827;
   --card: #0c2236;
   --popover: #102b43;
   --muted: #15334d;
   --secondary: #1b3d5a;
-  --input: #5b7f9b;
+  --input: #6a8fab;
   --accent: #1b3d5a;
   --border: #1f405c;
   --foreground: #eef4f7;
@@ -25,12 +25,15 @@
 .masthead { display: flex; flex-wrap: wrap; align-items: center; justify-content: space-between; gap: 0.75rem; margin-bottom: 1rem; }
 .masthead h1 { font-size: 1.9rem; font-style: italic; font-weight: 500; }
 
-main { display: grid; grid-template-columns: minmax(0, 1fr) 22rem; gap: 1rem; }
+main { display: grid; grid-template-columns: minmax(0, 1fr) clamp(22rem, 27vw, 27rem); gap: 1rem; }
 
 .panel { min-width: 0; padding: 1rem; border: 1px solid var(--border); border-radius: 14px; background: var(--card); }
-.panel h2 { font-size: 1.2rem; font-weight: 500; }
+.panel h3 { font-family: var(--font-heading); }
+.panel h2 { font-family: var(--font-heading); font-size: 1.3rem; font-weight: 500; }
 .stage { display: flex; flex-direction: column; padding: 0; overflow: hidden; }
 .stage > footer { flex: 1; justify-content: space-between; padding: 0.5rem 1rem; }
+
+[role="menuitem"] { padding-block: 0.4rem; }
 
 @media (width < 1000px) {
   main { grid-template-columns: minmax(0, 1fr); }
@@ -38,4 +41,6 @@ main { display: grid; grid-template-columns: minmax(0, 1fr) 22rem; gap: 1rem; }
 
 @media (width < 600px) {
   .page { padding-inline: 0.6rem; }
+  .masthead .row { --gap: 0.35rem; }
+  .masthead button:not(.icon) svg { display: none; }
 }

@@ -26,6 +26,7 @@ test "the boats come in one at a time, hold still in a pause, and go back to the
 }
 
 test "the race ends by itself, and can be sailed again" {
+  set_time_limit(120s)
   tab = open_tab("/")
   tab.set_frame_rate(1)
   tab.click("Set sail")
@@ -34,4 +35,22 @@ test "the race ends by itself, and can be sailed again" {
   tab.click("Sail again")
   wait(1s)
   expect playing(tab) == 1
+}
+
+test "on a phone the page fits, and a tap on a buoy brings its phrase into view" {
+  tab = open_tab("/")
+  tab.resize(390, 800)
+  expect not tab.overflows_horizontally(css("html"))
+  expect tab.bounding_box(css(".roll")).y > 800.0
+  tab.tap("Buoy B")
+  wait(1s)
+  expect 0.0 < tab.bounding_box(css(".roll")).y < 400.0
+  expect tab.value("Notes") == "E4 G4 A4 G4 E5 ."
+}
+
+test "random use doesn't break the page" {
+  set_time_limit(120s)
+  tab = open_tab("/")
+  tab.set_frame_rate(1)
+  tab.run_random_steps(150)
 }

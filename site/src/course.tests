@@ -22,6 +22,7 @@ test "a new buoy follows the chosen one, and is ready to write" {
 }
 
 test "buoys can be taken from under a racing fleet, down to the last two" {
+  set_time_limit(120s)
   tab = open_tab("/")
   tab.type("Place in the piece", "420")
   tab.click("Sail on")

@@ -8,7 +8,7 @@ import ./roll { Roll }
 import ./studio
 
 pub view Editor(buoy: Buoy) {
-  <section class="panel editor stack" aria-label="The chosen buoy">
+  <section id="editor" class="panel editor stack" aria-label="The chosen buoy">
     <header class="row">
       <h2>"Phrase " <span style.color={buoy.flag.color}>{buoy.flag.letter}</span></h2>
       <LengthStepper buoy={buoy}/>

@@ -32,6 +32,13 @@ pub view Marker(buoy: Buoy, at: Point, sea: Sea) {
     if @grip.take() is not none { studio.cancel() }
   }
 
+  fn open_phrase() {
+    studio.choose(buoy.flag)
+
+    // On a phone the editor is below the chart, where a tap would seem to do nothing.
+    if sea is :tall { Window.scroll_into_view("editor") }
+  }
+
   left = 100.0 * at.x / sea.width
 
   <div
@@ -49,7 +56,7 @@ pub view Marker(buoy: Buoy, at: Point, sea: Sea) {
       aria-pressed={studio.chosen.flag == buoy.flag}
       style.left="{left}%"
       style.top="{100.0 * at.y / sea.height}%"
-      on.click={studio.choose(buoy.flag)}
+      on.click={open_phrase()}
     >
       <span>{buoy.flag.letter}</span>
     </button>

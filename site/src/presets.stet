@@ -3,7 +3,7 @@ import ./notation
 import ./pieces { Buoy, CrowdLimit, Flag, Piece }
 
 pub table Preset | title: Str       | mood: Str {
-  harbor         | "Morning Harbor" | "Bright, with two pileups and a solo between"
+  harbor         | "Morning Harbor" | "Bright, with two pileups and a lull between"
   fog            | "Fog Bank"       | "Long, slow notes that swell and fade"
   squall         | "Squall"         | "Fast, crowded and rough"
   blank          | "Open Water"     | "Three empty buoys for your own phrases"

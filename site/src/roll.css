@@ -1,7 +1,7 @@
-.roll { position: relative; height: 325px; overflow: hidden; border-radius: 8px; background: #14324b; user-select: none; }
+.roll { position: relative; height: clamp(325px, 29vw, 475px); overflow: hidden; border-radius: 8px; background: #14324b; user-select: none; }
 
 .keyboard { height: 100%; }
-.keyboard div { height: 4%; padding-left: 5px; border-bottom: 1px solid #0e273d; color: var(--muted-foreground); font-size: 10px; line-height: 1.3; }
+.keyboard div { display: flex; align-items: center; height: 4%; padding-left: 5px; border-bottom: 1px solid #0e273d; color: var(--muted-foreground); font-size: 10px; }
 .keyboard .black { background: #0e273d; }
 
 /* The background repeats on each beat, with a fainter line for the pulse between. */

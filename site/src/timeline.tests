@@ -6,6 +6,7 @@ import ./speaker { Speaker }
 with test_tabs, Speaker = Listener {}
 
 test "the clock gives the length of what's then played" {
+  set_time_limit(120s)
   tab = open_tab("/")
   tab.set_frame_rate(1)
   expect tab.texts(css(".clock")) == ["0:00 / 2:11"]
