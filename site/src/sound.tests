@@ -31,3 +31,11 @@ test "the knock can be turned off" {
   wait(300ms)
   expect Speaker.pulse.calls.map(call => call.args.has_knock) == [true, false]
 }
+
+test "P starts the music, which goes on in a hidden tab" {
+  tab = open_tab("/")
+  tab.press("p")
+  tab.hide()
+  wait(2.7s)
+  expect Speaker.pulse.calls.size == 11
+}

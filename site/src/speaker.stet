@@ -64,6 +64,9 @@ pub Loudspeaker is Speaker {
 
 fn play(struck: [Tone], length: Duration, has_knock: Bool) {
   it = ready_rig() else return
+
+  // While the audio clock is stopped, pulses would pile up and then all sound at once.
+  if it.context.state is not :running { return }
   start = tones.start_time(it.next_pulse, it.context.current_time)
   for tone in struck { synth.play(it.channel, tone, start, length) }
   if has_knock { synth.knock(it.channel, start) }

@@ -41,6 +41,14 @@ pub fn commit() {
   @saved.set(next)
 }
 
+// Notes that are still being typed are a draft, and mustn't be lost with the tab.
+task commit_on_leaving {
+  loop {
+    await Window.wait_for(["pagehide"])
+    commit()
+  }
+}
+
 pub fn cancel() {
   if @draft.take() is not none { player.follow(@piece) }
 }

@@ -12,6 +12,13 @@ test "the piece is still there after a reload" {
   expect thickest(tab, 3) == 1.0
 }
 
+test "notes that were still being typed are kept too" {
+  tab = open_tab("/")
+  tab.type("Notes", "d e -")
+  tab.reload()
+  expect tab.value("Notes") == "D4 E4 -"
+}
+
 test "a second tab takes up an edit, and can't undo over it" {
   (first, second) = (open_tab("/"), open_tab("/"))
   second.press_in("Crowd limit at A", "up")
