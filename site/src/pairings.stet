@@ -31,6 +31,9 @@ pub proof fn no_meeting_is_missed(race: Race, one: Size, other: Size) {
   spec a = race.piece.index_at(race.boats[one].mark)
   spec b = race.piece.index_at(race.boats[other].mark)
   claim a == b or can_meet(race.piece, a, b)
+
+  // Boats at one buoy are on the same lap, so a mark's crowd is all of its buoy's crowd.
+  claim if a == b { race.boats[one].mark == race.boats[other].mark }
 }
 
 pub fn find(piece: Piece) -> List<Pairing> {

@@ -126,6 +126,11 @@ fn Race.after_repetition(self, i: Size) -> Boat {
 
 // Whether leaving this mark would put a boat too far ahead of the last one.
 pub fn Race.is_held(self, mark: Size) -> Bool {
+  // If the last boat could be held too, the whole fleet would be stuck for good.
+  claim if result {
+    any boat in @boats { boat.mark < mark }
+  }
+
   @boats.any(other => mark - other.mark >= @piece.lead)
 }
 
