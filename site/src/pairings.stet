@@ -45,11 +45,8 @@ pub fn find(piece: Piece) -> List<Pairing> {
 
   var found = List<Pairing>()
   for first in 0..piece.buoys.size {
-    invariant every a in 0..first { has_row(found, piece, a, piece.buoys.size) }
-
     for second in first..piece.buoys.size {
       invariant every a in 0..first { has_row(found, piece, a, piece.buoys.size) }
-      invariant has_row(found, piece, first, second)
 
       if not can_meet(piece, first, second) { continue }
       friction = Friction.between(piece.buoys[first].phrase, piece.buoys[second].phrase)

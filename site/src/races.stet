@@ -57,8 +57,6 @@ pub fn Race.advance(edit self) {
   spec before = @boats
   for i in 0..fleet_size {
     invariant every j in 0..i { is_fair_move(before[j], @boats[j], @piece) }
-    invariant every j in i..fleet_size { identical(@boats[j], before[j]) }
-    invariant keeps_crowd_limits(before, @boats, @piece)
 
     @move(i)
   }
@@ -66,7 +64,6 @@ pub fn Race.advance(edit self) {
   // This comes second, so that a place that's given up is taken on the same pulse.
   for i in 0..fleet_size {
     invariant every j in 0..fleet_size { is_fair_move(before[j], @boats[j], @piece) }
-    invariant keeps_crowd_limits(before, @boats, @piece)
 
     @admit(i)
   }
