@@ -44,3 +44,12 @@ test "a phrase that's moved to the front is played first" {
   wait(1s)
   expect keys_heard() == [[], [], [64], [67]]
 }
+
+test "a card has its phrase's notes, with the high ones at the top" {
+  tab = open_tab("/")
+  tab.type("Notes", "C6 . C4")
+  notes = ".course li:first-child .phrase rect"
+  expect tab.count(css(notes)) == 2
+  expect tab.attribute(css("{notes}[x='0']"), "y") == "0"
+  expect tab.attribute(css("{notes}[x='2']"), "y") == "24"
+}

@@ -67,3 +67,12 @@ test "typing stays with its own buoy when another is chosen" {
   tab.click("Undo")
   expect tab.value("Notes") == "D4 E4 ."
 }
+
+// The first three boats begin on pulses 3, 8 and 13.
+test "the grid shows the step that each boat has reached" {
+  tab = open_tab("/")
+  tab.type("Place in the piece", "14")
+  grid = tab.bounding_box(css(".grid"))
+  stripes = tab.bounding_boxes(css(".grid .playhead"))
+  expect stripes.map(it => ((it.x - grid.x) * 8.0 / grid.width).round()) == [3.0, 6.0, 1.0]
+}

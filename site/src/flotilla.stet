@@ -42,7 +42,7 @@ pub view Flotilla(sea: Sea) {
   }
 
   for i, hull in @hulls key i {
-    <g transform="translate({hull.at.text()})">
+    <g data-boat={Crew.all[i].name} transform="translate({hull.at.text()})">
       <Ripple boat={player.race.boats[i]}/>
       <g transform="scale({hull.facing.to_fixed(2)} 1)">
         <Sailboat crew={Crew.all[i]} boat={player.race.boats[i]}/>

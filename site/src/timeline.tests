@@ -36,3 +36,18 @@ test "each band is as thick as its buoy's crowd" {
   expect [1, 4, 5, 6, 8].map(band => thickest(tab, band)) == [3.0, 1.0, 2.0, 5.0, 4.0]
   expect thickest(tab, 3) >= 10.0
 }
+
+test "the playhead is as far across as the race has got" {
+  tab = open_tab("/")
+  tab.type("Place in the piece", "127")  // A quarter of the piece's 509 pulses.
+  across = tab.attribute(css(".heard"), "width")?.to_float() else panic("it has no width")
+  expect across.round() == 250.0
+}
+
+test "an edit during a race redraws what's to come, and leaves what's been heard" {
+  tab = open_tab("/")
+  tab.type("Place in the piece", "240")
+  tab.press_in("Crowd limit at C", "home")
+  tab.press_in("Crowd limit at G", "home")
+  expect thickest(tab, 3) >= 10.0 and thickest(tab, 7) == 1.0
+}
