@@ -75,8 +75,8 @@ pub fn Sea.berth(self, race: Race, index: Size, drift: F64) -> Point {
 }
 
 fn Sea.mooring(self, index: Size) -> Point {
-  angle = tau * F64(index) / F64(fleet_size)
-  (across, down) = if self is :wide { (135.0, 52.0) } else { (72.0, 110.0) }
+  angle = tau * (F64(index) + 0.5) / F64(fleet_size)
+  (across, down) = if self is :wide { (130.0, 64.0) } else { (72.0, 110.0) }
   Point { x: @island().x - across * angle.cos(), y: @island().y + 6.0 - down * angle.sin() }
 }
 
