@@ -21,8 +21,18 @@ pub fn Phrase.silent(length: Length) -> Phrase { Phrase { steps: List.filled(len
 pub fn Phrase.length(self) -> Length { @steps.size }
 
 pub fn Phrase.note_struck_at(self, start: Size) -> Note? {
+  claim if result is some(note) { @is_held_for(start, note.length) }
+
   some(:strike(pitch)) = @steps.get(start) else return none
   Note { pitch, start, length: 1 + @holds_from(start + 1) }
+}
+
+// A note lasts through all the holds that follow it, and never past the end of its phrase.
+pub spec fn Phrase.is_held_for(self, start: Size, pulses: Size) -> Bool {
+  end = start + pulses
+  start < end <= @steps.size
+    and (every step in start + 1..end { @steps[step] == :hold })
+    and (end == @steps.size or @steps[end] != :hold)
 }
 
 fn Phrase.holds_from(self, start: Size) -> Size {

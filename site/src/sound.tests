@@ -39,3 +39,14 @@ test "P starts the music, which goes on in a hidden tab" {
   wait(2.7s)
   expect Speaker.pulse.calls.size == 11
 }
+
+// Tern is on the third of A's eight steps, and Petrel has yet to come in.
+test "a boat is heard to finish its old phrase, while one that arrives plays the new one" {
+  tab = open_tab("/")
+  tab.click("Set sail")
+  wait(1.1s)
+  expect keys_heard() == [[], [], [60], [], [67]]
+  tab.type("Notes", "d e f")
+  wait(2.1s)
+  expect keys_heard()[5..] == [[], [72], [50], [67, 52], [53], [62, 50], [64, 52], [65, 53, 62]]
+}

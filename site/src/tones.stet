@@ -1,4 +1,5 @@
 // What the fleet plays, and when.
+import ./boats { Boat }
 import ./fleet { Crew }
 import ./races { Race }
 
@@ -7,8 +8,13 @@ pub data Tone { crew: Crew, key: Int, pulses: Size }
 
 // The notes that begin on the race's present pulse.
 pub fn struck(race: Race) -> List<Tone> {
+  claim every i, boat in race.boats { is_heard(boat, part_of(i, result)) }
+
   var tones = List<Tone>()
   for i, boat in race.boats {
+    invariant every j in 0..i { is_heard(race.boats[j], part_of(j, tones)) }
+    invariant every j in i..race.boats.size { part_of(j, tones).is_empty() }
+
     :playing(repetition) = boat.activity else continue
     note = repetition.phrase.note_struck_at(repetition.step) else continue
     crew = Crew.all[i]
@@ -16,6 +22,17 @@ pub fn struck(race: Race) -> List<Tone> {
   }
 
   tones
+}
+
+spec fn part_of(boat: Int, tones: [Tone]) -> [Tone] { tones.filter(tone => Int(tone.crew) == boat) }
+
+// A boat sounds the note on its own step of its own repetition, whatever its buoy holds by now. On
+// any other step, and whenever it isn't playing, it strikes nothing.
+spec fn is_heard(boat: Boat, tones: [Tone]) -> Bool {
+  :playing(it) = boat.activity else return tones.is_empty()
+  :strike(pitch) = it.phrase.steps[it.step] else return tones.is_empty()
+  [tone] = tones else return false
+  tone.key == pitch + 12 * tone.crew.octave and it.phrase.is_held_for(it.step, tone.pulses)
 }
 
 pub fn frequency(key: Int) -> F64 { 440.0 * (F64(key - 69) / 12.0).exp2() }
