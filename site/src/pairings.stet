@@ -1,4 +1,5 @@
 // Which phrases could be heard together, and how they'd sound.
+import ./boats { crowd }
 import ./clashes { Friction }
 import ./pieces { Piece, fleet_size }
 import ./races { Race }
@@ -32,6 +33,11 @@ pub proof fn no_meeting_is_missed(race: Race, one: Size, other: Size) {
   spec b = race.piece.index_at(race.boats[other].mark)
   claim a == b or can_meet(race.piece, a, b)
 
+  // That goes for a phrase against itself too. The one exception is a limit that has just been
+  // lowered, while the boats that were there finish their repetitions.
+  spec is_over_limit = crowd(race.boats, race.boats[one].mark) > race.piece.buoys[a].limit
+  claim if one != other and not is_over_limit { can_meet(race.piece, a, b) }
+
   // Boats at one buoy are on the same lap, so a mark's crowd is all of its buoy's crowd.
   claim if a == b { race.boats[one].mark == race.boats[other].mark }
 }
@@ -39,6 +45,10 @@ pub proof fn no_meeting_is_missed(race: Race, one: Size, other: Size) {
 pub fn find(piece: Piece) -> List<Pairing> {
   claim every it in result {
     it.first <= it.second < piece.buoys.size and can_meet(piece, it.first, it.second)
+  }
+
+  claim every it in result {
+    it.friction == Friction.between(piece.buoys[it.first].phrase, piece.buoys[it.second].phrase)
   }
 
   claim every a in 0..piece.buoys.size { has_row(result, piece, a, piece.buoys.size) }

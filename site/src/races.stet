@@ -4,7 +4,7 @@ import ./boats { Boat, Repetition, crowd }
 import ./fleet { Crew }
 import ./helm
 import ./pieces { Piece, fleet_size }
-import ./racing_rules { is_fair_move, keeps_crowd_limits }
+import ./racing_rules { begins_within_limits, is_fair_move, is_within_limits, keeps_crowd_limits }
 
 // The boats set out this many pulses apart.
 const start_gap = 5
@@ -33,6 +33,7 @@ pub type Race {
 pub fn Race.new(take piece: Piece) -> Race {
   claim result.piece == piece and result.pulse == 0
   claim every boat in result.boats { boat.mark == 0 and boat.is_moored() }
+  claim is_within_limits(result.boats, piece)
 
   starters = List.filled_by(fleet_size, i => Boat { mark: 0, activity: :moored(i * start_gap) })
   Race { piece, boats: starters, pulse: 0 }
@@ -53,10 +54,17 @@ pub fn Race.advance(edit self) {
   claim @pulse == old @pulse + 1 and identical(@piece, old @piece)
   claim every i in 0..fleet_size { is_fair_move((old @boats)[i], @boats[i], @piece) }
   claim keeps_crowd_limits(old @boats, @boats, @piece)
+  claim if is_within_limits(old @boats, @piece) { is_within_limits(@boats, @piece) }
+  claim begins_within_limits(@boats, @piece)
 
   spec before = @boats
   for i in 0..fleet_size {
     invariant every j in 0..i { is_fair_move(before[j], @boats[j], @piece) }
+    invariant every j in 0..i {
+      if @boats[j].activity is :playing(it) and it.step == 0 {
+        crowd(@boats, @boats[j].mark) <= @piece.buoy_at(@boats[j].mark).limit
+      }
+    }
 
     @move(i)
   }
@@ -64,6 +72,7 @@ pub fn Race.advance(edit self) {
   // This comes second, so that a place that's given up is taken on the same pulse.
   for i in 0..fleet_size {
     invariant every j in 0..fleet_size { is_fair_move(before[j], @boats[j], @piece) }
+    invariant begins_within_limits(@boats, @piece)
 
     @admit(i)
   }

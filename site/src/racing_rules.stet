@@ -40,3 +40,18 @@ pub spec fn keeps_crowd_limits(before: [Boat], after: [Boat], piece: Piece) -> B
     crowd(after, mark) <= max(crowd(before, mark), piece.buoy_at(mark).limit)
   }
 }
+
+// A boat only begins a repetition in a crowd that's within its limit. So a crowd that's over a
+// lowered limit is made of boats that are finishing what they had begun.
+pub spec fn begins_within_limits(boats: [Boat], piece: Piece) -> Bool {
+  every boat in boats {
+    if boat.activity is :playing(it) and it.step == 0 {
+      crowd(boats, boat.mark) <= piece.buoy_at(boat.mark).limit
+    }
+  }
+}
+
+// This is true at the start, and no pulse undoes it. Only lowering a limit under a crowd can.
+pub spec fn is_within_limits(boats: [Boat], piece: Piece) -> Bool {
+  every mark: Size { crowd(boats, mark) <= piece.buoy_at(mark).limit }
+}
