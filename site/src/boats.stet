@@ -24,3 +24,8 @@ pub fn Repetition.stepped(self) -> Repetition { Repetition { ..self, step: @step
 
 // How many boats are playing at a mark.
 pub fn crowd(boats: [Boat], mark: Int) -> Size { boats.count(boat => boat.is_playing_at(mark)) }
+
+// How many boats have been waiting at a mark since before this pulse.
+pub fn queue_before(boats: [Boat], mark: Int, pulse: Int) -> Size {
+  boats.count(boat => boat.mark == mark and boat.activity is :waiting(since) and since < pulse)
+}

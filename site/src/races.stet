@@ -1,10 +1,14 @@
 // A race is one performance of a piece. It moves a pulse at a time, and only this file can move it.
 import random
-import ./boats { Boat, Repetition, crowd }
+import ./boats { Boat, Repetition, crowd, queue_before }
 import ./fleet { Crew }
 import ./helm
 import ./pieces { Piece, fleet_size }
-import ./racing_rules { begins_within_limits, is_fair_move, is_within_limits, keeps_crowd_limits }
+import ./queues
+import ./racing_rules {
+  begins_within_limit, begins_within_limits, goes_in_turn, is_fair_move, is_within_limits,
+  keeps_crowd_limits, waits_only_for_room,
+}
 
 // The boats set out this many pulses apart.
 const start_gap = 5
@@ -56,27 +60,13 @@ pub fn Race.advance(edit self) {
   claim keeps_crowd_limits(old @boats, @boats, @piece)
   claim if is_within_limits(old @boats, @piece) { is_within_limits(@boats, @piece) }
   claim begins_within_limits(@boats, @piece)
+  claim waits_only_for_room(@boats, @piece)
+  claim every i in 0..fleet_size { goes_in_turn((old @boats)[i], @boats[i], @boats, old @pulse) }
 
-  spec before = @boats
-  for i in 0..fleet_size {
-    invariant every j in 0..i { is_fair_move(before[j], @boats[j], @piece) }
-    invariant every j in 0..i {
-      if @boats[j].activity is :playing(it) and it.step == 0 {
-        crowd(@boats, @boats[j].mark) <= @piece.buoy_at(@boats[j].mark).limit
-      }
-    }
-
-    @move(i)
-  }
+  @move_all()
 
   // This comes second, so that a place that's given up is taken on the same pulse.
-  for i in 0..fleet_size {
-    invariant every j in 0..fleet_size { is_fair_move(before[j], @boats[j], @piece) }
-    invariant begins_within_limits(@boats, @piece)
-
-    @admit(i)
-  }
-
+  @admit_all()
   @pulse += 1
 }
 
@@ -92,6 +82,21 @@ pub fn Race.amend(edit self, take piece: Piece) -> Bool {
   if @leading_mark() - @last_mark() > piece.lead { return false }
   @piece = piece
   true
+}
+
+fn Race.move_all(edit self) {
+  claim every i in 0..fleet_size { is_fair_move((old @boats)[i], @boats[i], @piece) }
+  claim every i in 0..fleet_size { queues.joins_at_the_back((old @boats)[i], @boats[i], @pulse) }
+  claim keeps_crowd_limits(old @boats, @boats, @piece) and begins_within_limits(@boats, @piece)
+
+  spec before = @boats
+  for i in 0..fleet_size {
+    invariant every j in 0..i { is_fair_move(before[j], @boats[j], @piece) }
+    invariant every j in 0..i { queues.joins_at_the_back(before[j], @boats[j], @pulse) }
+    invariant every j in 0..i { begins_within_limit(@boats[j], @boats, @piece) }
+
+    @move(i)
+  }
 }
 
 fn Race.move(edit self, i: Size) {
@@ -159,15 +164,35 @@ pub fn Race.room_at(self, mark: Size) -> Int {
   @piece.buoy_at(mark).limit - @boats.count(boat => boat.mark == mark and not boat.is_moored())
 }
 
+fn Race.admit_all(edit self) {
+  claim every i in 0..fleet_size {
+    queues.is_fairly_handled((old @boats)[i], @boats[i], @boats, @piece)
+  }
+
+  claim keeps_crowd_limits(old @boats, @boats, @piece) and waits_only_for_room(@boats, @piece)
+
+  spec before = @boats
+  for i in 0..fleet_size {
+    invariant every j in i..fleet_size { @boats[j] == before[j] }
+    invariant every j in 0..i {
+      queues.is_fairly_handled(before[j], @boats[j], @boats, @piece)
+    }
+
+    invariant every j in 0..i { queues.is_turned_away(@boats[j], @boats, @piece) }
+
+    @admit(i)
+  }
+
+  proof queues.all_wait_for_room(@boats, @piece)
+}
+
 // Lets a waiting boat play, if there's room for it and for those that have waited longer.
 fn Race.admit(edit self, i: Size) {
   require i < fleet_size
 
   mark = @boats[i].mark
   :waiting(since) = @boats[i].activity else return
-  ahead =
-    @boats.count(other => other.mark == mark and other.activity is :waiting(at) and at < since)
-  if crowd(@boats, mark) + ahead < @piece.buoy_at(mark).limit {
+  if crowd(@boats, mark) + queue_before(@boats, mark, since) < @piece.buoy_at(mark).limit {
     @boats[i].activity = :playing(@fresh_repetition(mark))
   }
 }

@@ -44,14 +44,31 @@ pub spec fn keeps_crowd_limits(before: [Boat], after: [Boat], piece: Piece) -> B
 // A boat only begins a repetition in a crowd that's within its limit. So a crowd that's over a
 // lowered limit is made of boats that are finishing what they had begun.
 pub spec fn begins_within_limits(boats: [Boat], piece: Piece) -> Bool {
-  every boat in boats {
-    if boat.activity is :playing(it) and it.step == 0 {
-      crowd(boats, boat.mark) <= piece.buoy_at(boat.mark).limit
-    }
-  }
+  every boat in boats { begins_within_limit(boat, boats, piece) }
+}
+
+pub spec fn begins_within_limit(boat: Boat, boats: [Boat], piece: Piece) -> Bool {
+  :playing(it) = boat.activity else return true
+  it.step > 0 or crowd(boats, boat.mark) <= piece.buoy_at(boat.mark).limit
 }
 
 // This is true at the start, and no pulse undoes it. Only lowering a limit under a crowd can.
 pub spec fn is_within_limits(boats: [Boat], piece: Piece) -> Bool {
   every mark: Size { crowd(boats, mark) <= piece.buoy_at(mark).limit }
+}
+
+// A boat is only kept waiting at a buoy that's full.
+pub spec fn waits_only_for_room(boats: [Boat], piece: Piece) -> Bool {
+  every boat in boats {
+    if boat.activity is :waiting(_) { crowd(boats, boat.mark) >= piece.buoy_at(boat.mark).limit }
+  }
+}
+
+// A boat that goes in on this pulse leaves nobody outside who came before it.
+pub spec fn goes_in_turn(before: Boat, after: Boat, boats: [Boat], pulse: Size) -> Bool {
+  if before.activity is :playing(_) or after.activity is not :playing(_) { return true }
+  came = if before.activity is :waiting(since) { since } else { pulse }
+  every other in boats {
+    if other.mark == after.mark and other.activity is :waiting(since) { since >= came }
+  }
 }
