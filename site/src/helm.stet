@@ -9,6 +9,9 @@ pub const most_repeats = 60
 // A boat's own patience, as a percentage of the fleet's.
 pub type Temper = Int where 50 <= it <= 150
 
+// Luck, as a percentage of patience that's added or taken away.
+pub type Gust = Int where -max_gust <= it <= max_gust
+
 pub data Outlook {
   // How many times the boat has played this phrase.
   repeats: Size,
@@ -21,7 +24,7 @@ pub data Outlook {
   is_next_full: Bool,
   // How many buoys ahead the leader is.
   behind: Int where 0 <= it <= max_lead,
-  gust: Int where -max_gust <= it <= max_gust,
+  gust: Gust,
 }
 
 pub fn wants_to_sail(outlook: Outlook) -> Bool {

@@ -1,5 +1,6 @@
 // A logbook has the crowds of a whole race: those that have been heard, and then a forecast of the
 // rest. Chance comes only from the piece's wind, so the forecast is exact until the next edit.
+import ./headway
 import ./races { Race }
 
 // How many boats are playing at each buoy.
@@ -28,9 +29,13 @@ pub fn Logbook.new(race: Race) -> Logbook {
 pub fn Logbook.forecast(edit self, race: Race) {
   require race.pulse <= @entries.size
 
+  claim terminates
+
   @entries.truncate(race.pulse)
   var future = copy race
   while not future.is_over() {
+    decreases headway.most_pulses_left(future.boats)
+
     future.advance()
     @entries.push(crowds_of(future))
   }

@@ -2,6 +2,7 @@
 import random
 import ./boats { Boat, Repetition, crowd, queue_before }
 import ./fleet { Crew }
+import ./headway
 import ./helm
 import ./pieces { Piece, fleet_size }
 import ./queues
@@ -9,6 +10,9 @@ import ./racing_rules {
   begins_within_limit, begins_within_limits, goes_in_turn, is_fair_move, is_within_limits,
   keeps_crowd_limits, waits_only_for_room,
 }
+
+// A panic here would stop the music partway through a race.
+must only panic explicitly
 
 // The boats set out this many pulses apart.
 const start_gap = 5
@@ -33,6 +37,8 @@ pub type Race {
   claim every boat in @boats {
     if boat.activity is :home { boat.mark == @piece.finish() } else { boat.mark < @piece.finish() }
   }
+  // No boat is moored, or sets out on a leg, for longer than headway.stet allows.
+  claim every boat in @boats { headway.stay_left(boat) <= headway.longest_stay }
 
 pub fn Race.new(take piece: Piece) -> Race {
   claim result.piece == piece and result.pulse == 0
@@ -55,6 +61,7 @@ pub fn Race.last_mark(self) -> Size {
 
 // Moves the whole fleet on by one pulse.
 pub fn Race.advance(edit self) {
+  claim terminates
   claim @pulse == old @pulse + 1 and identical(@piece, old @piece)
   claim every i in 0..fleet_size { is_fair_move((old @boats)[i], @boats[i], @piece) }
   claim keeps_crowd_limits(old @boats, @boats, @piece)
@@ -63,10 +70,17 @@ pub fn Race.advance(edit self) {
   claim waits_only_for_room(@boats, @piece)
   claim every i in 0..fleet_size { goes_in_turn((old @boats)[i], @boats[i], @boats, old @pulse) }
 
+  // So every race ends, however it's edited on the way, since an edit leaves the boats as they are.
+  claim (old self).is_over()
+    or headway.most_pulses_left(@boats) < headway.most_pulses_left(old @boats)
+
+  spec before = @boats
   @move_all()
+  spec moved = @boats
 
   // This comes second, so that a place that's given up is taken on the same pulse.
   @admit_all()
+  proof headway.a_pulse_gains_ground(before, moved, @boats, @piece)
   @pulse += 1
 }
 
@@ -88,12 +102,15 @@ fn Race.move_all(edit self) {
   claim every i in 0..fleet_size { is_fair_move((old @boats)[i], @boats[i], @piece) }
   claim every i in 0..fleet_size { queues.joins_at_the_back((old @boats)[i], @boats[i], @pulse) }
   claim keeps_crowd_limits(old @boats, @boats, @piece) and begins_within_limits(@boats, @piece)
+  claim every i in 0..fleet_size { headway.presses_on((old @boats)[i], @boats[i], old @boats) }
 
   spec before = @boats
   for i in 0..fleet_size {
     invariant every j in 0..i { is_fair_move(before[j], @boats[j], @piece) }
     invariant every j in 0..i { queues.joins_at_the_back(before[j], @boats[j], @pulse) }
     invariant every j in 0..i { begins_within_limit(@boats[j], @boats, @piece) }
+    invariant every j in 0..i { headway.presses_on(before[j], @boats[j], before) }
+    invariant every j in i..fleet_size { before[j] == @boats[j] }
 
     @move(i)
   }
@@ -115,9 +132,10 @@ fn Race.move(edit self, i: Size) {
 }
 
 fn Race.after_repetition(self, i: Size) -> Boat {
-  require i < fleet_size
+  require i < fleet_size and @boats[i].activity is :playing(_)
 
-  (mark, repeats) = (@boats[i].mark, @boats[i].repeats + 1)
+  mark = @boats[i].mark
+  repeats = Size.of(@boats[i].repeats + 1) else panic("no race is that long")
 
   // Luck depends on the place and not the time, so an edit disturbs the rest of the race less.
   var luck = random.stream(@piece.wind, mark * fleet_size + i)
@@ -145,7 +163,9 @@ pub fn Race.is_held(self, mark: Size) -> Bool {
   @boats.any(other => mark - other.mark >= @piece.lead)
 }
 
-fn Race.outlook(self, i: Size, repeats: Size, gust: Int) -> helm.Outlook {
+fn Race.outlook(self, i: Size, repeats: Size, gust: helm.Gust) -> helm.Outlook {
+  require i < fleet_size and not @boats[i].is_moored()
+
   mark = @boats[i].mark
   helm.Outlook {
     repeats,

@@ -1,5 +1,7 @@
 import ./helpers { Sketch, course }
 import ./notation
+import ./phrases { Phrase }
+import ./pieces { CrowdLimit, Flag, Laps, Lead, Patience, Wind }
 
 fn three_buoys(limit: Int = 12) -> Piece {
   Piece { ..course(["C4 D4 E4", "G4 - A4 . .", "C5 ."], limit: limit), lead: 2 }
@@ -29,6 +31,56 @@ test "on any course, every boat plays every phrase in order, and gets home" (ske
   }
 
   expect next_marks.all(mark => mark == piece.buoys.size * piece.laps)
+}
+
+type Change =
+  | limit(Flag, CrowdLimit)
+  | phrase(Flag, Phrase)
+  | lead(Lead)
+  | laps(Laps)
+  | patience(Patience)
+  | wind(Wind)
+
+fn Change.applied_to(self, take piece: Piece) -> Piece {
+  count = piece.buoys.size
+  match self {
+    :limit(flag, limit) => piece.buoys[Int(flag) % count].limit = limit
+    :phrase(flag, phrase) => piece.buoys[Int(flag) % count].phrase = phrase
+    :lead(lead) => piece.lead = min(lead, count - 1)
+    :laps(laps) => piece.laps = laps
+    :patience(patience) => piece.patience = patience
+    :wind(wind) => piece.wind = wind
+  }
+
+  piece
+}
+
+// How many pulses there are from one edit to the next.
+type Gap = Int where 1 <= it <= 40
+
+test "every boat gets round even if the edits never stop" (
+  sketch: Sketch,
+  changes: [Change; 6],
+  gap: Gap,
+) {
+  set_time_limit(120s)
+  var race = Race(sketch.piece())
+  var next_marks = List.filled(fleet_size, 0)
+  while not race.is_over() {
+    if race.pulse % gap == 0 {
+      _ = race.amend(changes[race.pulse / gap % changes.size].applied_to(race.piece))
+    }
+
+    race.advance()
+    expect race.pulse < 100_000
+    for i, boat in race.boats {
+      if boat.activity is not :playing(_) { continue }
+      if boat.mark == next_marks[i] { next_marks[i] += 1 }
+      expect boat.mark == next_marks[i] - 1
+    }
+  }
+
+  expect next_marks.all(mark => mark == race.piece.buoys.size * race.piece.laps)
 }
 
 test "the fleet uses all of the lead that it's given" {
