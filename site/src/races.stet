@@ -8,7 +8,7 @@ import ./pieces { Piece, fleet_size }
 import ./queues
 import ./racing_rules {
   begins_within_limit, begins_within_limits, goes_in_turn, is_fair_move, is_within_limits,
-  keeps_crowd_limits, waits_only_for_room,
+  keeps_crowd_limits, sends_the_fleet_back, waits_only_for_room,
 }
 
 // A panic here would stop the music partway through a race.
@@ -88,6 +88,7 @@ pub fn Race.advance(edit self) {
 pub fn Race.amend(edit self, take piece: Piece) -> Bool {
   claim identical(@boats, old @boats) and @pulse == old @pulse
   claim if result { @piece == piece } else { identical(@piece, old @piece) }
+  claim result == not sends_the_fleet_back(old @piece, piece, @boats)
 
   is_same_course = piece.buoys.map(buoy => buoy.flag) == @piece.buoys.map(buoy => buoy.flag)
   is_same_finish = piece.finish() == @piece.finish()

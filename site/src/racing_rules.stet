@@ -1,4 +1,5 @@
-// What one pulse may do to the fleet. None of this runs: races.stet is proved to keep to it.
+// What a pulse or an edit may do to the fleet. None of this runs: races.stet is proved to keep to
+// it.
 import ./boats { Boat, crowd }
 import ./pieces { Piece }
 
@@ -71,4 +72,17 @@ pub spec fn goes_in_turn(before: Boat, after: Boat, boats: [Boat], pulse: Size) 
   every other in boats {
     if other.mark == after.mark and other.activity is :waiting(since) { since >= came }
   }
+}
+
+// The only edits that a race can't take where it is: other buoys or another order, a lead that it's
+// already past, and other laps once a boat has reached the old finish or the new one.
+pub spec fn sends_the_fleet_back(before: Piece, after: Piece, boats: [Boat]) -> Bool {
+  count = before.buoys.size
+  after.buoys.size != count
+    or (any i in 0..count { after.buoys[i].flag != before.buoys[i].flag })
+    or (any leader in boats {
+      any last in boats { leader.mark - last.mark > after.lead }
+    })
+    or (after.laps != before.laps
+      and any boat in boats { boat.mark >= count * min(before.laps, after.laps) })
 }
