@@ -54,6 +54,25 @@ test "a misspelling is explained, and leaves the phrase as it was" {
   expect tab.value("Notes") == "C4 . G4 . C5 . G4" and tab.count(css(".notation .danger")) == 0
 }
 
+test "after a misspelling, the phrase that's played is the one that's drawn" {
+  tab = open_tab("/")
+  tab.type("Notes", "d e x")
+  tab.click("Set sail")
+  wait(1.1s)
+  expect keys_heard() == [[], [], [60], [], [67]]
+}
+
+test "a note whose touch is interrupted is neither kept nor played" {
+  tab = open_tab("/")
+  tab.finger_down(css(".grid"), 2.0, 2.0)
+  expect tab.value("Notes") == "C6 . G4 . C5 . G4 ."
+  tab.cancel_touch()
+  expect tab.value("Notes") == "C4 . G4 . C5 . G4 ."
+  tab.click("Set sail")
+  wait(1.1s)
+  expect keys_heard() == [[], [], [60], [], [67]]
+}
+
 test "typing stays with its own buoy when another is chosen" {
   tab = open_tab("/")
   tab.type("Notes", "d e")

@@ -29,8 +29,9 @@ test "a drag reshapes the ring and the timeline as it goes, and is one step to u
 test "Escape calls a drag off" {
   tab = open_tab("/")
   pull_up(tab, "Buoy F", 200.0)
-  expect limits(tab) == "3 7 12 1 2 12 12 4"
+  expect limits(tab) == "3 7 12 1 2 12 12 4" and thickest(tab, 6) > 5.0
   tab.press("escape")
+  expect thickest(tab, 6) == 5.0
   tab.point_at("Buoy F", 10.0, 40.0)
   tab.pointer_up()
   expect limits(tab) == "3 7 12 1 2 5 12 4" and tab.is_disabled("Undo")
@@ -40,9 +41,9 @@ test "a touch that's interrupted changes nothing" {
   tab = open_tab("/")
   tab.finger_down("Crowd limit at A", 10.0, 10.0)
   tab.finger_move("Crowd limit at A", 10.0, -17.0)
-  expect limits(tab) == "6 7 12 1 2 5 12 4"
+  expect limits(tab) == "6 7 12 1 2 5 12 4" and thickest(tab, 1) == 6.0
   tab.cancel_touch()
-  expect limits(tab) == "3 7 12 1 2 5 12 4"
+  expect limits(tab) == "3 7 12 1 2 5 12 4" and thickest(tab, 1) == 3.0
 }
 
 test "the keys set a limit, and the fleet obeys it without starting over" {

@@ -16,6 +16,9 @@ pub var logbook = Logbook(@race)
 pub var is_playing = false
 pub var has_knock = true
 
+// What's played is what's on the screen. Every page test checks this after each of its events.
+tested claim @race.piece == studio.piece
+
 pub fn set_knock(is_on: Bool) { @has_knock = is_on }
 
 pub fn toggle() {
