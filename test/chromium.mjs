@@ -1,0 +1,103 @@
+// Opens the built site in Chromium, with recorder.js in place of its loudspeaker.
+import { spawn } from "node:child_process"
+import { EventEmitter, once } from "node:events"
+import { mkdtemp, readFile, rm } from "node:fs/promises"
+import { createServer } from "node:http"
+import { tmpdir } from "node:os"
+import { extname, join } from "node:path"
+import { Recording } from "./recording.mjs"
+
+const contentTypes = { ".html": "text/html", ".js": "text/javascript", ".svg": "image/svg+xml" }
+const recorder = await readFile(new URL("recorder.js", import.meta.url), "utf8")
+
+async function serve(site) {
+  const server = createServer(async (request, response) => {
+    const path = new URL(request.url, "http://site").pathname.replace(/\/$/, "/index.html")
+    const body = await readFile(join(site, path)).catch(() => undefined)
+    const type = contentTypes[extname(path)] ?? "text/plain"
+    response.writeHead(body ? 200 : 404, { "content-type": type }).end(body)
+  })
+
+  await once(server.listen(0, "127.0.0.1"), "listening")
+  return server
+}
+
+// Chromium takes commands as JSON on a pipe, and ends by itself when that's closed.
+function launch(profile) {
+  const flags = ["--headless", "--remote-debugging-pipe", "--disable-background-networking"]
+  if (process.env.STET_NO_BROWSER_SANDBOX) flags.push("--no-sandbox")
+  const program = process.env.CHROME ?? process.env.CHROME_PATH ?? "chromium"
+  const child = spawn(program, [...flags, `--user-data-dir=${profile}`], {
+    stdio: ["ignore", "ignore", "ignore", "pipe", "pipe"],
+  })
+
+  const messages = new EventEmitter()
+  const ended = once(child, "exit")
+  let unread = ""
+  child.stdio[4].setEncoding("utf8").on("data", text => {
+    const parts = text.split("\0")
+    parts[0] = unread + parts[0]
+    unread = parts.pop()
+    for (const it of parts.map(part => JSON.parse(part))) messages.emit(it.id ?? it.method, it)
+  })
+
+  let lastId = 0
+  async function send(method, params, sessionId) {
+    child.stdio[3].write(JSON.stringify({ id: ++lastId, method, params, sessionId }) + "\0")
+    const [{ result, error }] = await once(messages, lastId)
+    const failure = error?.message ?? result.exceptionDetails?.exception.description
+    if (failure) throw new Error(failure)
+    return result
+  }
+
+  return { send, messages, ended }
+}
+
+export async function openBrowser(site) {
+  const server = (await serve(site)).unref()
+  const profile = await mkdtemp(join(tmpdir(), "regatta-"))
+  const { send, messages, ended } = launch(profile)
+
+  // Each tab has its own storage. `link` is a piece, as site/src/links.stet writes it.
+  async function openTab(link) {
+    const context = await send("Target.createBrowserContext")
+    await send("Browser.setDownloadBehavior", { behavior: "deny", ...context })
+    const target = await send("Target.createTarget", { url: "about:blank", ...context })
+    const { sessionId } = await send("Target.attachToTarget", { flatten: true, ...target })
+    await send("Page.enable", {}, sessionId)
+    await send("Page.addScriptToEvaluateOnNewDocument", { source: recorder }, sessionId)
+    const loaded = once(messages, "Page.loadEventFired")
+    const url = `http://127.0.0.1:${server.address().port}/#${link}`
+    await send("Page.navigate", { url }, sessionId)
+    await loaded
+
+    async function call(name, ...values) {
+      const expression = `recorder.${name}(...${JSON.stringify(values)})`
+      const options = { expression, awaitPromise: true, returnByValue: true }
+      return (await send("Runtime.evaluate", options, sessionId)).result.value
+    }
+
+    await call("wait", 1)
+    return {
+      click: label => call("click", label),
+      type: (label, text) => call("type", label, text),
+      wait: seconds => call("wait", seconds),
+      stayBusy: seconds => call("wait", seconds, true),
+      now: () => call("now"),
+      download: async () => Buffer.from(await call("download")),
+      async finish() {
+        const recording = new Recording(await call("finish"))
+        await send("Target.disposeBrowserContext", context)
+        return recording
+      },
+    }
+  }
+
+  async function close() {
+    send("Browser.close")
+    await ended
+    await rm(profile, { recursive: true, maxRetries: 10 })
+  }
+
+  return { openTab, close }
+}

@@ -1,0 +1,113 @@
+#!/usr/bin/env node
+// Listens to the built page. `stet test --scripts` runs this, with the site's folder in SITE.
+import assert from "node:assert/strict"
+import { after, test } from "node:test"
+import { openBrowser } from "./chromium.mjs"
+import { readScore } from "./score.mjs"
+
+// Phrases of 3, 5 and 7 steps with room for every boat, at 173 beats a minute.
+const pileup = "a.12.AEH~b.12.CH-J_~c.12.MJHE-CA~1.173.2.1.2"
+
+// Each boat in turn plays one A, whose echo has time to die away, at 180 beats a minute.
+const solos = "a.1.J_______________~b.12.__~1.180.1.1.1"
+
+// A note's level is 0.05 or more.
+const silence = 0.002
+
+const timeLimit = { timeout: 180_000 }
+const browser = await openBrowser(process.env.SITE)
+after(browser.close)
+
+const pulseLength = tempo => 30 / tempo
+const hertzOf = key => 440 * 2 ** ((key - 69) / 12)
+
+function assertBetween(least, value, most, what) {
+  assert.ok(least <= value && value <= most, `${what} is ${value}, and not ${least} to ${most}`)
+}
+
+// The number of pulses in this many seconds, which has to be whole to within a millisecond.
+function wholePulses(seconds, tempo) {
+  const pulses = Math.round(seconds / pulseLength(tempo))
+  assertBetween(-0.001, seconds - pulses * pulseLength(tempo), 0.001, "a distance from the pulse")
+  return pulses
+}
+
+const gaps = times => times.slice(1).map((time, i) => time - times[i])
+
+async function setSail(link, { hasKnock }) {
+  const tab = await browser.openTab(link)
+  if (!hasKnock) await tab.click("Tap the pulse")
+  await tab.click("Set sail")
+  return tab
+}
+
+async function scoreOf(tab) {
+  await tab.click("Save MIDI")
+  const score = readScore(await tab.download())
+  assert.equal(new Set(score.map(note => note.track)).size, 12)
+  return score
+}
+
+test("every note of a whole race starts on the one pulse, and none is too loud", timeLimit, async () => {
+  const tab = await setSail(pileup, { hasKnock: false })
+  const score = await scoreOf(tab)
+  await tab.wait(score.at(-1).pulse * pulseLength(173) + 2)
+  const recording = await tab.finish()
+
+  const [first] = recording.starts()
+  const name = (pulse, hertz) => `${hertz.toFixed(1)} Hz on pulse ${pulse}`
+  assert.deepEqual(
+    recording.waves.map(wave => name(wholePulses(wave.time - first, 173), wave.hertz)).sort(),
+    score.map(note => name(note.pulse - score[0].pulse, hertzOf(note.key))).sort(),
+  )
+  assertBetween(0.3, recording.peak(), 1, "the pileup's level")
+})
+
+test("each of the twelve boats comes out of the loudspeaker, on time and in tune", timeLimit, async () => {
+  const tab = await setSail(solos, { hasKnock: false })
+  const score = await scoreOf(tab)
+  await tab.wait(score.at(-1).pulse * pulseLength(180) + 3)
+  const recording = await tab.finish()
+
+  const first = recording.nextAbove(silence, 0)
+  for (const { track, pulse, key } of score) {
+    const due = first + (pulse - score[0].pulse) * pulseLength(180)
+    const lateness = recording.nextAbove(silence, due - 0.3) - due
+    assertBetween(-0.003, lateness, 0.003, `boat ${track}'s lateness`)
+    const strength = it => recording.strength(hertzOf(it), due, due + 0.2)
+    assertBetween(0.02, strength(key), 1, `the strength of boat ${track}'s pitch`)
+    assert.ok(strength(key) > Math.max(strength(key - 1), strength(key + 1)))
+    assertBetween(0, recording.peak(due + 2, due + 2.5), silence, `what's left of boat ${track}`)
+  }
+})
+
+test("the knock and the notes keep one pulse through edits and a busy page", timeLimit, async () => {
+  const tab = await setSail(pileup, { hasKnock: true })
+  for (const notes of ["d e", "d e f g", "d e f g x", "c - - - e"]) {
+    await tab.wait(1.1)
+    await tab.type("Notes", notes)
+    await tab.stayBusy(0.08)
+  }
+
+  await tab.wait(1)
+  const recording = await tab.finish()
+
+  // That was 5.72 seconds, less the first pulse, on which the audio was still waking.
+  const starts = recording.starts()
+  assert.deepEqual(gaps(starts).map(gap => wholePulses(gap, 173)), Array(31).fill(1))
+  assertBetween(0.02, recording.peak(0, starts[1]), 1, "the level of the knock by itself")
+})
+
+test("a pause cuts a long note short, and the sound comes back afterward", timeLimit, async () => {
+  const tab = await setSail("a.12.J---------------~b.12.__~1.60.8.1.1", { hasKnock: false })
+  await tab.wait(7)
+  await tab.click("Pause")
+  await tab.wait(3)
+  await tab.click("Sail on")
+  await tab.wait(3)
+  const recording = await tab.finish()
+
+  assertBetween(0.05, recording.peak(6.5, 7), 1, "the level before the pause")
+  assertBetween(0, recording.peak(9, 10), silence, "the level once its echo has gone")
+  assertBetween(0.05, recording.peak(10, 13), 1, "the level afterward")
+})
