@@ -83,7 +83,7 @@ export async function openBrowser(site) {
       type: (label, text) => call("type", label, text),
       wait: seconds => call("wait", seconds),
       stayBusy: seconds => call("wait", seconds, true),
-      now: () => call("now"),
+      interrupt: seconds => call("interrupt", seconds),
       download: async () => Buffer.from(await call("download")),
       async finish() {
         const recording = new Recording(await call("finish"))

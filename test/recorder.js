@@ -30,6 +30,7 @@
 
   // As in a strict browser, it's suspended until the page asks for it to resume.
   window.AudioContext = class extends OfflineAudioContext {
+    isInterrupted = false
     #state = "suspended"
     #ticks = 0
     #rendered
@@ -39,7 +40,7 @@
       tape = this
     }
 
-    get state() { return this.#state }
+    get state() { return this.isInterrupted ? "interrupted" : this.#state }
 
     async resume() { this.#state = await "running" }
 
@@ -60,9 +61,10 @@
 
   // One boat can't be picked out of a crowd's samples, so this also lists when each wave starts.
   const waves = []
+  const endless = new Set()
   const outputs = new WeakMap()
   const { connect } = AudioNode.prototype
-  const { start } = OscillatorNode.prototype
+  const { start, stop } = OscillatorNode.prototype
 
   const isAudible = node => node === tape.destination || outputs.get(node)?.some(isAudible)
 
@@ -74,7 +76,13 @@
   OscillatorNode.prototype.start = function (time = 0) {
     const wave = { time: Math.max(time, tape.currentTime), hertz: this.frequency.value }
     if (isAudible(this)) waves.push(wave)
+    endless.add(this)
     start.call(this, time)
+  }
+
+  OscillatorNode.prototype.stop = function (time) {
+    endless.delete(this)
+    stop.call(this, time)
   }
 
   let download
@@ -87,11 +95,18 @@
     // While the page is busy, the sound goes on but no timer runs.
     async wait(seconds, isBusy) {
       for (let left = seconds * 1000; left > 0; left -= tickMs) {
-        await tape?.renderTick()
+        if (tape?.state == "running") await tape.renderTick()
         nowMs += tickMs
         if (!isBusy) runDueTimers()
         await scheduler.postTask(() => {})
       }
+    },
+
+    // As in a phone call, the page goes on but the audio clock stops.
+    async interrupt(seconds) {
+      tape.isInterrupted = true
+      await this.wait(seconds)
+      tape.isInterrupted = false
     },
 
     click(label) {
@@ -104,13 +119,11 @@
       field.dispatchEvent(new Event("input", { bubbles: true }))
     },
 
-    now: () => tape.currentTime,
-
     download: async () => [...new Uint8Array(await download.arrayBuffer())],
 
     async finish() {
       const bytes = new Uint8Array((await tape.samples()).buffer)
-      return { sampleRate, waves, base64: bytes.toBase64() }
+      return { sampleRate, waves, endlessWaves: endless.size, base64: bytes.toBase64() }
     },
   }
 }

@@ -1,8 +1,9 @@
 // What came out of the page. Every time is in seconds on the audio clock.
 export class Recording {
-  constructor({ sampleRate, waves, base64 }) {
+  constructor({ sampleRate, waves, endlessWaves, base64 }) {
     this.sampleRate = sampleRate
     this.waves = waves
+    this.endlessWaves = endlessWaves
     this.samples = new Float32Array(Uint8Array.from(Buffer.from(base64, "base64")).buffer)
   }
 

@@ -61,6 +61,7 @@ test("every note of a whole race starts on the one pulse, and none is too loud",
     score.map(note => name(note.pulse - score[0].pulse, hertzOf(note.key))).sort(),
   )
   assertBetween(0.3, recording.peak(), 1, "the pileup's level")
+  assert.equal(recording.endlessWaves, 0)
 })
 
 test("each of the twelve boats comes out of the loudspeaker, on time and in tune", timeLimit, async () => {
@@ -110,4 +111,32 @@ test("a pause cuts a long note short, and the sound comes back afterward", timeL
   assertBetween(0.05, recording.peak(6.5, 7), 1, "the level before the pause")
   assertBetween(0, recording.peak(9, 10), silence, "the level once its echo has gone")
   assertBetween(0.05, recording.peak(10, 13), 1, "the level afterward")
+})
+
+// Curlew's flute strikes a note of 16 pulses on the 13th pulse, and is the last to sound.
+for (const [from, to] of [[60, 180], [180, 60]]) {
+  test(`a held note follows the tempo from ${from} to ${to}`, timeLimit, async () => {
+    const tab = await setSail(`a.12.J---------------~b.12.__~1.${from}.8.1.1`, { hasKnock: false })
+    await tab.wait(12.5 * pulseLength(from))
+    await tab.type("Notes", ". .")
+    await tab.type("Tempo", to)
+    await tab.wait(11)
+    const recording = await tab.finish()
+
+    const end = recording.starts().at(-1) + pulseLength(from) + 15 * pulseLength(to)
+    assertBetween(0.005, recording.peak(end - 0.2, end - 0.1), 1, "the level on its last pulse")
+    assertBetween(0, recording.peak(end + 1.5), silence, "the level once its echo has gone")
+  })
+}
+
+test("an interruption piles no pulses up, and a pause leaves no wave running", timeLimit, async () => {
+  const tab = await setSail("a.12.J------~b.12.__~1.120.8.1.1", { hasKnock: true })
+  await tab.wait(3.1)
+  await tab.interrupt(2)
+  await tab.wait(2)
+  await tab.click("Pause")
+  const recording = await tab.finish()
+
+  assert.deepEqual(gaps(recording.starts()).map(gap => wholePulses(gap, 120)), Array(19).fill(1))
+  assert.equal(recording.endlessWaves, 0)
 })

@@ -14,8 +14,17 @@ pub port Speaker {
   hush()
 }
 
+// A note's end is counted in pulses as they come, since the tempo may change while it's held.
+data Held { note: synth.Ringing, pulses_left: Size }
+
 // `channel` carries every note since the last hush, and `next_pulse` is a time on the audio clock.
-data Rig { context: AudioContext, stage: AudioNode, channel: GainNode, next_pulse: F64 = 0.0 }
+data Rig {
+  context: AudioContext,
+  stage: AudioNode,
+  channel: GainNode,
+  next_pulse: F64 = 0.0,
+  held: List<Held> = [],
+}
 
 // A browser only allows sound after a click or a key, so this is made for the first note.
 var rig: Rig? = none
@@ -56,25 +65,51 @@ pub Loudspeaker is Speaker {
 
   fn sample(self, tone: Tone) {
     it = ready_rig() else return
-    synth.play(it.channel, tone, it.context.current_time + 0.02, 300ms)
+    start = it.context.current_time + 0.02
+    synth.strike(it.channel, tone, start).release(start + 0.3)
   }
 
   fn hush(self) { fade_out() }
 }
 
 fn play(struck: [Tone], length: Duration, has_knock: Bool) {
-  it = ready_rig() else return
+  var it = ready_rig() else return
 
   // While the audio clock is stopped, pulses would pile up and then all sound at once.
-  if it.context.state is not :running { return }
-  start = tones.start_time(it.next_pulse, it.context.current_time)
-  for tone in struck { synth.play(it.channel, tone, start, length) }
-  if has_knock { synth.knock(it.channel, start) }
-  @rig = Rig { ..it, next_pulse: start + length.float_seconds() }
+  if it.context.state is :running {
+    it.sound_pulse(struck, length, has_knock)
+  } else {
+    it.release_all()
+  }
+
+  @rig = it
+}
+
+fn Rig.sound_pulse(edit self, struck: [Tone], length: Duration, has_knock: Bool) {
+  start = tones.start_time(@next_pulse, @context.current_time)
+  @next_pulse = start + length.float_seconds()
+  if has_knock { synth.knock(@channel, start) }
+  for tone in struck {
+    @held.push(Held { note: synth.strike(@channel, tone, start), pulses_left: tone.pulses })
+  }
+
+  for edit it in @held {
+    it.pulses_left -= 1
+    if it.pulses_left == 0 { it.note.release(@next_pulse) }
+  }
+
+  @held.retain(it => it.pulses_left > 0)
+}
+
+fn Rig.release_all(edit self) {
+  for it in @held { it.note.release(@next_pulse) }
+  @held.clear()
 }
 
 fn fade_out() {
-  it = @rig else return
+  edit it = @rig else return
+  it.release_all()
   it.channel.gain.set_target_at_time(0, it.context.current_time, 0.03)
-  @rig = Rig { ..it, channel: open_channel(it.stage), next_pulse: 0.0 }
+  it.channel = open_channel(it.stage)
+  it.next_pulse = 0.0
 }

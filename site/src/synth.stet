@@ -56,11 +56,13 @@ fn echo(context: BaseAudioContext) -> AudioBuffer {
   buffer
 }
 
-pub fn play(output: AudioNode, tone: Tone, start: F64, pulse: Duration) {
+// A note that sounds until it's released.
+pub type Ringing { volume: GainNode, sources: List<OscillatorNode> }
+
+pub fn strike(output: AudioNode, tone: Tone, start: F64) -> Ringing {
   context = output.context
   it = voice(tone.crew.instrument)
   hertz = frequency(tone.key)
-  end = start + (pulse * tone.pulses).float_seconds() - release_seconds
 
   shaker = OscillatorNode(context, frequency: hertz * it.ratio)
   depth = GainNode(context, gain: hertz * it.ratio * it.bite)
@@ -69,12 +71,15 @@ pub fn play(output: AudioNode, tone: Tone, start: F64, pulse: Duration) {
   shaker.connect(depth).connect(wave.frequency)
 
   volume = envelope(context, start, note_level * it.level, it.attack, it.decay)
-  volume.gain.set_target_at_time(0, end, release_seconds)
   wave.connect(volume).connect(StereoPannerNode(context, pan: pan(tone.crew))).connect(output)
-  for source in [shaker, wave] {
-    source.start(start)
-    source.stop(end + 8.0 * release_seconds)
-  }
+  for source in [shaker, wave] { source.start(start) }
+  Ringing { volume, sources: [shaker, wave] }
+}
+
+pub fn Ringing.release(self, end: F64) {
+  fade = end - release_seconds
+  @volume.gain.set_target_at_time(0, fade, release_seconds)
+  for source in @sources { source.stop(fade + 8.0 * release_seconds) }
 }
 
 // A knock on wood. It's too short to have a pitch, so it can't clash with anything.
