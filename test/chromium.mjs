@@ -80,6 +80,7 @@ export async function openBrowser(site) {
     await call("wait", 1)
     return {
       click: label => call("click", label),
+      pressTopLeft: selector => call("pressTopLeft", selector),
       type: (label, text) => call("type", label, text),
       wait: seconds => call("wait", seconds),
       stayBusy: seconds => call("wait", seconds, true),

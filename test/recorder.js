@@ -113,6 +113,13 @@
       [...document.querySelectorAll("button, label")].find(it => it.innerText.trim() == label).click()
     },
 
+    pressTopLeft(selector) {
+      const element = document.querySelector(selector)
+      const { x, y } = element.getBoundingClientRect()
+      const press = { bubbles: true, pointerId: 1, clientX: x + 2, clientY: y + 2 }
+      element.dispatchEvent(new PointerEvent("pointerdown", press))
+    },
+
     type(label, text) {
       const field = document.querySelector(`input[aria-label="${label}"]`)
       field.value = text

@@ -99,6 +99,19 @@ test("the knock and the notes keep one pulse through edits and a busy page", tim
   assertBetween(0.02, recording.peak(0, starts[1]), 1, "the level of the knock by itself")
 })
 
+test("after a long stall the pulse picks up again, and never rushes", timeLimit, async () => {
+  const tab = await setSail(pileup, { hasKnock: true })
+  await tab.wait(2)
+  await tab.stayBusy(1)
+  await tab.wait(2)
+  const recording = await tab.finish()
+
+  const lengths = gaps(recording.starts())
+  const [stall] = lengths.splice(10, 1)
+  assertBetween(1, stall, 1 + pulseLength(173), "the stall")
+  assert.deepEqual(lengths.map(length => wholePulses(length, 173)), Array(21).fill(1))
+})
+
 test("a pause cuts a long note short, and the sound comes back afterward", timeLimit, async () => {
   const tab = await setSail("a.12.J---------------~b.12.__~1.60.8.1.1", { hasKnock: false })
   await tab.wait(7)
@@ -139,4 +152,14 @@ test("an interruption piles no pulses up, and a pause leaves no wave running", t
 
   assert.deepEqual(gaps(recording.starts()).map(gap => wholePulses(gap, 120)), Array(19).fill(1))
   assert.equal(recording.endlessWaves, 0)
+})
+
+test("a note that's drawn in the grid sounds at once, and stops by itself", timeLimit, async () => {
+  const tab = await browser.openTab(pileup)
+  await tab.pressTopLeft(".grid")
+  await tab.wait(3)
+  const recording = await tab.finish()
+
+  assertBetween(0.02, recording.strength(hertzOf(84), 0, 0.2), 1, "the strength of C6")
+  assertBetween(0, recording.peak(2), silence, "what's left of it")
 })
