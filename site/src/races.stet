@@ -49,7 +49,12 @@ pub fn Race.new(take piece: Piece) -> Race {
   Race { piece, boats: starters, pulse: 0 }
 }
 
-pub fn Race.is_over(self) -> Bool { @boats.all(boat => boat.activity is :home) }
+pub fn Race.is_over(self) -> Bool {
+  // A race isn't over until every boat has rounded every buoy, on every lap.
+  claim result == every boat in @boats { boat.mark == @piece.buoys.size * @piece.laps }
+
+  @boats.all(boat => boat.activity is :home)
+}
 
 pub fn Race.leading_mark(self) -> Size {
   @boats.map(boat => boat.mark).max() else panic("a race has boats")

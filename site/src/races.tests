@@ -89,6 +89,23 @@ test "the fleet uses all of the lead that it's given" {
   race.advance_until(it => it.leading_mark() - it.last_mark() == lead)
 }
 
+test "a boat's outlook has the fleet's patience, the crowd around it and how far behind it is" {
+  var piece = Piece { ..course(["C4 .", "D4 .", "E4 .", "G4 ."], limit: 2), lead: 3, patience: 7 }
+  piece.buoys[2].limit = each(3, 4)
+  marks = [3, 3, 2, 2, 2, 1, 1, 1, 1, 0, 0, 0]
+  race = Race { piece, boats: marks.map(mark => Boat { mark, activity: :sailing(1) }), pulse: 99 }
+  expect race.outlook(5, 6, -9) == helm.Outlook {
+    repeats: 6,
+    patience: 7,
+    temper: 150,
+    room: -2,
+    followers: 3,
+    is_next_full: piece.buoys[2].limit == 3,
+    behind: 2,
+    gust: -9,
+  }
+}
+
 test "a solo passes from boat to boat in the order they came, without a gap" {
   var race = Race(Piece { ..course(["C4 D4 E4 G4 A4 G4 E4 D4", "C5 ."], limit: 1), patience: 1 })
   race.advance_until(it => crowd(it.boats, 0) == 1)
