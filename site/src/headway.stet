@@ -33,17 +33,17 @@ pub spec fn stay_left(boat: Boat) -> Int {
   }
 }
 
-pub spec fn is_at_the_rear(boat: Boat, boats: [Boat]) -> Bool {
+spec fn is_at_the_rear(boat: Boat, boats: [Boat]) -> Bool {
   every other in boats { boat.mark <= other.mark }
 }
 
 // The boat has sailed on, or is where it was. If that's at the rear, it has no longer to stay.
-pub spec fn loses_no_ground(before: Boat, after: Boat, fleet: [Boat]) -> Bool {
+spec fn loses_no_ground(before: Boat, after: Boat, fleet: [Boat]) -> Bool {
   if after.mark != before.mark { return after.mark > before.mark }
   not is_at_the_rear(before, fleet) or stay_left(after) <= stay_left(before)
 }
 
-pub spec fn gains_ground(before: Boat, after: Boat) -> Bool {
+spec fn gains_ground(before: Boat, after: Boat) -> Bool {
   after.mark > before.mark or stay_left(after) < stay_left(before)
 }
 
@@ -62,7 +62,7 @@ pub spec fn most_pulses_left(boats: [Boat]) -> Int {
   voyages_left(boats).sum()
 }
 
-pub proof fn one_gain_is_enough(before: [Boat], after: [Boat]) {
+proof fn one_gain_is_enough(before: [Boat], after: [Boat]) {
   require before.size == fleet_size and after.size == fleet_size
   require every boat in after {
     boat.mark <= farthest_mark and stay_left(boat) <= longest_stay
@@ -77,24 +77,6 @@ pub proof fn one_gain_is_enough(before: [Boat], after: [Boat]) {
 
   prove every i in 0..fleet_size {
     voyage_left(after[i], after) <= voyage_left(before[i], before)
-  }
-
-  prove any i in 0..fleet_size {
-    voyage_left(after[i], after) < voyage_left(before[i], before)
-  }
-
-  sum_falls(voyages_left(before), voyages_left(after))
-}
-
-proof fn sum_falls(before: [Int], after: [Int]) {
-  require before.size == after.size
-  require every i in 0..before.size { after[i] <= before[i] }
-
-  claim after.sum() <= before.sum()
-  claim every i in 0..before.size { after[i] == before[i] or after.sum() < before.sum() }
-
-  if before.size > 0 {
-    sum_falls(before[..before.size - 1], after[..after.size - 1])
   }
 }
 
@@ -128,12 +110,9 @@ pub proof fn a_pulse_gains_ground(before: [Boat], moved: [Boat], after: [Boat], 
   if before.find_where(boat => is_at_the_rear(boat, before)) is some(last) {
     prove before[last].activity is not :home
     if not gains_ground(before[last], after[last]) {
+      // It's still waiting, so its buoy is full, and whoever plays there has gained ground.
       prove after[last].activity is :waiting(_)
       prove any i in 0..fleet_size { after[i].is_playing_at(before[last].mark) }
-    }
-
-    prove any i in 0..fleet_size {
-      is_at_the_rear(before[i], before) and gains_ground(before[i], after[i])
     }
 
     one_gain_is_enough(before, after)

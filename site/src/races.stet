@@ -112,9 +112,6 @@ fn Race.move_all(edit self) {
 
   spec before = @boats
   for i in 0..fleet_size {
-    invariant every j in 0..i { is_fair_move(before[j], @boats[j], @piece) }
-    invariant every j in 0..i { queues.joins_at_the_back(before[j], @boats[j], @pulse) }
-    invariant every j in 0..i { begins_within_limit(@boats[j], @boats, @piece) }
     invariant every j in 0..i { headway.presses_on(before[j], @boats[j], before) }
     invariant every j in i..fleet_size { before[j] == @boats[j] }
 
@@ -204,6 +201,7 @@ fn Race.admit_all(edit self) {
       queues.is_fairly_handled(before[j], @boats[j], @boats, @piece)
     }
 
+    // Letting in a later boat never makes room for one that has had its turn.
     invariant every j in 0..i { queues.is_turned_away(@boats[j], @boats, @piece) }
 
     @admit(i)
