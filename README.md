@@ -14,8 +14,8 @@ spreads, and neighboring phrases overlap in changing ways. The page synthesizes 
 
 It's written in Stet, whose pages are experimental, and has been tried only in Chromium.
 
-    stet run --watch    # serves the page
-    stet test           # needs Node 22.15 or later, and Chromium
+    stet run --watch       # serves the page
+    stet test --scripts    # needs Node 22.15 or later, and Chromium
     stet prove
 
 ## What the brief left open
@@ -30,7 +30,8 @@ It's written in Stet, whose pages are experimental, and has been tried only in C
   plays the same way from the start.
 - **An edit takes effect during a race,** but each boat first finishes the repetition that it's in.
   The fleet goes back to the start if you add, remove or reorder buoys, choose a lead that it's
-  already past, or change the laps once a boat has reached the old finish or the new one.
+  already past, or change the laps once a boat has reached the old finish or the new one. A new
+  tempo applies from the next pulse, even to a note that's being held.
 
 ## The rules
 
@@ -42,30 +43,51 @@ These are **proved**, for every piece and every pulse.
   edit. That rule never holds the last boat back.
 - On each pulse, every boat that's partway through a phrase moves on by exactly one step, whatever
   the phrase's length.
-- No crowd grows past its buoy's limit. One that's over a limit which was just lowered doesn't grow.
-- If two boats are playing at different buoys, that pair of buoys is among those that are checked
-  for harshness.
+- Each boat strikes just the note on its step, in its own octave and for as many pulses as it's
+  held. That comes from the phrase that it began, even if the buoy's has been edited since.
+- No crowd grows past its buoy's limit. While one is over a limit that was just lowered, nobody in
+  it begins another repetition.
+- A boat waits only at a buoy that's full, and never goes in while one that came earlier is left
+  outside.
+- Every race ends, with every boat having gone round every lap, however often it's edited on the
+  way. Just the edits listed above are refused, and those start a new race.
+- If two boats are playing, their buoys' phrases are checked against each other for harshness. If
+  they're at the same buoy, its phrase is checked against itself.
+
+The proofs **stop** here.
+
+- They're about a race and its list of notes, and not the page or the sound. A pause, a jump or a
+  return to the start does cut short what's heard.
+- For the rest of one repetition after an edit, you may hear a meeting that isn't checked: an old
+  phrase, or two boats at a buoy whose limit has just become 1.
+- That a race ends says nothing useful about how soon.
 
 These are **only tested**.
 
-- Every race ends, with every boat having played every phrase.
 - Patience, the crowd and being behind sway a boat as the page says.
-- How harsh a pair is, which is compared with playing both loops out, and when a phrase is checked
-  against itself.
-- The race is given the piece that's on the screen, and the speaker is given the race's notes on a
-  steady pulse.
+- How harsh a pair is, which is compared with playing both loops out, and that pairs which can't
+  meet aren't listed.
+- The race has the piece that's on the screen. Every page test checks that after each event.
+- The sound. test/sound.mjs records the built page through Chromium's Web Audio, on a clock of its
+  own. Every note of a whole race starts within a millisecond of the one pulse, each boat comes out
+  on time and in tune, and a pileup doesn't clip. The pulse holds through edits and late timers, a
+  held note follows the tempo, and a pause silences it. After a stall of over a tenth of a second,
+  the pulse may start afresh, for all boats together. No test has a real sound card, or judges how
+  the instruments sound.
 - All that the page draws, and editing, undo, saving, links and MIDI.
 
-Of the synthesizer, the tests check only that Chromium accepts its calls. No test hears it.
+One thing is **checked at run time**: that a piece is well formed, with 2 to 10 buoys and every
+number in range, as it's edited, or read from a link or from storage.
 
 ## The code
 
-It's all in site/src, where a file's tests and styles are beside it.
+The page is in site/src, where a file's tests and styles are beside it. test/ has the script that
+listens to it, which is JavaScript because a page test can't reach the sound.
 
 | | |
 |-|-|
 | A piece | pitches, phrases, notation, strokes, pieces, presets |
-| The race | **racing_rules** says what a pulse may do, and **races** is proved to keep to it. **helm** is what a boat wants. Also boats, fleet and logbooks |
+| The race | **racing_rules** says what a pulse may do, and **races** is proved to keep to it. **helm** is what a boat wants. queues and headway prove that waiting is fair and that a race ends. Also boats, fleet and logbooks |
 | Harshness | clashes, pairings |
 | Sound and files | tones, synth, speaker, midi, links |
 | State | **studio** has the piece, and **player** has the race |
