@@ -1,7 +1,7 @@
 // Why every race ends. None of this runs.
 //
 // A boat that's ahead may be held, and go round its phrase any number of times. But the boats at
-// the rear never are, so on each pulse one of them gets nearer to leaving. None of this mentions
+// the rear never are, so on each pulse one of them gets nearer to leaving. The count never mentions
 // the piece, which is why no edit can set it back.
 import ./boats { Boat }
 import ./helm { most_repeats }
