@@ -32,3 +32,15 @@ test "a broken link says so, and changes nothing" {
   tab = open_tab("/#a.3.A_H-~b.7")
   expect tab.has_text(css(".toast"), "cut short") and limits(tab) == "3 7 12 1 2 5 12 4"
 }
+
+test "Undo brings a person's own piece back after a link, even if another tab has edited since" {
+  first = open_tab("/")
+  first.press_in("Crowd limit at A", "up")
+  second = open_tab("/#a.3.A_H-~b.7.EHJ~1.116.5.1.1")
+  second.click("Open it")
+  first.press_in("Crowd limit at B", "up")
+  expect limits(second) == "3 8" and not second.is_disabled("Undo")
+  second.click("Undo")
+  second.click("Undo")
+  expect limits(second) == "4 7 12 1 2 5 12 4" and limits(first) == "4 7 12 1 2 5 12 4"
+}
