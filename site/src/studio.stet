@@ -7,7 +7,9 @@ import ./player
 import ./presets { Preset }
 
 live saved = storage.slot("piece", Preset.harbor.piece(), on.outside_change: follow_other_tab())
-live kept: Piece = @saved.value
+
+// The piece as of the latest step, which is still at hand once another tab has saved over it.
+var kept: Piece = @saved.value
 
 // During a drag, the piece as it would be if that ended now. A whole drag is one step to undo.
 var draft: Piece? = none
@@ -36,9 +38,15 @@ pub fn preview(make_change: fn(edit Piece)) {
 
 pub fn commit() {
   next = @draft.take() else return
-  if next == @kept { return }
+  if step_to(next) { @saved.set(@kept) }
+}
+
+// Adds a step to undo, or returns false if the piece is as it was.
+fn step_to(next: Piece) -> ignorable Bool {
+  if next == @kept { return false }
   @history.record(@kept)
-  @saved.set(next)
+  @kept = next
+  true
 }
 
 // Notes that are still being typed are a draft, and mustn't be lost with the tab.
@@ -78,24 +86,23 @@ pub fn preview_phrase(flag: Flag, phrase: Phrase) {
 
 pub fn step_back() {
   commit()
-  var earlier = copy @kept
-  if @history.undo(edit earlier) { restore(earlier) }
+  if @history.undo(edit @kept) { save_and_play() }
 }
 
 pub fn step_forward() {
   commit()
-  var later = copy @kept
-  if @history.redo(edit later) { restore(later) }
+  if @history.redo(edit @kept) { save_and_play() }
 }
 
-fn restore(version: Piece) {
-  @saved.set(version)
+fn save_and_play() {
+  @saved.set(@kept)
   player.follow(@piece)
 }
 
-// The history goes, or Undo would erase the other tab's work.
+// Another tab's edit is a step here too. So Undo takes back just the latest edit, wherever it was
+// made, and either tab can get back what the other has replaced.
 fn follow_other_tab() {
-  @draft = none
-  @history.clear()
+  if @draft.take() is some(unfinished) { step_to(unfinished) }
+  step_to(@saved.value)
   player.follow(@piece)
 }

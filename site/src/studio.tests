@@ -1,5 +1,5 @@
+import random
 import test_tabs { BrowserTab, css, open_tab }
-import ./pieces
 import ./readings { limits, thickest }
 
 with test_tabs
@@ -20,12 +20,16 @@ test "notes that were still being typed are kept too" {
   expect tab.value("Notes") == "D4 E4 -"
 }
 
-test "a second tab takes up an edit, and can't undo over it" {
+test "a second tab takes up an edit as a step of its own, which neither tab loses to Undo" {
   (first, second) = (open_tab("/"), open_tab("/"))
   second.press_in("Crowd limit at A", "up")
   first.press_in("Crowd limit at C", "home")
   expect limits(second) == "4 7 1 1 2 5 12 4" and thickest(second, 3) == 1.0
-  expect second.is_disabled("Undo")
+  second.click("Undo")
+  expect limits(first) == "4 7 12 1 2 5 12 4" and thickest(first, 3) >= 10.0
+  (tab, button) = each((first, "Undo"), (second, "Redo"))
+  tab.click(button)
+  expect limits(first) == "4 7 1 1 2 5 12 4" and limits(second) == "4 7 1 1 2 5 12 4"
 }
 
 test "a saved piece that breaks the rules isn't played" {
@@ -57,25 +61,24 @@ test "a preset replaces the piece, and Undo brings that back" {
   expect tab.value("Notes") == "D4 E4" and limits(tab) == "3 7 12 1 2 5 12 4"
 }
 
-type Work = raise_limit | set_laps(pieces.Laps) | begin_typing
+type Work = raise_limit | set_laps | begin_typing
 
 fn showing(tab: BrowserTab) -> Text {
   "{limits(tab)} {tab.texts(css(".segmented [aria-pressed=true]")).join(" ")} {tab.value("Notes")}"
 }
 
-test "Undo can reach each piece that a tab has shown, whichever tab made it" (
-  steps: [(Bool, Work); 4],
-  is_undone_in_first: Bool,
-) {
+// A run takes seconds, so this has a few long ones, drawn from seeds.
+test "Undo can reach each piece that a tab has shown, whichever tab made it" {
   set_time_limit(120s)
+  var luck = random.new(each(0..6))
   tabs = [open_tab("/"), open_tab("/")]
-  undoer = tabs[if is_undone_in_first { 0 } else { 1 }]
+  undoer = tabs[0]
   var shown: List<Text> = [showing(undoer)]
-  for i, (is_in_first, work) in steps {
-    tab = tabs[if is_in_first { 0 } else { 1 }]
-    match work {
+  for i in 0..10 {
+    tab = tabs[luck.below(2)]
+    match Work.all[luck.below(Work.all.size)] {
       :raise_limit => tab.press_in("Crowd limit at D", "up")
-      :set_laps(laps) => tab.click(laps.with_noun("lap", "laps"))
+      :set_laps => tab.click((1 + luck.below(3)).with_noun("lap", "laps"))
       :begin_typing => {
         tab.press_in("Notes", "enter")
         tab.type("Notes", "D4 E4{" .".repeat(i)}")
