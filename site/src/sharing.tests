@@ -44,3 +44,12 @@ test "Undo brings a person's own piece back after a link, even if another tab ha
   second.click("Undo")
   expect limits(second) == "4 7 12 1 2 5 12 4" and limits(first) == "4 7 12 1 2 5 12 4"
 }
+
+test "a look at a preset doesn't cost a person their own piece at the next visit" {
+  tab = open_tab("/")
+  tab.type("Notes", "d e f")
+  tab.click("Pieces")
+  tab.click(css("[role=menuitem] b", text: "Fog Bank"))
+  tab.reload()
+  expect tab.value("Notes") == "D4 E4 F4"
+}
