@@ -1,4 +1,4 @@
-import test_tabs { css, open_tab }
+import test_tabs { BrowserTab, css, open_tab }
 import ./readings { limits }
 
 with test_tabs
@@ -52,4 +52,23 @@ test "a look at a preset doesn't cost a person their own piece at the next visit
   tab.click(css("[role=menuitem] b", text: "Fog Bank"))
   tab.reload()
   expect tab.value("Notes") == "D4 E4 F4"
+}
+
+// Every way to open another piece: each of the presets, and then a link.
+fn open_another(tab: BrowserTab, way: Int) {
+  preset = Preset.all.get(way) else return tab.visit("/#a.3.A_H-~b.7.EHJ~1.116.5.1.1")
+  tab.click("Pieces")
+  tab.click(css("[role=menuitem] b", text: preset.title))
+}
+
+test "nothing replaces a person's own piece until they've been warned, and have agreed" {
+  tab = open_tab("/")
+  tab.type("Notes", "d e f")
+  open_another(tab, each(0..Preset.all.size + 1))
+  expect tab.value("Notes") == "d e f" and limits(tab) == "3 7 12 1 2 5 12 4"
+  expect tab.has_text(css(".confirm"), "until you leave this page")
+  answer = each("Keep mine", "Open it")
+  tab.click(answer)
+  tab.reload()
+  expect (tab.value("Notes") == "D4 E4 F4") == (answer == "Keep mine")
 }
