@@ -10,8 +10,8 @@ spreads, and neighboring phrases overlap in changing ways. The page synthesizes 
   gathers a pileup, and a low one makes a thin stretch.
 - **A red zigzag** joins two phrases that could be heard together and would be harsh. Choose either
   to see the notes that are to blame.
-- The piece is kept in your browser, and is the same in every tab. You can send it as a link, or
-  save it as MIDI.
+- One piece is kept in your browser, and is the same in every tab. You can send it as a link, or
+  save it as MIDI. A link or a preset asks before it replaces yours.
 - **Undo** takes back the last thousand edits, whichever tab made them, until you leave the page.
 
 It's written in Stet, whose pages are experimental, and has been tried only in Chromium.

@@ -6,9 +6,9 @@ import ./conditions { Conditions }
 import ./course { Course }
 import ./editor { Editor }
 import ./harmony { HarshPairings }
+import ./offer { OfferDialog }
 import ./player
 import ./roster { Roster }
-import ./sharing { Offer }
 import ./speaker { Loudspeaker, Speaker }
 import ./studio
 import ./toolbar { Toolbar }
@@ -62,7 +62,7 @@ view Page() {
       </div>
       <Conditions/>
     </main>
-    <Offer/>
+    <OfferDialog/>
     <toasts.ToastList/>
     <tooltips.Tooltips/>
   </div>

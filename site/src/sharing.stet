@@ -2,12 +2,9 @@
 import browser
 import icons { Icon }
 import router
-import widgets/dialog
 import widgets/toasts
 import ./links
 import ./midi
-import ./pieces { Piece }
-import ./presets { Preset }
 import ./studio
 
 pub view ShareButtons() {
@@ -28,43 +25,15 @@ fn copy_link() {
   }
 }
 
-// A piece from a link, while the person decides whether it may replace their own.
-var offered: Piece? = none
-
 task open_link {
   restart on router.fragment()
 
   if router.fragment().is_empty() { return }
   match links.parse(router.fragment()) {
-    some(piece) if would_lose_work(piece) => @offered = piece
-    some(piece) => studio.open(piece)
+    some(piece) => studio.open(piece, "the shared piece")
     none => toasts.show("That link isn't a whole piece. It may have been cut short.", kind: :error)
   }
 
   // Otherwise a reload would open the link again, over any edits since.
   router.replace("/")
-}
-
-fn would_lose_work(piece: Piece) -> Bool {
-  piece != studio.piece and Preset.all.all(preset => preset.piece() != studio.piece)
-}
-
-fn accept_offer() {
-  if @offered.take() is some(piece) { studio.open(piece) }
-}
-
-pub view Offer() {
-  if @offered is none { return }
-  <dialog.AlertDialog
-    class="confirm"
-    aria-label="Open the shared piece?"
-    on.close={@offered = none}
-  >
-    <h2>"Open the shared piece?"</h2>
-    <p>"It replaces your own. Undo brings yours back, until you leave this page."</p>
-    <div class="confirm-buttons">
-      <button type="button" on.click={@offered = none}>"Keep mine"</button>
-      <button type="button" class="primary" on.click={accept_offer()}>"Open it"</button>
-    </div>
-  </dialog.AlertDialog>
 }

@@ -1,4 +1,5 @@
 import test_tabs { BrowserTab, css, open_tab }
+import ./presets { Preset }
 import ./readings { limits }
 
 with test_tabs

@@ -16,6 +16,11 @@ var draft: Piece? = none
 var history = undo.History<Piece>.new()
 var chosen_flag = Flag.a
 
+// A piece that's being opened, while the person decides whether it may replace their own.
+pub data Offer { title: Text, piece: Piece }
+
+pub var offer: Offer? = none
+
 pub live piece: Piece = @draft else @kept
 pub live chosen_index = @piece.index_of(@chosen_flag) else 0
 pub live chosen: Buoy = @piece.buoys[@chosen_index]
@@ -68,7 +73,23 @@ pub fn change(make_change: fn(edit Piece)) {
   commit()
 }
 
-pub fn open(other: Piece) {
+// Only one piece is saved, so this asks first if that's the person's own.
+pub fn open(other: Piece, title: Str) {
+  is_own = Preset.all.all(preset => preset.piece() != @piece)
+  if is_own and other != @piece {
+    @offer = Offer { title, piece: other }
+  } else {
+    replace_with(other)
+  }
+}
+
+pub fn accept_offer() {
+  if @offer.take() is some(it) { replace_with(it.piece) }
+}
+
+pub fn decline_offer() { @offer = none }
+
+fn replace_with(other: Piece) {
   player.rewind()
   change(it => it = other)
   choose(other.buoys[0].flag)

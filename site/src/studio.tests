@@ -56,9 +56,18 @@ test "a preset replaces the piece, and Undo brings that back" {
   tab.type("Place in the piece", "50")
   tab.click("Pieces")
   tab.click(css("[role=menuitem] b", text: "Fog Bank"))
+  expect tab.is_visible("Open Fog Bank?")
+  tab.click("Open it")
   expect limits(tab) == "3 8 12 2 7 3" and tab.is_visible("Set sail")
   tab.click("Undo")
   expect tab.value("Notes") == "D4 E4" and limits(tab) == "3 7 12 1 2 5 12 4"
+}
+
+test "one preset follows another without a question" {
+  tab = open_tab("/")
+  tab.click("Pieces")
+  tab.click(css("[role=menuitem] b", text: "Fog Bank"))
+  expect limits(tab) == "3 8 12 2 7 3" and tab.count(css(".confirm")) == 0
 }
 
 type Work = raise_limit | set_laps | begin_typing

@@ -1,7 +1,6 @@
 // The buttons that act on the piece as a whole.
 import icons { Icon }
 import widgets/menus
-import widgets/toasts
 import ./presets { Preset }
 import ./sharing { ShareButtons }
 import ./studio
@@ -35,17 +34,9 @@ view PresetMenu() {
   <menus.Menu>
     view label() { <Icon name={icons.map}/> "Pieces" }
     for preset in Preset.all {
-      <menus.MenuItem on.click={open_preset(preset)}>
+      <menus.MenuItem on.click={studio.open(preset.piece(), preset.title)}>
         <span><b>{preset.title}</b><br/><small class="muted">{preset.mood}</small></span>
       </menus.MenuItem>
     }
   </menus.Menu>
-}
-
-fn open_preset(preset: Preset) {
-  if preset.piece() != studio.piece {
-    toasts.show("Opened {preset.title}. Undo brings back the piece that you had.")
-  }
-
-  studio.open(preset.piece())
 }
