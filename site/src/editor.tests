@@ -95,3 +95,12 @@ test "the grid shows the step that each boat has reached" {
   stripes = tab.bounding_boxes(css(".grid .playhead"))
   expect stripes.map(it => ((it.x - grid.x) * 8.0 / grid.width).round()) == [3.0, 6.0, 1.0]
 }
+
+test "one slip of the finger doesn't throw away the notes that were typed before it" {
+  tab = open_tab("/")
+  tab.type("Notes", "c d e f g a b")
+  tab.type("Notes", "c d e f g a b h")
+  tab.click(role(:button, "Buoy B"))
+  tab.click(role(:button, "Buoy A"))
+  expect tab.value("Notes") == "C4 D4 E4 F4 G4 A4 B4"
+}
