@@ -104,3 +104,24 @@ test "one slip of the finger doesn't throw away the notes that were typed before
   tab.click(role(:button, "Buoy A"))
   expect tab.value("Notes") == "C4 D4 E4 F4 G4 A4 B4"
 }
+
+type Leaving = to_another_buoy | by_reloading | by_an_edit_that_is_undone
+
+test "whatever the mistake, the notes that were last drawn are kept, and can be undone" {
+  set_time_limit(120s)
+  tab = open_tab("/")
+  tab.type("Notes", "d e - f")
+  tab.type("Notes", each("d e - f C7", "d e - f{" .".repeat(13)}", ""))
+  expect tab.count(css(".notation .danger")) == 1 and tab.texts(css(".note")) == ["D", "E", "F"]
+  leaving = Leaving.all[each(0..Leaving.all.size)]
+  match leaving {
+    :to_another_buoy => for it in ["Buoy B", "Buoy A"] { tab.click(role(:button, it)) }
+    :by_reloading => tab.reload()
+    :by_an_edit_that_is_undone => for it in ["Longer", "Undo"] { tab.click(it) }
+  }
+
+  expect tab.value("Notes") == "D4 E4 - F4"
+  if leaving is :by_reloading { return }
+  tab.click("Undo")
+  expect tab.value("Notes") == "C4 . G4 . C5 . G4 ."
+}
