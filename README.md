@@ -5,7 +5,8 @@ repeats its phrase until its patience, the crowd or the leader moves it on, so t
 spreads, and neighboring phrases overlap in changing ways. The page synthesizes its own sound.
 
 - **Set sail** (or P) plays the piece. The colored stream is its whole shape, and a click jumps there.
-- **Click a buoy** to write its phrase, in the grid or as text such as `C4 E4 - . G4`.
+- **Click a buoy** to write its phrase, in the grid or as text such as `C4 E4 - . G4`. While the
+  text has a mistake, the phrase stays as the grid last drew it.
 - **Drag a buoy up or down** to set its crowd limit, or use the arrow keys on its tag. A high limit
   gathers a pileup, and a low one makes a thin stretch.
 - **A red zigzag** joins two phrases that could be heard together and would be harsh. Choose either

@@ -67,10 +67,10 @@ view NotesField(buoy: Buoy) {
     if @typing?.phrase != buoy.phrase { @typing = none }
   }
 
+  // Text with a mistake leaves the phrase as it last read, so a slip loses nothing before it.
   fn take_in(text: Str) {
     var advice: Text? = none
     studio.preview_phrase(buoy.flag, notation.parse(text)) catch mistake {
-      studio.cancel()
       advice = mistake.advice()
     }
 

@@ -44,14 +44,14 @@ test "a phrase that's typed is drawn and played" {
   expect Speaker.pulse.calls[3].args.struck[0].pulses == 2
 }
 
-test "a misspelling is explained, and leaves the phrase as it was" {
+test "a misspelling is explained, and leaves the phrase as it last read" {
   tab = open_tab("/")
   tab.type("Notes", "d e")
   tab.type("Notes", "d e x")
   expect tab.texts(css(".notation .danger")) == ["“x” isn't a note from C4 to C6, a dash or a dot."]
-  expect tab.texts(css(".note")) == ["C", "G", "C", "G"]
-  tab.click("Shorter")
-  expect tab.value("Notes") == "C4 . G4 . C5 . G4" and tab.count(css(".notation .danger")) == 0
+  expect tab.texts(css(".note")) == ["D", "E"]
+  tab.click("Longer")
+  expect tab.value("Notes") == "D4 E4 ." and tab.count(css(".notation .danger")) == 0
 }
 
 test "after a misspelling, the phrase that's played is the one that's drawn" {
@@ -59,7 +59,7 @@ test "after a misspelling, the phrase that's played is the one that's drawn" {
   tab.type("Notes", "d e x")
   tab.click("Set sail")
   wait(1.1s)
-  expect keys_heard() == [[], [], [60], [], [67]]
+  expect tab.texts(css(".note")) == ["D", "E"] and keys_heard() == [[], [], [62], [64], [62]]
 }
 
 test "a note whose touch is interrupted is neither kept nor played" {
@@ -111,7 +111,7 @@ test "whatever the mistake, the notes that were last drawn are kept, and can be 
   set_time_limit(120s)
   tab = open_tab("/")
   tab.type("Notes", "d e - f")
-  tab.type("Notes", each("d e - f C7", "d e - f{" .".repeat(13)}", ""))
+  tab.type("Notes", each("d e - f x", "d e - f7", "d", ""))
   expect tab.count(css(".notation .danger")) == 1 and tab.texts(css(".note")) == ["D", "E", "F"]
   leaving = Leaving.all[each(0..Leaving.all.size)]
   match leaving {
@@ -124,4 +124,12 @@ test "whatever the mistake, the notes that were last drawn are kept, and can be 
   if leaving is :by_reloading { return }
   tab.click("Undo")
   expect tab.value("Notes") == "C4 . G4 . C5 . G4 ."
+}
+
+test "a phrase that's typed too long keeps its first sixteen steps" {
+  tab = open_tab("/")
+  tab.type("Notes", "d e ".repeat(9))
+  expect tab.is_visible("A phrase has 2 to 16 steps, and this has 18.")
+  tab.reload()
+  expect tab.value("Notes") == "D4 E4 ".repeat(8).trim()
 }
