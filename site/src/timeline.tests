@@ -51,3 +51,12 @@ test "an edit during a race redraws what's to come, and leaves what's been heard
   tab.press_in("Crowd limit at G", "home")
   expect thickest(tab, 3) >= 10.0 and thickest(tab, 7) == 1.0
 }
+
+// Pulse 270 is in the long stretch where D, E and F are played together.
+test "after an edit, a jump back goes to the stretch that was clicked, and not to the finish" {
+  tab = open_tab("/")
+  tab.type("Place in the piece", "400")
+  tab.type("Patience", "1")
+  tab.type("Place in the piece", "270")
+  expect tab.is_visible("Sail on") and tab.has_text(css(".roster"), "Playing E")
+}
