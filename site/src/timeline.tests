@@ -1,4 +1,4 @@
-import test_tabs { css, open_tab, wait }
+import test_tabs { BrowserTab, css, open_tab, wait }
 import ./listener { Listener, keys_heard }
 import ./readings { thickest }
 import ./speaker { Speaker }
@@ -59,4 +59,29 @@ test "after an edit, a jump back goes to the stretch that was clicked, and not t
   tab.type("Patience", "1")
   tab.type("Place in the piece", "270")
   expect tab.is_visible("Sail on") and tab.has_text(css(".roster"), "Playing E")
+}
+
+// How far round the first piece's one lap the boats are, all together.
+fn legs_sailed(tab: BrowserTab) -> Int {
+  tab.texts(css(".roster small")).sum(doing => {
+    if doing == "Home" { return 8 }
+    "ABCDEFGH".find_bytes(doing.cut(',').0.cut_last(' ').1 else "A") else panic("that's no buoy")
+  })
+}
+
+test "whatever the edit, a jump back finds the fleet as far round as the stream showed it" {
+  set_time_limit(120s)
+  tab = open_tab("/")
+  place = each("120", "330")
+  tab.type("Place in the piece", place)
+  shown = legs_sailed(tab)
+  tab.type("Place in the piece", "400")
+  (field, text) = each(("Patience", "1"), ("Patience", "8"), ("Notes", "d e"), ("Tempo", "60"))
+  tab.type(field, text)
+  tab.type("Place in the piece", place)
+
+  // Several boats may leave on one pulse, and so pass that place without stopping on it.
+  expect legs_sailed(tab) >= shown
+  tab.press_in("Place in the piece", "left")
+  expect legs_sailed(tab) <= shown
 }
