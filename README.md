@@ -35,6 +35,8 @@ It's written in Stet, whose pages are experimental, and has been tried only in C
   The fleet goes back to the start if you add, remove or reorder buoys, choose a lead that it's
   already past, or change the laps once a boat has reached the old finish or the new one. A new
   tempo applies from the next pulse, even to a note that's being held.
+- **A jump back after an edit** plays the piece as it's now written, from where the fleet is as far
+  round as it was at the point that you clicked. The stream is redrawn to match.
 
 ## The rules
 

@@ -6,16 +6,22 @@ import ./races { Race }
 // How many boats are playing at each buoy.
 pub type Crowds = List<Size>
 
-// There's an entry for each pulse.
-pub type Logbook { pub readonly entries: List<Crowds> }
+// `legs` is how many times any boat has sailed on so far, which never falls.
+pub data Entry { crowds: Crowds, legs: Int }
 
-pub fn crowds_of(race: Race) -> Crowds {
+// There's an entry for each pulse.
+pub type Logbook { pub readonly entries: List<Entry> }
+
+// A point in a race that can be found again in an edited one, whose pulses are no longer the same.
+pub data Place { legs: Int, pulses_since: Int }
+
+fn entry_of(race: Race) -> Entry {
   var crowds: Crowds = List.filled(race.piece.buoys.size, 0)
   for boat in race.boats {
     if boat.activity is :playing(_) { crowds[race.piece.index_at(boat.mark)] += 1 }
   }
 
-  crowds
+  Entry { crowds, legs: race.boats.sum(boat => boat.mark) }
 }
 
 // The race has to be at its start.
@@ -37,8 +43,27 @@ pub fn Logbook.forecast(edit self, race: Race) {
     decreases headway.most_pulses_left(future.boats)
 
     future.advance()
-    @entries.push(crowds_of(future))
+    @entries.push(entry_of(future))
   }
+}
+
+pub fn Logbook.place_at(self, pulse: Size) -> Place {
+  require pulse <= @entries.size
+
+  legs = if pulse == 0 { 0 } else { @entries[pulse - 1].legs }
+  Place { legs, pulses_since: pulse - @first_pulse_with(legs) }
+}
+
+// If this race leaves the place sooner, that's its last pulse there. If it passes the place without
+// stopping, that's its first pulse beyond.
+pub fn Logbook.pulse_at(self, place: Place) -> Int {
+  first = @first_pulse_with(place.legs)
+  last = @first_pulse_with(place.legs + 1) - 1
+  max(first, min(first + place.pulses_since, last))
+}
+
+fn Logbook.first_pulse_with(self, legs: Int) -> Int {
+  if legs == 0 { 0 } else { @entries.partition_point(it => it.legs < legs) + 1 }
 }
 
 // Cuts the race into equal stretches, and gives a buoy's average crowd in each.
@@ -47,6 +72,6 @@ pub fn Logbook.averages(self, buoy: Size, stretches: Size) -> List<F64> {
 
   List.filled_by(stretches, i => {
     stretch = @entries[i * @entries.size / stretches..(i + 1) * @entries.size / stretches]
-    F64(stretch.sum(crowds => crowds[buoy])) / F64(stretch.size)
+    F64(stretch.sum(it => it.crowds[buoy])) / F64(stretch.size)
   })
 }

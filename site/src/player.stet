@@ -46,10 +46,13 @@ pub fn follow(piece: Piece) {
   toasts.show("The fleet couldn't take that change where it was, so it went back to the start.")
 }
 
-// A race only goes forward, so an earlier pulse is reached by sailing a new one to it.
+// A race only goes forward, so an earlier pulse is reached by sailing a new one. That has any edits
+// from its start, so it may get to the same place sooner or later than the old one did.
 pub fn seek(pulse: Size) {
+  place = @logbook.place_at(pulse)
   if pulse < @race.pulse { rewind() } else { Speaker.hush() }
-  while @race.pulse < pulse and not @race.is_over() { @race.advance() }
+  target = @logbook.pulse_at(place)
+  while @race.pulse < target and not @race.is_over() { @race.advance() }
 }
 
 // Sounds a note that's being written, unless that would disturb the race.
