@@ -133,3 +133,11 @@ test "a phrase that's typed too long keeps its first sixteen steps" {
   tab.reload()
   expect tab.value("Notes") == "D4 E4 ".repeat(8).trim()
 }
+
+test "scrolling past the grid with two fingers leaves the phrase alone" {
+  tab = open_tab("/")
+  tab.finger_down(css(".grid"), 2.0, 2.0)
+  tab.finger_down(css(".grid"), 100.0, 2.0, finger: 2)
+  tab.cancel_touch()  // The browser takes over to scroll.
+  expect tab.value("Notes") == "C4 . G4 . C5 . G4 ."
+}
