@@ -1,5 +1,6 @@
 import test_tabs { BrowserTab, css, open_tab, wait }
 import ./listener { Listener }
+import ./readings { limits }
 
 with test_tabs, Speaker = Listener {}
 
@@ -53,4 +54,35 @@ test "random use doesn't break the page" {
   tab = open_tab("/")
   tab.set_frame_rate(1)
   tab.run_random_steps(150)
+}
+
+fn piece_shown(tab: BrowserTab) -> Text { "{limits(tab)} {tab.value("Notes")}" }
+
+fn drag_by_finger(tab: BrowserTab, target: Str, meanwhile: fn()) {
+  tab.finger_down(target, 5.0, 5.0)
+  meanwhile()
+  tab.finger_move(target, 90.0, -22.0)
+  tab.finger_up()
+}
+
+test "a drag belongs to the finger that began it, whatever another finger does there" {
+  set_time_limit(120s)
+  target = each(css(".grid"), "Crowd limit at A")
+  lifts_first = each(true, false)
+  alone = open_tab("/", browser: "alone")
+  before = piece_shown(alone)
+  drag_by_finger(alone, target, () => {})
+  expected = piece_shown(alone)
+  expect expected != before
+
+  tab = open_tab("/")
+  drag_by_finger(tab, target, () => {
+    tab.finger_down(target, 25.0, 18.0, finger: 2)
+    if lifts_first { tab.finger_up(finger: 2) }
+  })
+
+  if not lifts_first { tab.finger_up(finger: 2) }
+  expect piece_shown(tab) == expected
+  tab.click("Undo")
+  expect piece_shown(tab) == before
 }
