@@ -11,21 +11,24 @@ data Grip { pointer: Int, y: F64, limit: CrowdLimit }
 pub view Marker(buoy: Buoy, at: Point, sea: Sea) {
   var grip: Grip? = none
 
+  // A drag belongs to the finger that began it.
+  fn is_bystander(event: PointerEvent) -> Bool { @grip is some(it) and event.id != it.pointer }
+
   fn grab(event: PointerEvent) {
-    if event.button != 0 { return }
+    if event.button != 0 or is_bystander(event) { return }
     studio.choose(buoy.flag)
     @grip = Grip { pointer: event.id, y: event.client_y, limit: buoy.limit }
   }
 
   fn pull(event: PointerEvent) {
     start = @grip else return
-    if event.id != start.pointer { return }
+    if is_bystander(event) { return }
     wanted = F64(start.limit) + (start.y - event.client_y) / pixels_per_boat
     studio.preview_limit(buoy.flag, wanted.round().to_int_clamped(1, fleet_size))
   }
 
-  fn let_go() {
-    if @grip.take() is not none { studio.commit() }
+  fn let_go(event: PointerEvent) {
+    if not is_bystander(event) and @grip.take() is not none { studio.commit() }
   }
 
   fn give_up() {
@@ -46,7 +49,7 @@ pub view Marker(buoy: Buoy, at: Point, sea: Sea) {
     style.color={buoy.flag.color}
     on.pointerdown={grab(event)}
     on.pointermove={pull(event)}
-    on.pointerup={let_go()}
+    on.pointerup={let_go(event)}
     on.pointercancel={give_up()}
     on.keydown.escape={give_up()}
   >

@@ -19,8 +19,8 @@
 .culprit { background: var(--harsh); outline: 1px dashed #fff; }
 .playhead { height: 100%; border-top: 3px solid; background: color-mix(in srgb, currentColor 10%, transparent); }
 
-/* A finger needs taller rows, and has to be able to scroll past them. */
+/* A finger needs taller rows, and has to be able to scroll past them, or zoom in on them. */
 @media (pointer: coarse) {
   .roll { height: 525px; }
-  .grid { touch-action: pan-y; }
+  .grid { touch-action: pan-y pinch-zoom; }
 }

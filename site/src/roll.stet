@@ -21,6 +21,10 @@ fn cell_at(event: PointerEvent, phrase: Phrase) -> Cell {
 
 pub view Roll(buoy: Buoy) {
   var stroke: Stroke? = none
+  var pointer = 0
+
+  // A stroke belongs to the finger that began it.
+  fn is_bystander(event: PointerEvent) -> Bool { @stroke is not none and event.id != @pointer }
 
   fn show(next: Stroke) {
     if not next.is_erasing and @stroke?.note.pitch != next.note.pitch {
@@ -32,15 +36,21 @@ pub view Roll(buoy: Buoy) {
   }
 
   fn press(event: PointerEvent) {
-    if event.button != 0 { return }
+    if event.button != 0 or is_bystander(event) { return }
     studio.commit()
+    @pointer = event.id
     show(Stroke(buoy.phrase, cell_at(event, buoy.phrase)))
   }
 
   fn drag(event: PointerEvent) {
+    if is_bystander(event) { return }
     var next = copy @stroke else return
     next.drag_to(cell_at(event, next.phrase()))
     show(next)
+  }
+
+  fn let_go(event: PointerEvent) {
+    if not is_bystander(event) and @stroke.take() is not none { studio.commit() }
   }
 
   <div class="roll" style.color={buoy.flag.color}>
@@ -52,7 +62,7 @@ pub view Roll(buoy: Buoy) {
       style.background-size="{200.0 / F64(buoy.phrase.length())}%"
       on.pointerdown={press(event)}
       on.pointermove={drag(event)}
-      on.pointerup={if @stroke.take() is not none { studio.commit() }}
+      on.pointerup={let_go(event)}
       on.pointercancel={if @stroke.take() is not none { studio.cancel() }}
     >
       <Playheads buoy={buoy}/>
