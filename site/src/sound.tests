@@ -50,3 +50,15 @@ test "a boat is heard to finish its old phrase, while one that arrives plays the
   wait(2.1s)
   expect keys_heard()[5..] == [[], [72], [50], [67, 52], [53], [62, 50], [64, 52], [65, 53, 62]]
 }
+
+test "P is one press however long it's held" {
+  tab = open_tab("/")
+  tab.key_down("p")
+  for _ in 0..each(1, 10) {
+    wait(20ms)
+    tab.key_repeat("p")
+  }
+
+  tab.key_up("p")
+  expect tab.is_visible("Pause") and Speaker.pulse.calls.size == 1
+}
