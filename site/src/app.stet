@@ -31,7 +31,7 @@ fn press(event: KeyEvent) {
   match command {
     :undo => studio.step_back()
     :redo => studio.step_forward()
-    :play => player.toggle()
+    :play => if not event.repeat { player.toggle() }
   }
 }
 
