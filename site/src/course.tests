@@ -53,3 +53,18 @@ test "a card has its phrase's notes, with the high ones at the top" {
   expect tab.attribute(css("{notes}[x='0']"), "y") == "0"
   expect tab.attribute(css("{notes}[x='2']"), "y") == "24"
 }
+
+fn move_first_phrase_along(tab: BrowserTab) {
+  tab.press_in(css(".course li:first-child > button:not(.phrase)"), "space")
+  tab.press("right")
+  tab.press("space")
+}
+
+test "after a new buoy is undone, moving a phrase doesn't change which is chosen" {
+  tab = open_tab("/")
+  tab.click("Add a buoy")
+  tab.click("Undo")
+  expect tab.is_visible("Remove A")
+  move_first_phrase_along(tab)
+  expect order(tab) == "BACDEFGH" and tab.is_visible("Remove A")
+}
