@@ -68,3 +68,23 @@ test "after a new buoy is undone, moving a phrase doesn't change which is chosen
   move_first_phrase_along(tab)
   expect order(tab) == "BACDEFGH" and tab.is_visible("Remove A")
 }
+
+type Loss = by_undo | by_redo | in_another_tab
+
+test "however the chosen buoy goes, the one in its place stays chosen" {
+  set_time_limit(120s)
+  tab = open_tab("/")
+  tab.click("Add a buoy")
+  match Loss.all[each(0..Loss.all.size)] {
+    :by_undo => tab.click("Undo")
+    :by_redo => for it in ["Remove I", "Undo", "Edit phrase I", "Redo"] { tab.click(it) }
+    :in_another_tab => {
+      other = open_tab("/")
+      for it in ["Edit phrase I", "Remove I"] { other.click(it) }
+    }
+  }
+
+  expect tab.is_visible("Remove A")
+  move_first_phrase_along(tab)
+  expect tab.is_visible("Remove A")
+}
