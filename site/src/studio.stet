@@ -38,6 +38,12 @@ pub fn preview(make_change: fn(edit Piece)) {
   make_change(edit next)
   if next == @piece { return }
   @draft = next
+  pass_on()
+}
+
+// Follows every change to the piece. If the chosen buoy has gone, the choice passes to the first.
+fn pass_on() {
+  @chosen_flag = @chosen.flag
   player.follow(@piece)
 }
 
@@ -63,7 +69,7 @@ task commit_on_leaving {
 }
 
 pub fn cancel() {
-  if @draft.take() is not none { player.follow(@piece) }
+  if @draft.take() is not none { pass_on() }
 }
 
 // Makes a change as a step of its own.
@@ -117,7 +123,7 @@ pub fn step_forward() {
 
 fn save_and_play() {
   @saved.set(@kept)
-  player.follow(@piece)
+  pass_on()
 }
 
 // Another tab's edit is a step here too. So Undo takes back just the latest edit, wherever it was
@@ -125,5 +131,5 @@ fn save_and_play() {
 fn follow_other_tab() {
   if @draft.take() is some(unfinished) { step_to(unfinished) }
   step_to(@saved.value)
-  player.follow(@piece)
+  pass_on()
 }
