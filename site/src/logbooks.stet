@@ -47,10 +47,10 @@ pub fn Logbook.forecast(edit self, race: Race) {
   }
 }
 
+// A pulse past the end is at the finish. A drag can ask for one, before the slider has been redrawn
+// for a shorter race.
 pub fn Logbook.place_at(self, pulse: Size) -> Place {
-  require pulse <= @entries.size
-
-  legs = if pulse == 0 { 0 } else { @entries[pulse - 1].legs }
+  legs = @entries[..min(pulse, @entries.size)].last()?.legs else 0
   Place { legs, pulses_since: pulse - @first_pulse_with(legs) }
 }
 

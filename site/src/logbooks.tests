@@ -45,3 +45,9 @@ test "a place is found in a race that's quicker, or that passes it in one pulse"
   expect logbook.pulse_at(Place { legs: 1, pulses_since: 9 }) == 3
   expect logbook.pulse_at(Place { legs: 2, pulses_since: 9 }) == 4
 }
+
+test "a pulse past the end is at the finish" {
+  logbook = Logbook(Race(Preset.fog.piece()))
+  expect logbook.pulse_at(logbook.place_at(logbook.entries.size + each(1, 500)))
+    == logbook.entries.size
+}
