@@ -21,6 +21,20 @@ It's written in Stet, whose pages are experimental, and has been tried only in C
     stet test --scripts    # needs Node 22.15 or later, and Chromium
     stet prove
 
+## Questions for the owner
+
+- **Should more than one piece be kept?** Once you agree to open another and then leave the page,
+  yours is gone unless you copied its link. The page could keep a shelf of earlier pieces.
+- **Should a boat on its way count as having arrived?** For the lead it does, and a moored boat
+  counts as at the first buoy. So with a lead of 1, the leader can be playing C while the last boat
+  is still sailing to B. Counting arrivals would hold the leader longer, and change how pieces play.
+- **Should rests make a clash less harsh?** `C4` against `C#4`, each with seven rests, is only
+  tangy, though every note may clash. The share could be of the notes, and not of the pulses.
+- **Should an old phrase be checked until its last boat has finished it?** After an edit it can
+  clash, unmarked, for up to 15 pulses. Checking it would make marks come and go by themselves.
+- **Should "Sail on" pick up just where the sound stopped?** About half of all pauses drop one
+  pulse's notes, and a held note isn't struck again after a pause or a jump.
+
 ## What the brief left open
 
 - **A crowd limit caps how many boats play at a buoy.** The rest wait outside its ring in silence,
@@ -34,7 +48,8 @@ It's written in Stet, whose pages are experimental, and has been tried only in C
 - **An edit takes effect during a race,** but each boat first finishes the repetition that it's in.
   The fleet goes back to the start if you add, remove or reorder buoys, choose a lead that it's
   already past, or change the laps once a boat has reached the old finish or the new one. A new
-  tempo applies from the next pulse, even to a note that's being held.
+  tempo applies from the next pulse, even to a note that's being held. Opening a piece, or editing
+  after the finish, lines the fleet up afresh.
 - **A jump back after an edit** plays the piece as it's now written, from where the fleet is as far
   round as it was at the point that you clicked. The stream is redrawn to match.
 
@@ -45,7 +60,7 @@ These are **proved**, for every piece and every pulse.
 - Boats visit phrases in order, and leave only from the last step of a repetition that they began at
   its first.
 - The leader is never more than the chosen number of buoys ahead of the last boat, even across an
-  edit. That rule never holds the last boat back.
+  edit. A boat counts as at the buoy that it's bound for. That rule never holds the last boat back.
 - On each pulse, every boat that's partway through a phrase moves on by exactly one step, whatever
   the phrase's length.
 - Each boat strikes just the note on its step, in its own octave and for as many pulses as it's
@@ -55,7 +70,7 @@ These are **proved**, for every piece and every pulse.
 - A boat waits only at a buoy that's full, and never goes in while one that came earlier is left
   outside.
 - Every race ends, with every boat having gone round every lap, however often it's edited on the
-  way. Just the edits listed above are refused, and those start a new race.
+  way. It takes every edit but those listed above.
 - If two boats are playing, their buoys' phrases are checked against each other for harshness. If
   they're at the same buoy, its phrase is checked against itself.
 
@@ -69,17 +84,20 @@ The proofs **stop** here.
 
 These are **only tested**.
 
-- Patience, the crowd and being behind sway a boat as the page says.
+- Patience, the crowd and being behind sway a boat as the page says, and the fleet may use all of
+  its lead. The proofs would allow a race in which boats ignored all of those.
 - How harsh a pair is, which is compared with playing both loops out, and that pairs which can't
   meet aren't listed.
-- The race has the piece that's on the screen. Every page test checks that after each event.
+- The race has the piece that's on the screen, and starts again if it can't take an edit. Every page
+  test checks that after each event.
 - The sound. test/sound.mjs records the built page through Chromium's Web Audio, on a clock of its
   own. Every note of a whole race starts within a millisecond of the one pulse, each boat comes out
   on time and in tune, and a pileup doesn't clip. The pulse holds through edits and late timers, a
   held note follows the tempo, and a pause silences it. After a stall of over a tenth of a second,
-  the pulse may start afresh, for all boats together. No test has a real sound card, or judges how
-  the instruments sound.
-- All that the page draws, and editing, undo, saving, links and MIDI.
+  the pulse may start afresh, for all boats together. On a slow device an edit can take that long,
+  since it works out the rest of the race again, so a drag can make the music stumble. No test times
+  an edit, has a real sound card, or judges how the instruments sound.
+- All that the page draws, and editing, jumps, undo, saving, links and MIDI.
 
 One thing is **checked at run time**: that a piece is well formed, with 2 to 10 buoys and every
 number in range, as it's edited, or read from a link or from storage.
