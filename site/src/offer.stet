@@ -5,7 +5,11 @@ import ./studio
 pub view OfferDialog() {
   offer = studio.offer else return
 
-  <dialog.AlertDialog class="confirm" aria-label="Open {offer.title}?" on.close={studio.decline_offer()}>
+  <dialog.AlertDialog
+    class="confirm"
+    aria-label="Open {offer.title}?"
+    on.close={studio.decline_offer()}
+  >
     <h2>"Open {offer.title}?"</h2>
     <p>"It replaces your own. Undo brings yours back, until you leave this page."</p>
     <div class="confirm-buttons">
