@@ -12,7 +12,7 @@ spreads, and neighboring phrases overlap in changing ways. The page synthesizes 
 - **A red zigzag** joins two phrases that could be heard together and would be harsh. Choose either
   to see the notes that are to blame.
 - One piece is kept in your browser, and is the same in every tab. You can send it as a link, or
-  save it as MIDI. A link or a preset asks before it replaces yours.
+  save it as MIDI. Opening another, from a link or a preset, asks before it replaces yours.
 - **Undo** takes back the last thousand edits, whichever tab made them, until you leave the page.
 
 It's written in Stet, whose pages are experimental, and has been tried only in Chromium.
@@ -21,28 +21,17 @@ It's written in Stet, whose pages are experimental, and has been tried only in C
     stet test --scripts    # needs Node 22.15 or later, and Chromium
     stet prove
 
-## Questions for the owner
-
-- **Should more than one piece be kept?** Once you agree to open another and then leave the page,
-  yours is gone unless you copied its link. The page could keep a shelf of earlier pieces.
-- **Should a boat on its way count as having arrived?** For the lead it does, and a moored boat
-  counts as at the first buoy. So with a lead of 1, the leader can be playing C while the last boat
-  is still sailing to B. Counting arrivals would hold the leader longer, and change how pieces play.
-- **Should rests make a clash less harsh?** `C4` against `C#4`, each with seven rests, is only
-  tangy, though every note may clash. The share could be of the notes, and not of the pulses.
-- **Should an old phrase be checked until its last boat has finished it?** After an edit it can
-  clash, unmarked, for up to 15 pulses. Checking it would make marks come and go by themselves.
-- **Should "Sail on" pick up just where the sound stopped?** About half of all pauses drop one
-  pulse's notes, and a held note isn't struck again after a pause or a jump.
-
 ## What the brief left open
 
 - **A crowd limit caps how many boats play at a buoy.** The rest wait outside its ring in silence,
   and go in as they came. If all twelve always played, no stretch could be thin.
 - **Harsh** means that two phrases, lined up in their worst way, make a semitone, a tritone or a
   major seventh, in any octave, on at least a quarter of their pulses. Less than that is "tangy". A
-  phrase is checked against itself too, unless its limit is 1. The check is of the notes as they're
-  now written, and leaves out their echo.
+  phrase is checked against itself too, unless its limit is 1. The check leaves out the notes' echo.
+- **The marks are for the piece as written.** After an edit, an old phrase, or two boats at a buoy
+  whose limit has just become 1, may be heard unchecked for the rest of one repetition.
+- **For the lead, a boat counts as at the buoy that it's bound for,** and a moored one as at the
+  first. So with a lead of 1, the leader can be playing C while the last boat is still sailing to B.
 - **A race ends** after one to three laps. Its luck comes from the piece's "wind", so a piece always
   plays the same way from the start.
 - **An edit takes effect during a race,** but each boat first finishes the repetition that it's in.
@@ -52,6 +41,7 @@ It's written in Stet, whose pages are experimental, and has been tried only in C
   after the finish, lines the fleet up afresh.
 - **A jump back after an edit** plays the piece as it's now written, from where the fleet is as far
   round as it was at the point that you clicked. The stream is redrawn to match.
+- **A pause may drop one pulse's notes,** and a held note isn't struck again after a pause or a jump.
 
 ## The rules
 
@@ -60,7 +50,7 @@ These are **proved**, for every piece and every pulse.
 - Boats visit phrases in order, and leave only from the last step of a repetition that they began at
   its first.
 - The leader is never more than the chosen number of buoys ahead of the last boat, even across an
-  edit. A boat counts as at the buoy that it's bound for. That rule never holds the last boat back.
+  edit. That rule never holds the last boat back.
 - On each pulse, every boat that's partway through a phrase moves on by exactly one step, whatever
   the phrase's length.
 - Each boat strikes just the note on its step, in its own octave and for as many pulses as it's
@@ -72,14 +62,12 @@ These are **proved**, for every piece and every pulse.
 - Every race ends, with every boat having gone round every lap, however often it's edited on the
   way. It takes every edit but those listed above.
 - If two boats are playing, their buoys' phrases are checked against each other for harshness. If
-  they're at the same buoy, its phrase is checked against itself.
+  they're at the same buoy, and it isn't over its limit, its phrase is checked against itself.
 
 The proofs **stop** here.
 
 - They're about a race and its list of notes, and not the page or the sound. A pause, a jump or a
   return to the start does cut short what's heard.
-- For the rest of one repetition after an edit, you may hear a meeting that isn't checked: an old
-  phrase, or two boats at a buoy whose limit has just become 1.
 - That a race ends says nothing useful about how soon.
 
 These are **only tested**.
