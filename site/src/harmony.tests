@@ -34,3 +34,11 @@ test "a phrase is harsh against itself until it's made a solo" {
   tab.press_in("Crowd limit at A", "home")
   expect not tab.is_visible("A and itself") and tab.count(css("circle.discord")) == 0
 }
+
+test "rests don't hide a semitone that's the only thing two phrases play" {
+  tab = open_tab("/#a.6.A_______~b.6.B_______~0.120.3.1.1")
+  expect tab.texts(css(".harsh-pairings button")) == ["A and B"]
+  expect tab.count(css("path.discord")) == 1 and tab.texts(css(".culprit")) == ["C"]
+  tab.click("A and B")
+  expect tab.texts(css(".culprit")) == ["C#"]
+}
