@@ -25,21 +25,51 @@ test "each pair of letters is blamed once" {
   expect culprits(parse("E4 F4"), parse("E4 F4")) == ["E against F"]
 }
 
-test "matches playing both loops out, from every start" (a: Phrase, b: Phrase) {
-  (ours, theirs) = (a.sounding(), b.sounding())
-  pulses = ours.size * theirs.size
-  var worst = 0
-  for delay in 0..theirs.size {
-    var heard = 0
-    for pulse in 0..pulses {
-      x = ours[pulse % ours.size] else continue
-      y = theirs[(pulse + delay) % theirs.size] else continue
-      if [1, 6, 11, 13, 18, 23].has((x - y).abs()) { heard += 1 }
-    }
+// What's heard when both loops are played out, with the second this many pulses along.
+data Hearing { clashes: Int, with_a_note: Int, all: Int }
 
-    worst = max(worst, heard)
+fn play_out(a: Phrase, b: Phrase, delay: Int) -> Hearing {
+  (ours, theirs) = (a.sounding(), b.sounding())
+  var heard = Hearing { clashes: 0, with_a_note: 0, all: ours.size * theirs.size }
+  for pulse in 0..heard.all {
+    (our_note, their_note) = (ours[pulse % ours.size], theirs[(pulse + delay) % theirs.size])
+    if our_note is not none or their_note is not none { heard.with_a_note += 1 }
+    apart = (our_note else continue) - (their_note else continue)
+    if [1, 6, 11, 13, 18, 23].has(apart.abs()) { heard.clashes += 1 }
   }
 
+  heard
+}
+
+fn from_every_start(a: Phrase, b: Phrase) -> List<Hearing> {
+  List.filled_by(b.length(), delay => play_out(a, b, delay))
+}
+
+test "matches playing both loops out, from every start" (a: Phrase, b: Phrase) {
   found = Friction.between(a, b)
-  expect found.clashes * pulses == worst * found.pulses
+  clashing = from_every_start(a, b).filter(it => it.clashes > 0)
+  expect (found.clashes == 0) == clashing.is_empty()
+  if clashing.is_empty() { return }
+  expect clashing.all(it => it.clashes * found.pulses <= found.clashes * it.with_a_note)
+  expect clashing.any(it => it.clashes * found.pulses == found.clashes * it.with_a_note)
+}
+
+test "a clash on a quarter of all pulses is harsh, and only no clash is sweet" (
+  a: Phrase,
+  b: Phrase,
+) {
+  (verdict, hearings) = (Friction.between(a, b).verdict(), from_every_start(a, b))
+  if hearings.any(it => 4 * it.clashes >= it.all) { expect verdict == :harsh }
+  expect (verdict == :sweet) == hearings.all(it => it.clashes == 0)
+}
+
+// With eight steps, each four-step tune has room to pass the other without wrapping round.
+test "more silence after both tunes doesn't make them any milder" (a: Phrase, b: Phrase) {
+  (ours, theirs) = (a.resized(4), b.resized(4))
+  shares = [8, 9, 12, 16].map(steps => {
+    length = Length.of(steps) else panic("that's no length")
+    Friction.between(ours.resized(length), theirs.resized(length)).percent()
+  })
+
+  expect shares.min() == shares.max()
 }
