@@ -26,8 +26,10 @@ It's written in Stet, whose pages are experimental, and has been tried only in C
 - **A crowd limit caps how many boats play at a buoy.** The rest wait outside its ring in silence,
   and go in as they came. If all twelve always played, no stretch could be thin.
 - **Harsh** means that two phrases, lined up in their worst way, make a semitone, a tritone or a
-  major seventh, in any octave, on at least a quarter of their pulses. Less than that is "tangy". A
-  phrase is checked against itself too, unless its limit is 1. The check leaves out the notes' echo.
+  major seventh, in any octave, on at least a quarter of the pulses on which either has a note,
+  struck or held. The worst way is the one with the greatest share. Less than a quarter is "tangy",
+  and no clash is "sweet". A phrase is checked against itself too, unless its limit is 1. The check
+  leaves out the notes' echo.
 - **The marks are for the piece as written.** After an edit, an old phrase, or two boats at a buoy
   whose limit has just become 1, may be heard unchecked for the rest of one repetition.
 - **For the lead, a boat counts as at the buoy that it's bound for,** and a moored one as at the

@@ -6,29 +6,36 @@ pub const harsh_percent = 25
 
 pub type Verdict = sweet | tangy | harsh
 
-// Two looping phrases come back into line every `pulses` pulses. `clashes` is on how many of those
-// they clash, when they're lined up in the worst way.
-pub data Friction { clashes: Size, pulses: Size } where pulses > 0
+// Until two looping phrases come back into line, there are `pulses` on which at least one of them
+// sounds, and they clash on `clashes` of those.
+pub data Friction { clashes: Size = 0, pulses: Size = 0 } where clashes <= pulses
 
 // Semitones, tritones and major sevenths clash. Boats play in several octaves, so those are
 // ignored.
 pub fn is_clash(a: Pitch, b: Pitch) -> Bool { (a - b).floor_mod(12) is 1 | 6 | 11 }
 
+// Lines the phrases up in the worst way, which is the one with the greatest share of clashes.
 pub fn Friction.between(a: Phrase, b: Phrase) -> Friction {
   // However the loops start, the steps that meet are those whose distance apart leaves one certain
   // remainder by the lengths' common divisor. So each remainder is one way of lining them up.
-  lineups = common_divisor(a.length(), b.length())
-  var clashes = List.filled(lineups, 0)
-  others = b.sounding()
-  for i, sound in a.sounding() {
-    pitch = sound else continue
-    for j, other in others {
-      if is_clash(pitch, other else continue) { clashes[(i - j).floor_mod(lineups)] += 1 }
-    }
+  var lineups = List.filled(common_divisor(a.length(), b.length()), Friction {})
+  theirs = b.sounding()
+  for i, ours in a.sounding() {
+    for j, other in theirs { lineups[(i - j).floor_mod(lineups.size)].hear(ours, other) }
   }
 
-  worst = clashes.max() else panic("there's always a lineup")
-  Friction { clashes: worst, pulses: a.length() * b.length() / lineups }
+  var worst = lineups[0]
+  for it in lineups {
+    if it.clashes * worst.pulses > worst.clashes * it.pulses { worst = it }
+  }
+
+  worst
+}
+
+fn Friction.hear(edit self, a: Pitch?, b: Pitch?) {
+  if a is none and b is none { return }
+  @pulses += 1
+  if is_clash(a else return, b else return) { @clashes += 1 }
 }
 
 fn common_divisor(a: Length, b: Length) -> Size {
@@ -44,7 +51,7 @@ pub fn Friction.percent(self) -> Int {
 
 pub fn Friction.verdict(self) -> Verdict {
   claim (result is :sweet) == (@clashes == 0)
-  claim (result is :harsh) == (4 * @clashes >= @pulses)
+  claim (result is :harsh) == (@clashes > 0 and 4 * @clashes >= @pulses)
 
   if @clashes == 0 { return :sweet }
   if @percent() >= harsh_percent { :harsh } else { :tangy }

@@ -6,18 +6,37 @@ expect is_clash(60, each(61, 66, 71, 73, 78, 83))
 expect not is_clash(60, each(60, 62, 63, 64, 65, 67, 68, 69, 70, 72))
 
 test "the worst lineup counts, and not just the one that starts together" {
-  expect friction("E4 . G4 .", ". F4 . C4") == Friction { clashes: 1, pulses: 4 }
+  expect friction("E4 . G4 .", ". F4 . C4") == Friction { clashes: 1, pulses: 2 }
   expect friction("E4 . G4 .", ". F4 . C4").verdict() == :harsh
 }
 
 test "phrases of unlike lengths drift through every lineup" {
-  expect friction("E4 . G4 .", "F4 . C4") == Friction { clashes: 1, pulses: 12 }
+  expect friction("E4 . G4 .", "F4 . C4") == Friction { clashes: 1, pulses: 10 }
   expect friction("E4 . G4 .", "F4 . C4").verdict() == :tangy
 }
 
 test "a held note clashes for as long as it lasts, and silence never does" {
   expect friction("E4 - - .", "F5 -").percent() == 75
   expect friction("E4 F4", ". .").verdict() == :sweet
+}
+
+fn mark(a: Str, b: Str) -> Text {
+  "{friction(a, b).verdict().name} {friction(a, b).percent()}%"
+}
+
+test mark {
+  "C4 . . . . . . .", "C#4 . . . . . . ."         => "harsh 100%"
+  "C4 - . . . . . .", "C#4 . . . . . . ."         => "harsh 50%"
+  "C4 . . .", "C#4 . . . ."                       => "tangy 12%"
+  "C4 D4 E4 G4 . . . .", "C#4 D4 E4 G4 . . . ."   => "harsh 25%"
+  "C4 D4 E4 G4 A4 . . .", "C#4 D4 E4 G4 A4 . . ." => "tangy 20%"
+  "C4 C#4 . . . . . .", "C4 C#4 . . . . . ."      => "harsh 33%"
+  ". . . .", ". . ."                              => "sweet 0%"
+}
+
+// Started together, these clash on one pulse of three. A step apart, it's one pulse of two.
+test "the worst lineup has the greatest share, though another clashes as often" {
+  expect friction("C4 D4 . . . .", "C#4 . . . . G4") == Friction { clashes: 1, pulses: 2 }
 }
 
 test "each pair of letters is blamed once" {

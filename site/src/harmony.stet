@@ -62,7 +62,9 @@ view Neighbor(pairing: Pairing) {
     if verdict is not :sweet {
       culprits = clashes.culprits(studio.chosen.phrase, partner.phrase)
       named = if culprits.size > 2 { "Several notes" } else { culprits.join(" and ") }
-      <small class="muted">"{named}, up to {pairing.friction.percent()}% of the time"</small>
+      <small class="muted">
+        "{named}, on up to {pairing.friction.percent()}% of the pulses with a note"
+      </small>
     }
   </li>
 }

@@ -1,9 +1,12 @@
 import test_tabs { css, open_tab, role }
+import ./links
+import ./presets { Preset }
 import ./seas { Sea }
 
 with test_tabs
 
-// G sounds a B on 3 of its 7 pulses, and H sounds a C on 5 of its 8. That's 15 pulses in 56.
+// G sounds a B on 3 of its 7 pulses, and H sounds a C on 5 of its 8. That's 15 pulses in 56,
+// and G has no rests.
 test "a harsh pairing is marked on the chart, explained, and traced to its notes" {
   tab = open_tab("/")
   expect tab.texts(css(".harsh-pairings button")) == ["G and H"] and tab.count(css(".discord")) == 1
@@ -12,8 +15,12 @@ test "a harsh pairing is marked on the chart, explained, and traced to its notes
     and line.ends_with(Sea.wide.buoy(7, 8).text())
   expect tab.count(css(".culprit")) == 0
   tab.click("G and H")
-  expect tab.texts(css(".neighbors li"))
-    == ["E sweet", "F sweet", "Itself sweet", "H harsh B against C, up to 26% of the time"]
+  expect tab.texts(css(".neighbors li")) == [
+    "E sweet",
+    "F sweet",
+    "Itself sweet",
+    "H harsh B against C, on up to 26% of the pulses with a note",
+  ]
   expect tab.texts(css(".culprit")) == ["B", "B"]
   tab.click("G and H")
   expect tab.texts(css(".culprit")) == ["C", "C"]
@@ -23,7 +30,8 @@ test "the mark goes when the clash is made rare" {
   tab = open_tab("/")
   tab.click(role(:button, "Buoy G"))
   tab.type("Notes", "B4 D5 D5 G5 D5 G4 A4")
-  expect tab.texts(css(".neighbors li")).last() == "H tangy B against C, up to 8% of the time"
+  expect tab.texts(css(".neighbors li")).last()
+    == "H tangy B against C, on up to 8% of the pulses with a note"
   expect tab.is_visible("No harsh pairings") and tab.count(css(".discord")) == 0
 }
 
@@ -39,6 +47,28 @@ test "rests don't hide a semitone that's the only thing two phrases play" {
   tab = open_tab("/#a.6.A_______~b.6.B_______~0.120.3.1.1")
   expect tab.texts(css(".harsh-pairings button")) == ["A and B"]
   expect tab.count(css("path.discord")) == 1 and tab.texts(css(".culprit")) == ["C"]
+  expect tab.texts(css(".neighbors li"))
+    == ["Itself sweet", "B harsh C against C#, on up to 100% of the pulses with a note"]
   tab.click("A and B")
   expect tab.texts(css(".culprit")) == ["C#"]
+}
+
+test "a sparse phrase can be harsh with itself, unless it's a solo" {
+  tab = open_tab("/#a.2.AB______~b.6.________~0.120.3.1.1")
+  expect tab.texts(css(".neighbors li"))
+    == ["Itself harsh C against C#, on up to 33% of the pulses with a note", "B sweet"]
+  tab.press_in("Crowd limit at A", "down")
+  expect tab.texts(css(".neighbors li")) == ["B sweet"]
+}
+
+test "the presets have their marks" {
+  (preset, marks) = each(
+    (Preset.harbor, "G and H"),
+    (Preset.fog, ""),
+    (Preset.squall, "A and G, B and G, C and itself, C and G, D and itself, F and G"),
+    (Preset.blank, ""),
+  )
+
+  tab = open_tab("/#{links.write(preset.piece())}")
+  expect tab.texts(css(".harsh-pairings button")).join(", ") == marks
 }
