@@ -23,9 +23,12 @@ async function serve(site) {
 }
 
 // Chromium takes commands as JSON on a pipe, and ends by itself when that's closed.
-function launch(profile) {
+function launch(profile, countsSteps) {
   const flags = ["--headless", "--remote-debugging-pipe", "--disable-background-networking"]
   if (process.env.STET_NO_BROWSER_SANDBOX) flags.push("--no-sandbox")
+
+  // Optimized code skips some of the counting, and when it takes over depends on the machine.
+  if (countsSteps) flags.push("--js-flags=--no-turbofan --no-maglev")
   const program = process.env.CHROME ?? process.env.CHROME_PATH ?? "chromium"
   const child = spawn(program, [...flags, `--user-data-dir=${profile}`], {
     stdio: ["ignore", "ignore", "ignore", "pipe", "pipe"],
@@ -53,10 +56,10 @@ function launch(profile) {
   return { send, messages, ended }
 }
 
-export async function openBrowser(site) {
+export async function openBrowser(site, { countsSteps = false } = {}) {
   const server = (await serve(site)).unref()
   const profile = await mkdtemp(join(tmpdir(), "regatta-"))
-  const { send, messages, ended } = launch(profile)
+  const { send, messages, ended } = launch(profile, countsSteps)
 
   // Each tab has its own storage. `link` is a piece, as site/src/links.stet writes it.
   async function openTab(link) {
@@ -66,6 +69,11 @@ export async function openBrowser(site) {
     const { sessionId } = await send("Target.attachToTarget", { flatten: true, ...target })
     await send("Page.enable", {}, sessionId)
     await send("Page.addScriptToEvaluateOnNewDocument", { source: recorder }, sessionId)
+    if (countsSteps) {
+      await send("Profiler.enable", {}, sessionId)
+      await send("Profiler.startPreciseCoverage", { callCount: true, detailed: true }, sessionId)
+    }
+
     const loaded = once(messages, "Page.loadEventFired")
     const url = `http://127.0.0.1:${server.address().port}/#${link}`
     await send("Page.navigate", { url }, sessionId)
@@ -77,13 +85,26 @@ export async function openBrowser(site) {
       return (await send("Runtime.evaluate", options, sessionId)).result.value
     }
 
+    // How many functions, branches and turns of a loop the page's script has run since the last
+    // count. That's a measure of its work that doesn't depend on the machine.
+    async function countSteps() {
+      const { result: scripts } = await send("Profiler.takePreciseCoverage", {}, sessionId)
+      return scripts
+        .filter(script => script.url.startsWith("http"))
+        .flatMap(script => script.functions.flatMap(it => it.ranges))
+        .reduce((sum, range) => sum + range.count, 0)
+    }
+
     await call("wait", 1)
     return {
       click: label => call("click", label),
       pressTopLeft: selector => call("pressTopLeft", selector),
+      pullUp: pixels => call("pullUp", pixels),
+      letGo: () => call("letGo"),
       type: (label, text) => call("type", label, text),
-      wait: seconds => call("wait", seconds),
-      stayBusy: seconds => call("wait", seconds, true),
+      wait: (seconds, options = {}) => call("wait", seconds, options),
+      stayBusy: seconds => call("wait", seconds, { hasTimers: false }),
+      countSteps,
       interrupt: seconds => call("interrupt", seconds),
       download: async () => Buffer.from(await call("download")),
       async finish() {

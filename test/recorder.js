@@ -1,7 +1,7 @@
 // This runs in the page, before the page's own script, and records what the page would play.
 //
-// Chromium's own Web Audio renders the sound, a tick at a time, and the page's timers run between
-// the ticks. So a recording is the same however busy the machine is.
+// Chromium's own Web Audio renders the sound, a tick at a time, and the page's timers and frames run
+// between the ticks. So a recording is the same however busy the machine is.
 {
   const sampleRate = 32000
   const tapeSeconds = 90
@@ -23,6 +23,20 @@
   function runDueTimers() {
     for (const [id, { run, dueMs }] of [...timers]) {
       if (dueMs <= nowMs && timers.delete(id)) run()
+    }
+  }
+
+  const frames = new Map()
+
+  window.cancelAnimationFrame = id => frames.delete(id)
+  window.requestAnimationFrame = run => {
+    frames.set(nextTimerId, run)
+    return nextTimerId++
+  }
+
+  function runFrame() {
+    for (const [id, run] of [...frames]) {
+      if (frames.delete(id)) run(nowMs)
     }
   }
 
@@ -91,13 +105,21 @@
     return "#"
   }
 
+  let grip
+
+  function point(type, pixelsUp) {
+    const place = { clientX: grip.x, clientY: grip.y - pixelsUp }
+    grip.element.dispatchEvent(new PointerEvent(type, { bubbles: true, pointerId: 1, ...place }))
+  }
+
   window.recorder = {
-    // While the page is busy, the sound goes on but no timer runs.
-    async wait(seconds, isBusy) {
+    // The sound goes on even while the page gets no timers or no frames.
+    async wait(seconds, { hasTimers = true, hasFrames = false } = {}) {
       for (let left = seconds * 1000; left > 0; left -= tickMs) {
         if (tape?.state == "running") await tape.renderTick()
         nowMs += tickMs
-        if (!isBusy) runDueTimers()
+        if (hasTimers) runDueTimers()
+        if (hasFrames) runFrame()
         await scheduler.postTask(() => {})
       }
     },
@@ -116,9 +138,13 @@
     pressTopLeft(selector) {
       const element = document.querySelector(selector)
       const { x, y } = element.getBoundingClientRect()
-      const press = { bubbles: true, pointerId: 1, clientX: x + 2, clientY: y + 2 }
-      element.dispatchEvent(new PointerEvent("pointerdown", press))
+      grip = { element, x: x + 2, y: y + 2 }
+      point("pointerdown", 0)
     },
+
+    pullUp(pixels) { point("pointermove", pixels) },
+
+    letGo() { point("pointerup", 0) },
 
     type(label, text) {
       const field = document.querySelector(`input[aria-label="${label}"]`)

@@ -3,6 +3,7 @@
 import assert from "node:assert/strict"
 import { after, test } from "node:test"
 import { openBrowser } from "./chromium.mjs"
+import { assertBetween, gaps, pulseLength, wholePulses } from "./measures.mjs"
 import { readScore } from "./score.mjs"
 
 // Phrases of 3, 5 and 7 steps with room for every boat, at 173 beats a minute.
@@ -18,21 +19,7 @@ const timeLimit = { timeout: 180_000 }
 const browser = await openBrowser(process.env.SITE)
 after(browser.close)
 
-const pulseLength = tempo => 30 / tempo
 const hertzOf = key => 440 * 2 ** ((key - 69) / 12)
-
-function assertBetween(least, value, most, what) {
-  assert.ok(least <= value && value <= most, `${what} is ${value}, and not ${least} to ${most}`)
-}
-
-// The number of pulses in this many seconds, which has to be whole to within a millisecond.
-function wholePulses(seconds, tempo) {
-  const pulses = Math.round(seconds / pulseLength(tempo))
-  assertBetween(-0.001, seconds - pulses * pulseLength(tempo), 0.001, "a distance from the pulse")
-  return pulses
-}
-
-const gaps = times => times.slice(1).map((time, i) => time - times[i])
 
 async function setSail(link, { hasKnock }) {
   const tab = await browser.openTab(link)

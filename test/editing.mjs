@@ -1,0 +1,62 @@
+#!/usr/bin/env node
+// Checks that editing doesn't hold up the pulse. The built page's work is counted in steps, and
+// never timed, so the verdict is the same on a fast machine and a slow one.
+import assert from "node:assert/strict"
+import { after, test } from "node:test"
+import { openBrowser } from "./chromium.mjs"
+import { gaps, pulseLength, wholePulses } from "./measures.mjs"
+
+// Ten solos of 16 steps, at the most patience and 120 beats a minute. A lap takes half an hour.
+function marathon(laps) {
+  const buoys = [..."abcdefghij"].map(flag => `${flag}.1.ACEFHJLMACEFHJLM`)
+  return `${buoys.join("~")}~0.120.8.${laps}.1`
+}
+
+// A little slower than a desktop's Chromium is with its processor slowed four times.
+const phoneStepsPerSecond = 50_000_000
+
+const tick = 0.02
+const limitAtD = `[aria-label="Crowd limit at D"]`
+const pixelsPerBoat = 9
+
+const timeLimit = { timeout: 300_000 }
+const browser = await openBrowser(process.env.SITE, { countsSteps: true })
+after(browser.close)
+
+// Lets time pass, but keeps the page busy for as long as its steps would take on a phone.
+// `act` is called whenever it's free, with the seconds that have passed.
+async function onPhone(tab, seconds, act = () => {}) {
+  await tab.countSteps()
+  for (let now = 0, owed = 0; now < seconds || owed >= tick; now += tick) {
+    if (owed >= tick) {
+      await tab.stayBusy(tick)
+      owed -= tick
+    } else {
+      await act(now)
+      await tab.wait(tick, { hasFrames: true })
+      owed += await tab.countSteps() / phoneStepsPerSecond
+    }
+  }
+}
+
+// From 1 to 12 and back, twice in eight seconds.
+async function dragUpAndDown(tab) {
+  await tab.pressTopLeft(limitAtD)
+  await onPhone(tab, 8, now => tab.pullUp(11 * pixelsPerBoat * (1 - Math.abs(now / 2 % 2 - 1))))
+  await tab.letGo()
+}
+
+async function assertSteady(tab, tempo, seconds) {
+  const pulses = gaps((await tab.finish()).starts()).map(gap => wholePulses(gap, tempo))
+  assert.deepEqual(pulses, Array(pulses.length).fill(1))
+  assert.ok(pulses.length >= seconds / pulseLength(tempo) - 3, "the pulse stopped")
+}
+
+test("the pulse holds on a phone while a limit is dragged in a long piece", timeLimit, async () => {
+  const tab = await browser.openTab(marathon(3))
+  await tab.click("Set sail")
+  await tab.wait(1)
+  await dragUpAndDown(tab)
+  await onPhone(tab, 2)
+  await assertSteady(tab, 120, 11)
+})
