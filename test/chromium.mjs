@@ -105,6 +105,7 @@ export async function openBrowser(site, { countsSteps = false } = {}) {
       wait: (seconds, options = {}) => call("wait", seconds, options),
       stayBusy: seconds => call("wait", seconds, { hasTimers: false }),
       countSteps,
+      read: (selector, attribute) => call("read", selector, attribute),
       interrupt: seconds => call("interrupt", seconds),
       download: async () => Buffer.from(await call("download")),
       async finish() {

@@ -17,6 +17,7 @@ const phoneStepsPerSecond = 50_000_000
 
 const tick = 0.02
 const limitAtD = `[aria-label="Crowd limit at D"]`
+const slider = `[aria-label="Place in the piece"]`
 const pixelsPerBoat = 9
 
 const timeLimit = { timeout: 300_000 }
@@ -60,3 +61,55 @@ test("the pulse holds on a phone while a limit is dragged in a long piece", time
   await onPhone(tab, 2)
   await assertSteady(tab, 120, 11)
 })
+
+// The edits that the fleet takes where it is, but for the laps, which set the two races apart.
+const edits = {
+  "a drag of a limit": tab => tab.pressTopLeft(limitAtD).then(() => tab.pullUp(pixelsPerBoat)),
+  "the end of that drag": tab => tab.letGo(),
+  "a note in the grid": tab => tab.pressTopLeft(".grid").then(tab.letGo),
+  "typed notes": tab => tab.type("Notes", "c d e f g a b c d e f g a b c"),
+  "Patience": tab => tab.type("Patience", 7),
+  "Tempo": tab => tab.type("Tempo", 100),
+  "the wind": tab => tab.click("Change the wind"),
+  "the lead": tab => tab.click("2 buoys"),
+  "Undo": tab => tab.click("Undo"),
+  "Redo": tab => tab.click("Redo"),
+}
+
+// The steps that each edit takes, and the most that any one tick takes while the page catches up.
+async function stepsOfEditing(laps, shareSailed) {
+  const tab = await browser.openTab(marathon(laps))
+  await tab.type("Place in the piece", Math.round(shareSailed * await tab.read(slider, "max")))
+  const steps = { "the busiest tick": 0 }
+  async function countTicks(seconds) {
+    for (let now = 0; now < seconds; now += tick) {
+      await tab.wait(tick, { hasFrames: true })
+      steps["the busiest tick"] = Math.max(steps["the busiest tick"], await tab.countSteps())
+    }
+  }
+
+  await tab.countSteps()
+  for (const [name, edit] of Object.entries(edits)) {
+    await edit(tab)
+    steps[name] = await tab.countSteps()
+
+    // So the first edit is made in a pause, and the rest as the piece plays.
+    if (name == "a drag of a limit") await tab.click(shareSailed ? "Sail on" : "Set sail")
+    await countTicks(2 * tick)
+  }
+
+  await countTicks(5)
+  await tab.finish()
+  return steps
+}
+
+for (const [place, shareSailed] of [["at the start", 0], ["halfway round", 0.5]]) {
+  test(`no edit ${place} keeps the page busy for longer in a longer race`, timeLimit, async () => {
+    const short = await stepsOfEditing(1, shareSailed)
+    const long = await stepsOfEditing(3, shareSailed)
+
+    // The two fleets aren't doing quite the same things, so their counts differ a little.
+    const grown = Object.keys(long).filter(name => long[name] > 1.2 * short[name])
+    assert.deepEqual(grown.map(name => `${name}: ${short[name]} steps, then ${long[name]}`), [])
+  })
+}

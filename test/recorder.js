@@ -99,6 +99,13 @@
     stop.call(this, time)
   }
 
+  // A change of wind is the same each time.
+  let luck = 1
+  crypto.getRandomValues = bytes => {
+    for (const i of bytes.keys()) bytes[i] = luck = luck * 48271 % 0x7fffffff
+    return bytes
+  }
+
   let download
   URL.createObjectURL = file => {
     download = file
@@ -132,7 +139,8 @@
     },
 
     click(label) {
-      [...document.querySelectorAll("button, label")].find(it => it.innerText.trim() == label).click()
+      const isMeant = it => it.innerText.trim() == label || it.ariaLabel == label
+      Array.from(document.querySelectorAll("button, label")).find(isMeant).click()
     },
 
     pressTopLeft(selector) {
@@ -151,6 +159,8 @@
       field.value = text
       field.dispatchEvent(new Event("input", { bubbles: true }))
     },
+
+    read: (selector, name) => document.querySelector(selector).getAttribute(name),
 
     download: async () => [...new Uint8Array(await download.arrayBuffer())],
 
