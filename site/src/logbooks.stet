@@ -3,11 +3,12 @@
 import ./headway
 import ./races { Race }
 
-// How many boats are playing at each buoy.
+// A count of boats for each buoy.
 pub type Crowds = List<Size>
 
-// `legs` is how many times any boat has sailed on so far, which never falls.
-pub data Entry { crowds: Crowds, legs: Int }
+// Totals for the race so far, so that any stretch can be averaged from its two ends. `played` adds
+// up each pulse's crowds, and `legs` is how many times any boat has sailed on.
+pub data Entry { played: Crowds, legs: Int }
 
 // There's an entry for each pulse.
 pub type Logbook { pub readonly entries: List<Entry> }
@@ -15,13 +16,13 @@ pub type Logbook { pub readonly entries: List<Entry> }
 // A point in a race that can be found again in an edited one, whose pulses are no longer the same.
 pub data Place { legs: Int, pulses_since: Int }
 
-fn entry_of(race: Race) -> Entry {
-  var crowds: Crowds = List.filled(race.piece.buoys.size, 0)
+fn entry_of(race: Race, earlier: [Entry]) -> Entry {
+  var played: Crowds = earlier.last()?.played else List.filled(race.piece.buoys.size, 0)
   for boat in race.boats {
-    if boat.activity is :playing(_) { crowds[race.piece.index_at(boat.mark)] += 1 }
+    if boat.activity is :playing(_) { played[race.piece.index_at(boat.mark)] += 1 }
   }
 
-  Entry { crowds, legs: race.boats.sum(boat => boat.mark) }
+  Entry { played, legs: race.boats.sum(boat => boat.mark) }
 }
 
 // The race has to be at its start.
@@ -43,7 +44,7 @@ pub fn Logbook.forecast(edit self, race: Race) {
     decreases headway.most_pulses_left(future.boats)
 
     future.advance()
-    @entries.push(entry_of(future))
+    @entries.push(entry_of(future, @entries))
   }
 }
 
@@ -71,7 +72,11 @@ pub fn Logbook.averages(self, buoy: Size, stretches: Size) -> List<F64> {
   require stretches <= @entries.size
 
   List.filled_by(stretches, i => {
-    stretch = @entries[i * @entries.size / stretches..(i + 1) * @entries.size / stretches]
-    F64(stretch.sum(it => it.crowds[buoy])) / F64(stretch.size)
+    (start, end) = (i * @entries.size / stretches, (i + 1) * @entries.size / stretches)
+    F64(@played_by(end, buoy) - @played_by(start, buoy)) / F64(end - start)
   })
+}
+
+fn Logbook.played_by(self, pulse: Size, buoy: Size) -> Size {
+  if pulse == 0 { 0 } else { @entries[pulse - 1].played[buoy] }
 }

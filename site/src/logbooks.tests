@@ -1,13 +1,28 @@
 import ./presets { Preset }
 
+// How many boats are playing at each buoy.
+fn crowds_of(race: Race) -> List<F64> {
+  List.filled_by(race.piece.buoys.size, buoy => F64(race.boats.count(boat => {
+    boat.activity is :playing(_) and boat.mark % race.piece.buoys.size == buoy
+  })))
+}
+
+// The same for each pulse, as the logbook has it.
+fn crowds_in(logbook: Logbook) -> List<List<F64>> {
+  pulses = logbook.entries.size
+  bands = List.filled_by(logbook.entries[0].played.size, buoy => logbook.averages(buoy, pulses))
+  List.filled_by(pulses, pulse => bands.map(band => band[pulse]))
+}
+
 test "the logbook is what's heard, even with an edit partway" {
   var piece = Preset.all[each(0..4)].piece()
   var race = Race(piece)
   var logbook = Logbook(race)
-  var heard = List<Entry>()
+  var heard = List<List<F64>>(), legs = List<Int>()
   while not race.is_over() {
     race.advance()
-    heard.push(entry_of(race))
+    heard.push(crowds_of(race))
+    legs.push(race.boats.sum(boat => boat.mark))
     if race.pulse == 70 {
       piece.buoys[1].limit = 1
       expect race.amend(piece)
@@ -15,20 +30,20 @@ test "the logbook is what's heard, even with an edit partway" {
     }
   }
 
-  expect logbook.entries == heard
+  expect crowds_in(logbook) == heard and logbook.entries.map(it => it.legs) == legs
 }
 
 test "each stretch is averaged over its own pulses" {
-  heard: List<Crowds> = [[1, 0], [2, 0], [3, 1], [0, 1], [0, 4]]
-  logbook = Logbook { entries: heard.map(crowds => Entry { crowds, legs: 0 }) }
+  totals: List<Crowds> = [[1, 0], [3, 0], [6, 1], [6, 2], [6, 6]]
+  logbook = Logbook { entries: totals.map(played => Entry { played, legs: 0 }) }
   expect logbook.averages(0, 2) == [1.5, 1.0]
   expect logbook.averages(1, 2) == [0.0, 2.0]
 }
 
 test "a wide buoy gathers a pileup, and a narrow one thins the whole fleet" {
-  entries = Logbook(Race(Preset.harbor.piece())).entries.map(it => it.crowds)
-  expect entries.any(crowds => crowds[2] >= 10)
-  expect entries.count(crowds => crowds[3] == 1 and crowds.sum() <= 5) >= 16
+  entries = crowds_in(Logbook(Race(Preset.harbor.piece())))
+  expect entries.any(crowds => crowds[2] >= 10.0)
+  expect entries.count(crowds => crowds[3] == 1.0 and crowds.sum() <= 5.0) >= 16
 }
 
 test "with no edit, a place is found again on just the same pulse" {
@@ -40,7 +55,7 @@ test "with no edit, a place is found again on just the same pulse" {
 
 test "a place is found in a race that's quicker, or that passes it in one pulse" {
   legs: List<Int> = [0, 1, 1, 3, 3, 4]
-  logbook = Logbook { entries: legs.map(it => Entry { crowds: [], legs: it }) }
+  logbook = Logbook { entries: legs.map(it => Entry { played: [], legs: it }) }
   expect logbook.pulse_at(Place { legs: 1, pulses_since: 0 }) == 2
   expect logbook.pulse_at(Place { legs: 1, pulses_since: 9 }) == 3
   expect logbook.pulse_at(Place { legs: 2, pulses_since: 9 }) == 4
