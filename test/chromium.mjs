@@ -41,7 +41,9 @@ function launch(profile, countsSteps) {
     const parts = text.split("\0")
     parts[0] = unread + parts[0]
     unread = parts.pop()
-    for (const it of parts.map(part => JSON.parse(part))) messages.emit(it.id ?? it.method, it)
+    for (const it of parts.map(part => JSON.parse(part))) {
+      messages.emit(it.id ?? `${it.sessionId} ${it.method}`, it)
+    }
   })
 
   let lastId = 0
@@ -74,7 +76,7 @@ export async function openBrowser(site, { countsSteps = false } = {}) {
       await send("Profiler.startPreciseCoverage", { callCount: true, detailed: true }, sessionId)
     }
 
-    const loaded = once(messages, "Page.loadEventFired")
+    const loaded = once(messages, `${sessionId} Page.loadEventFired`)
     const url = `http://127.0.0.1:${server.address().port}/#${link}`
     await send("Page.navigate", { url }, sessionId)
     await loaded

@@ -6,10 +6,10 @@ import { after, test } from "node:test"
 import { openBrowser } from "./chromium.mjs"
 import { gaps, pulseLength, wholePulses } from "./measures.mjs"
 
-// Ten solos of 16 steps, at the most patience and 120 beats a minute. A lap takes half an hour.
-function marathon(laps) {
+// Ten solos of 16 steps, at 120 beats a minute. At the most patience, a lap takes half an hour.
+function marathon(laps, patience = 8) {
   const buoys = [..."abcdefghij"].map(flag => `${flag}.1.ACEFHJLMACEFHJLM`)
-  return `${buoys.join("~")}~0.120.8.${laps}.1`
+  return `${buoys.join("~")}~0.120.${patience}.${laps}.1`
 }
 
 // A little slower than a desktop's Chromium is with its processor slowed four times.
@@ -105,11 +105,22 @@ async function stepsOfEditing(laps, shareSailed) {
 
 for (const [place, shareSailed] of [["at the start", 0], ["halfway round", 0.5]]) {
   test(`no edit ${place} keeps the page busy for longer in a longer race`, timeLimit, async () => {
-    const short = await stepsOfEditing(1, shareSailed)
-    const long = await stepsOfEditing(3, shareSailed)
+    const [short, long] = await Promise.all([1, 3].map(laps => stepsOfEditing(laps, shareSailed)))
 
-    // The two fleets aren't doing quite the same things, so their counts differ a little.
+    // The counts differ a little anyway, since a second lap brings a few more pairings to check.
     const grown = Object.keys(long).filter(name => long[name] > 1.2 * short[name])
     assert.deepEqual(grown.map(name => `${name}: ${short[name]} steps, then ${long[name]}`), [])
   })
 }
+
+test("on a phone the stream has caught up five seconds after an edit", timeLimit, async () => {
+  const [tab, fresh] = await Promise.all([8, 7].map(it => browser.openTab(marathon(3, it))))
+  await tab.type("Patience", 7)
+  await tab.click("Set sail")
+  await onPhone(tab, 5)
+  for (const [selector, attribute] of [[slider, "max"], [".band", "d"]]) {
+    assert.equal(await tab.read(selector, attribute), await fresh.read(selector, attribute))
+  }
+
+  await assertSteady(tab, 120, 5)
+})

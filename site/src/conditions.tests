@@ -1,5 +1,6 @@
 import test_tabs { BrowserTab, css, open_tab, wait }
 import ./listener { Listener }
+import ./readings { let_stream_catch_up }
 import ./speaker { Speaker }
 
 with test_tabs, Speaker = Listener {}
@@ -36,8 +37,10 @@ test "the tempo sets the pulse" {
 test "less patience shortens the piece, and a new wind changes its shape" {
   tab = open_tab("/")
   tab.type("Patience", "1")
+  let_stream_catch_up()
   expect tab.is_visible("about 1 repetition") and clock(tab) < "0:00 / 1:30"
   shape = tab.attribute(css(".band:nth-child(3)"), "d")
   tab.click("Change the wind")
+  let_stream_catch_up()
   expect tab.attribute(css(".band:nth-child(3)"), "d") != shape
 }

@@ -10,8 +10,9 @@ pub type Crowds = List<Size>
 // up each pulse's crowds, and `legs` is how many times any boat has sailed on.
 pub data Entry { played: Crowds, legs: Int }
 
-// There's an entry for each pulse.
-pub type Logbook { pub readonly entries: List<Entry> }
+// There's an entry for each pulse that has been worked out, and `future` is the race after the
+// last.
+pub type Logbook { pub readonly entries: List<Entry>, future: Race }
 
 // A point in a race that can be found again in an edited one, whose pulses are no longer the same.
 pub data Place { legs: Int, pulses_since: Int }
@@ -27,32 +28,44 @@ fn entry_of(race: Race, earlier: [Entry]) -> Entry {
 
 // The race has to be at its start.
 pub fn Logbook.new(race: Race) -> Logbook {
-  var logbook = Logbook { entries: [] }
-  logbook.forecast(race)
+  var logbook = Logbook { entries: [], future: race }
+  logbook.complete()
   logbook
 }
 
-// Keeps the pulses that the race has been through, and works out the rest afresh.
-pub fn Logbook.forecast(edit self, race: Race) {
-  require race.pulse <= @entries.size
+pub fn Logbook.is_complete(self) -> Bool { @future.is_over() }
 
-  claim terminates
-
+// Takes up a race that has just been edited. It keeps the pulses that the race has been through,
+// and leaves the rest to be worked out afresh.
+pub fn Logbook.revise(edit self, race: Race) {
+  // The race may have got ahead of the forecast since the last edit.
+  @forecast(max(0, race.pulse - @entries.size))
   @entries.truncate(race.pulse)
-  var future = copy race
-  while not future.is_over() {
-    decreases headway.most_pulses_left(future.boats)
+  @future = race
+}
 
-    future.advance()
-    @entries.push(entry_of(future, @entries))
+// Works out this many more pulses, or as many as are left.
+pub fn Logbook.forecast(edit self, pulses: Size) {
+  for _ in 0..pulses {
+    if @is_complete() { return }
+    @add_pulse()
   }
 }
 
-// A pulse past the end is at the finish. A drag can ask for one, before the slider has been redrawn
-// for a shorter race.
-pub fn Logbook.place_at(self, pulse: Size) -> Place {
-  legs = @entries[..min(pulse, @entries.size)].last()?.legs else 0
-  Place { legs, pulses_since: pulse - @first_pulse_with(legs) }
+// Works out all the rest, which can take too long to do between two pulses.
+pub fn Logbook.complete(edit self) {
+  claim terminates
+
+  while not @is_complete() {
+    decreases headway.most_pulses_left(@future.boats)
+
+    @add_pulse()
+  }
+}
+
+fn Logbook.add_pulse(edit self) {
+  @future.advance()
+  @entries.push(entry_of(@future, @entries))
 }
 
 // If this race leaves the place sooner, that's its last pulse there. If it passes the place without
@@ -63,7 +76,7 @@ pub fn Logbook.pulse_at(self, place: Place) -> Int {
   max(first, min(first + place.pulses_since, last))
 }
 
-fn Logbook.first_pulse_with(self, legs: Int) -> Int {
+pub fn Logbook.first_pulse_with(self, legs: Int) -> Int {
   if legs == 0 { 0 } else { @entries.partition_point(it => it.legs < legs) + 1 }
 }
 

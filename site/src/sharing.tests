@@ -1,6 +1,6 @@
 import test_tabs { BrowserTab, css, open_tab }
 import ./presets { Preset }
-import ./readings { limits }
+import ./readings { let_stream_catch_up, limits }
 
 with test_tabs
 
@@ -8,6 +8,7 @@ test "a friend who opens the link gets the same piece, and the same race" {
   mine = open_tab("/")
   mine.type("Notes", "d e - .")
   mine.click("Change the wind")
+  let_stream_catch_up()
   mine.click("Copy link")
   link = mine.copied() else panic("nothing was copied")
   theirs = open_tab("/#{link.cut('#').1 else ""}", browser: "friend")

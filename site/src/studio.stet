@@ -98,6 +98,7 @@ pub fn decline_offer() { @offer = none }
 fn replace_with(other: Piece) {
   player.rewind()
   change(it => it = other)
+  player.catch_up()
   choose(other.buoys[0].flag)
 }
 

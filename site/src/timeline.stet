@@ -2,10 +2,9 @@
 import ./player
 import ./streams
 
-live buoy_count = player.race.piece.buoys.size
-live outlines = streams.bands(player.logbook, @buoy_count).map(band => band.outline())
+live outlines = player.stream.bands.map(band => band.outline())
 
-pub live pulses = player.logbook.entries.size
+pub live pulses = player.stream.pulses
 
 // How long this many pulses last, as in "2:05".
 pub fn clock(pulses: Size) -> Text {
@@ -14,7 +13,9 @@ pub fn clock(pulses: Size) -> Text {
 }
 
 pub view Timeline() {
-  live now = streams.width * F64(player.race.pulse) / F64(@pulses)
+  // The race can run past the end of a stream that hasn't caught up.
+  live pulse = min(player.race.pulse, @pulses)
+  live now = streams.width * F64(@pulse) / F64(@pulses)
 
   <div class="timeline">
     <svg viewBox="0 -6.5 {streams.width} 13" preserveAspectRatio="none" aria-hidden="true">
@@ -30,7 +31,7 @@ pub view Timeline() {
       aria-valuetext={clock(player.race.pulse)}
       min="0"
       max={@pulses}
-      value={player.race.pulse}
+      value={@pulse}
       on.input={player.seek(value)}
     />
   </div>

@@ -1,7 +1,12 @@
 import test_tabs { BrowserTab, css, open_tab, wait }
+import ./helpers { course }
+import ./links
 import ./listener { Listener, keys_heard }
-import ./readings { thickest }
+import ./pieces { Piece }
+import ./races { Race }
+import ./readings { let_stream_catch_up, thickest }
 import ./speaker { Speaker }
+import ./tones
 
 with test_tabs, Speaker = Listener {}
 
@@ -57,6 +62,7 @@ test "after an edit, a jump back goes to the stretch that was clicked, and not t
   tab = open_tab("/")
   tab.type("Place in the piece", "400")
   tab.type("Patience", "1")
+  let_stream_catch_up()
   tab.type("Place in the piece", "270")
   expect tab.is_visible("Sail on") and tab.has_text(css(".roster"), "Playing E")
 }
@@ -78,10 +84,100 @@ test "whatever the edit, a jump back finds the fleet as far round as the stream 
   tab.type("Place in the piece", "400")
   (field, text) = each(("Patience", "1"), ("Patience", "8"), ("Notes", "d e"), ("Tempo", "60"))
   tab.type(field, text)
+  if each(true, false) { let_stream_catch_up() }
   tab.type("Place in the piece", place)
 
   // Several boats may leave on one pulse, and so pass that place without stopping on it.
   expect legs_sailed(tab) >= shown
   tab.press_in("Place in the piece", "left")
   expect legs_sailed(tab) <= shown
+}
+
+// With less patience the race is over before pulse 400, and with more it's far from there by then.
+test "a click ahead on a stream that hasn't caught up goes to the place that it shows" {
+  tab = open_tab("/")
+  tab.type("Place in the piece", "400")
+  shown = legs_sailed(tab)
+  tab.type("Place in the piece", "100")
+  tab.type("Patience", each("1", "8"))
+  expect tab.texts(css(".clock")) == ["0:25 / 2:11"]
+  tab.type("Place in the piece", "400")
+  expect legs_sailed(tab) >= shown
+  tab.press_in("Place in the piece", "left")
+  expect legs_sailed(tab) <= shown
+}
+
+// Ten solos of 16 steps, for three laps, at the most patience.
+fn marathon() -> Piece {
+  tunes = List.filled(10, "C4 D4 E4 F4 G4 A4 B4 C5 ".repeat(2))
+  Piece { ..course(tunes.map(tune => tune[..]), limit: 1), laps: 3, patience: 8 }
+}
+
+fn open_marathon() -> BrowserTab {
+  tab = open_tab("/#{links.write(marathon())}")
+  tab.set_frame_rate(1)
+  tab
+}
+
+test "the total time catches up with an edit in a pause, and the race ends at just that time" {
+  set_time_limit(120s)
+  tab = open_marathon()
+  expect tab.texts(css(".clock")) == ["0:00 / 97:40"]
+  tab.click("Set sail")
+  wait(2.1s)
+  tab.type("Patience", "1")
+  tab.click("Pause")
+  wait(5s)
+  expect tab.texts(css(".clock")) == ["0:02 / 25:36"]
+  length = tab.attribute("Place in the piece", "max")?.to_int() else panic("it has no end")
+
+  // Sailing all of it would be slow, so this skips to ten seconds before the time that's shown.
+  tab.type("Place in the piece", "{length - 40}")
+  so_far = Speaker.pulse.calls.size
+  tab.click("Sail on")
+  wait(11s)
+  expect tab.is_visible("Sail again") and Speaker.pulse.calls.size == so_far + 40
+  expect tab.texts(css(".clock")) == ["25:36 / 25:36"]
+}
+
+// The piece takes a quarter of a second to work out, so no edit's forecast is done before the next.
+test "edits in quick succession are heard from the next pulse, and the stream ends up exact" {
+  set_time_limit(120s)
+  tab = open_marathon()
+  var piece = marathon(), race = Race(marathon())
+  var expected = List<List<Int>>()
+  tab.click("Set sail")
+  for turn in 0..40 {
+    wait(100ms)
+    while race.pulse < keys_heard().size {
+      race.advance()
+      expected.push(tones.struck(race).map(tone => tone.key))
+    }
+
+    is_up = turn % 12 < 11
+    tab.press_in("Crowd limit at A", if is_up { "up" } else { "home" })
+    piece.buoys[0].limit = if is_up { piece.buoys[0].limit + 1 } else { 1 }
+    expect race.amend(piece) and tab.texts(css(".clock"))[0].ends_with("/ 97:40")
+  }
+
+  expect keys_heard() == expected and expected.any(keys => keys.size > 2)
+  wait(5s)
+  while not race.is_over() { race.advance() }
+  expect tab.attribute("Place in the piece", "max") == "{race.pulse}"
+}
+
+// The stream still shows every boat at A on pulse 30, though the first has left by pulse 20.
+test "a click ahead of the playhead goes back, if the fleet has passed the place that it shows" {
+  set_time_limit(120s)
+  tab = open_marathon()
+  tab.type("Patience", "1")
+  tab.click("Set sail")
+  for turn in 0..80 {
+    tab.type("Tempo", "{180 - turn % 2}")
+    wait(50ms)
+  }
+
+  expect legs_sailed(tab) > 0
+  tab.type("Place in the piece", "30")
+  expect legs_sailed(tab) == 0 and tab.has_text(css(".roster"), "Playing A")
 }
