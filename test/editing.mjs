@@ -16,6 +16,10 @@ function marathon(laps, patience = 8) {
 const phoneStepsPerSecond = 50_000_000
 
 const tick = 0.02
+
+// During a drag, that Chromium favors the pointer and frames, and puts timers off for this long.
+const timerGapInDrag = 0.2
+
 const limitAtD = `[aria-label="Crowd limit at D"]`
 const slider = `[aria-label="Place in the piece"]`
 const pixelsPerBoat = 9
@@ -26,15 +30,17 @@ after(browser.close)
 
 // Lets time pass, but keeps the page busy for as long as its steps would take on a phone.
 // `act` is called whenever it's free, with the seconds that have passed.
-async function onPhone(tab, seconds, act = () => {}) {
+async function onPhone(tab, seconds, { act = () => {}, timerGap = 0 } = {}) {
   await tab.countSteps()
-  for (let now = 0, owed = 0; now < seconds || owed >= tick; now += tick) {
+  for (let now = 0, owed = 0, nextTimers = 0; now < seconds || owed >= tick; now += tick) {
     if (owed >= tick) {
       await tab.stayBusy(tick)
       owed -= tick
     } else {
       await act(now)
-      await tab.wait(tick, { hasFrames: true })
+      const hasTimers = now >= nextTimers
+      if (hasTimers) nextTimers = now + timerGap
+      await tab.wait(tick, { hasTimers, hasFrames: true })
       owed += await tab.countSteps() / phoneStepsPerSecond
     }
   }
@@ -43,7 +49,8 @@ async function onPhone(tab, seconds, act = () => {}) {
 // From 1 to 12 and back, twice in eight seconds.
 async function dragUpAndDown(tab) {
   await tab.pressTopLeft(limitAtD)
-  await onPhone(tab, 8, now => tab.pullUp(11 * pixelsPerBoat * (1 - Math.abs(now / 2 % 2 - 1))))
+  const act = now => tab.pullUp(11 * pixelsPerBoat * (1 - Math.abs(now / 2 % 2 - 1)))
+  await onPhone(tab, 8, { act, timerGap: timerGapInDrag })
   await tab.letGo()
 }
 
@@ -53,14 +60,16 @@ async function assertSteady(tab, tempo, seconds) {
   assert.ok(pulses.length >= seconds / pulseLength(tempo) - 3, "the pulse stopped")
 }
 
-test("the pulse holds on a phone while a limit is dragged in a long piece", timeLimit, async () => {
-  const tab = await browser.openTab(marathon(3))
-  await tab.click("Set sail")
-  await tab.wait(1)
-  await dragUpAndDown(tab)
-  await onPhone(tab, 2)
-  await assertSteady(tab, 120, 11)
-})
+for (const [title, link, tempo] of [["Morning Harbor", "", 116], ["a long piece", marathon(3), 120]]) {
+  test(`the pulse holds on a phone while a limit is dragged in ${title}`, timeLimit, async () => {
+    const tab = await browser.openTab(link)
+    await tab.click("Set sail")
+    await tab.wait(1)
+    await dragUpAndDown(tab)
+    await onPhone(tab, 2)
+    await assertSteady(tab, tempo, 11)
+  })
+}
 
 // The edits that the fleet takes where it is, but for the laps, which set the two races apart.
 const edits = {
