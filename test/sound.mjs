@@ -86,6 +86,24 @@ test("the knock and the notes keep one pulse through edits and a busy page", tim
   assertBetween(0.02, recording.peak(0, starts[1]), 1, "the level of the knock by itself")
 })
 
+// Sound is scheduled an eighth of a second ahead, so the page needs a turn only that often.
+for (const [turns, options] of [["timers", {}], ["frames", { hasTimers: false, hasFrames: true }]]) {
+  test(`the pulse holds on ${turns} alone, through any run of short stalls`, timeLimit, async () => {
+    const tab = await setSail(pileup, { hasKnock: true })
+    await tab.wait(1)
+    let seconds = 1
+    for (let luck = 1; seconds < 15; luck = luck * 48271 % 0x7fffffff) {
+      const stall = [0, 0.04, 0.1, 0.1][luck % 4]
+      await tab.stayBusy(stall)
+      await tab.wait(0.02, options)
+      seconds += stall + 0.02
+    }
+
+    const lengths = gaps((await tab.finish()).starts()).map(gap => wholePulses(gap, 173))
+    assert.deepEqual(lengths, Array(Math.floor(seconds / pulseLength(173)) - 1).fill(1))
+  })
+}
+
 test("after a long stall the pulse picks up again, and never rushes", timeLimit, async () => {
   const tab = await setSail(pileup, { hasKnock: true })
   await tab.wait(2)
