@@ -1,4 +1,5 @@
 // The race that's being played, and the clock that moves it.
+import runs
 import widgets/toasts
 import ./logbooks { Logbook }
 import ./pieces { Piece }
@@ -8,9 +9,6 @@ import ./speaker { Speaker }
 import ./streams { Stream }
 import ./studio
 import ./tones { Tone }
-
-// After a longer stall than this, the music picks up where it was, and doesn't rush to catch up.
-const longest_stall = 100ms
 
 // After an edit, the rest of the race is worked out this many pulses at a time, with a gap for the
 // music before each batch.
@@ -98,11 +96,23 @@ task keep_time {
   while not @race.is_over() {
     @race.advance()
     Speaker.pulse(tones.struck(@race), @race.piece.pulse_length(), @has_knock)
+
+    // After a stall that's heard, the music picks up where it was, and doesn't rush to catch up.
     now = Clock.monotonic()
-    if now - due > longest_stall { due = now }
+    if now - due > tones.cushion { due = now }
     due += @race.piece.pulse_length()
-    await sleep(due - now)
+    await reach(due)
   }
 
   @is_playing = false
+}
+
+// During a drag, a busy browser puts its timers off in favor of frames. A hidden tab has no frames.
+fn reach(due: MonotonicTime) {
+  await runs.race(
+    () => await sleep(due - Clock.monotonic()),
+    () => {
+      while Clock.monotonic() < due { _ = await Window.next_frame() }
+    },
+  )
 }

@@ -37,13 +37,14 @@ spec fn is_heard(boat: Boat, tones: [Tone]) -> Bool {
 
 pub fn frequency(key: Int) -> F64 { 440.0 * (F64(key - 69) / 12.0).exp2() }
 
-// Sound is scheduled this many seconds ahead, so that a late timer isn't heard.
-const cushion = 0.125
+// Sound is scheduled this far ahead, so that a late timer isn't heard.
+pub const cushion = 125ms
 
 // When a pulse should sound, on the audio clock. It follows the last one exactly, unless the page's
 // timer has strayed so far from that clock that the count has to start afresh.
 pub fn start_time(expected: F64, now: F64) -> F64 {
-  if now < expected < now + 3.0 * cushion { expected } else { now + cushion }
+  ahead = cushion.float_seconds()
+  if now < expected < now + 3.0 * ahead { expected } else { now + ahead }
 }
 
 expect frequency(69) == 440.0 and frequency(57) == 220.0
