@@ -41,6 +41,9 @@ It's written in Stet, whose pages are experimental, and has been tried only in C
   already past, or change the laps once a boat has reached the old finish or the new one. A new
   tempo applies from the next pulse, even to a note that's being held. Opening a piece, or editing
   after the finish, lines the fleet up afresh.
+- **The stream and the total time lag behind an edit,** so that the pulse can hold. They're exact
+  within five seconds of the last one, playing or paused. Until then, a click on the stream goes to
+  the place on the course that it shows.
 - **A jump back after an edit** plays the piece as it's now written, from where the fleet is as far
   round as it was at the point that you clicked. The stream is redrawn to match.
 - **A pause may drop one pulse's notes,** and a held note isn't struck again after a pause or a jump.
@@ -83,10 +86,16 @@ These are **only tested**.
 - The sound. test/sound.mjs records the built page through Chromium's Web Audio, on a clock of its
   own. Every note of a whole race starts within a millisecond of the one pulse, each boat comes out
   on time and in tune, and a pileup doesn't clip. The pulse holds through edits and late timers, a
-  held note follows the tempo, and a pause silences it. After a stall of over a tenth of a second,
-  the pulse may start afresh, for all boats together. On a slow device an edit can take that long,
-  since it works out the rest of the race again, so a drag can make the music stumble. No test times
-  an edit, has a real sound card, or judges how the instruments sound.
+  held note follows the tempo, and a pause silences it. After a stall of about an eighth of a second
+  or more, the pulse may start afresh, for all boats together. No test has a real sound card, or
+  judges how the instruments sound.
+- The pulse holds through every edit that the fleet takes where it is, however long the piece.
+  test/editing.mjs counts the steps that the page's script runs, so its verdict is the same on any
+  machine. An edit may take no more in a race three times as long, and at a modest phone's pace a
+  drag doesn't move a knock. The browser's own work, such as layout and painting, isn't counted. A
+  jump, or an edit that sends the fleet back, still works out the whole race at once, so in a long
+  piece the music takes a moment to resume.
+- Once the stream has caught up, it shows exactly the race that's heard, and its lag changes no note.
 - All that the page draws, and editing, jumps, undo, saving, links and MIDI.
 
 One thing is **checked at run time**: that a piece is well formed, with 2 to 10 buoys and every
@@ -94,8 +103,8 @@ number in range, as it's edited, or read from a link or from storage.
 
 ## The code
 
-The page is in site/src, where a file's tests and styles are beside it. test/ has the script that
-listens to it, which is JavaScript because a page test can't reach the sound.
+The page is in site/src, where a file's tests and styles are beside it. test/ has the scripts that
+listen to it, which are JavaScript because a page test can't reach the sound or count steps.
 
 | | |
 |-|-|
