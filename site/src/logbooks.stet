@@ -46,6 +46,8 @@ pub fn Logbook.revise(edit self, race: Race) {
 
 // Works out this many more pulses, or as many as are left.
 pub fn Logbook.forecast(edit self, pulses: Size) {
+  claim terminates
+
   for _ in 0..pulses {
     if @is_complete() { return }
     @add_pulse()
