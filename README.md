@@ -46,7 +46,8 @@ It's written in Stet, whose pages are experimental, and has been tried only in C
   the place on the course that it shows.
 - **A jump back after an edit** plays the piece as it's now written, from where the fleet is as far
   round as it was at the point that you clicked. The stream is redrawn to match.
-- **A pause may drop one pulse's notes,** and a held note isn't struck again after a pause or a jump.
+- **A pause may drop one pulse's notes,** and a held note isn't struck again after a pause or a
+  jump.
 
 ## The rules
 
@@ -91,11 +92,11 @@ These are **only tested**.
   judges how the instruments sound.
 - The pulse holds through every edit that the fleet takes where it is, however long the piece.
   test/editing.mjs counts the steps that the page's script runs, so its verdict is the same on any
-  machine. An edit may take no more in a race three times as long, and at a modest phone's pace a
-  drag doesn't move a knock. The browser's own work, such as layout and painting, isn't counted. A
-  jump, or an edit that sends the fleet back, still works out the whole race at once, so in a long
-  piece the music takes a moment to resume.
-- Once the stream has caught up, it shows exactly the race that's heard, and its lag changes no note.
+  machine. An edit may take hardly any more in a race three times as long, and at a modest phone's
+  pace a drag doesn't move a knock. The browser's own work, such as layout and painting, isn't
+  counted. A jump, or an edit that sends the fleet back, may work out the whole race at once, so in
+  a long piece the music takes a moment to resume.
+- Once the stream has caught up, it shows exactly the race that's heard. Its lag changes no note.
 - All that the page draws, and editing, jumps, undo, saving, links and MIDI.
 
 One thing is **checked at run time**: that a piece is well formed, with 2 to 10 buoys and every

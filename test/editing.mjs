@@ -60,7 +60,9 @@ async function assertSteady(tab, tempo, seconds) {
   assert.ok(pulses.length >= seconds / pulseLength(tempo) - 3, "the pulse stopped")
 }
 
-for (const [title, link, tempo] of [["Morning Harbor", "", 116], ["a long piece", marathon(3), 120]]) {
+const pieces = [["Morning Harbor", "", 116], ["a long piece", marathon(3), 120]]
+
+for (const [title, link, tempo] of pieces) {
   test(`the pulse holds on a phone while a limit is dragged in ${title}`, timeLimit, async () => {
     const tab = await browser.openTab(link)
     await tab.click("Set sail")

@@ -1,7 +1,7 @@
 // This runs in the page, before the page's own script, and records what the page would play.
 //
-// Chromium's own Web Audio renders the sound, a tick at a time, and the page's timers and frames run
-// between the ticks. So a recording is the same however busy the machine is.
+// Chromium's own Web Audio renders the sound, a tick at a time, and the page's timers and frames
+// run between the ticks. So a recording is the same however busy the machine is.
 {
   const sampleRate = 32000
   const tapeSeconds = 90
