@@ -9,6 +9,7 @@ spreads, and neighboring phrases overlap in changing ways. The page synthesizes 
   text has a mistake, the phrase stays as the grid last drew it.
 - **Drag a buoy up or down** to set its crowd limit, or use the arrow keys on its tag. A high limit
   gathers a pileup, and a low one makes a thin stretch.
+- **Make a buoy heard alone,** or give it a **most repetitions**, for a clear stretch or a short stay.
 - **A red zigzag** joins two phrases that could be heard together and would be harsh. Choose either
   to see the notes that are to blame.
 - One piece is kept in your browser, and is the same in every tab. You can send it as a link, or
@@ -20,6 +21,32 @@ It's written in Stet, whose pages are experimental, and has been tried only in C
     stet run --watch       # serves the page
     stet test --scripts    # needs Node 22.15 or later, and Chromium
     stet prove
+
+## Clear stretches
+
+Each buoy has two settings. Both are off at first, and in a link or a kept piece from before them.
+
+- **Heard alone.** No boat plays there while any is behind it, and none plays beyond it until all
+  have sailed on from it. A boat counts as at the buoy that it's bound for, on every lap and across
+  the start. Early boats wait in silence, and go in as they came on the pulse that the way clears.
+  Echoes may ring over.
+- Such a phrase is checked for harshness only against itself. Two others are a pairing only if the
+  lead lets them meet with no such buoy between them, by either way round if there's a second lap.
+- **Most repetitions** is from 1 to 16, for each boat on each visit. A boat may leave sooner, and
+  sails on once it has finished that many. If the lead holds it, it rests in silence and gives up
+  its place, though for the lead it's still there. It sails within a pulse of the lead allowing it.
+- **The fleet takes both where it is,** and each boat first finishes its repetition. Then one that
+  may not play there yet sails on or waits, and keeps its count. One that has reached a lowered
+  number plays no more on that visit, and a resting boat never does, whatever the number becomes.
+
+The ticket left these open.
+
+- A resting boat isn't part of the crowd that sways the others.
+- A boat that's waiting when its number is lowered rests on the next pulse, and sails from there.
+  So a number that's lowered and put back during a pause changes nothing.
+- If a buoy is made heard alone while it's playing, the boats behind it don't stop for the rest of
+  that repetition. That would be another reason to wait.
+- A boat that's kept quiet by several buoys is shown as keeping quiet for the first to be heard.
 
 ## What the brief left open
 
