@@ -1,5 +1,7 @@
 import codec
+import sha256
 import test_tabs { open_tab }
+import ./presets { Preset }
 
 fn hex(spaced: Str) -> List<u8> {
   codec.from_hex(spaced.replace(" ", "")) else panic("that isn't hex")
@@ -33,4 +35,18 @@ test "the file that's saved has the piece's tempo and notes" with test_tabs {
 
   // Petrel comes in after seven pulses, an octave down.
   expect file.contains(concat(["Petrel", hex("00c12e 8250913250")]))
+}
+
+fn fingerprint(file: [u8]) -> Text { codec.hex(sha256.sha256(file)[..8]) }
+
+// These were taken before a buoy could be heard alone, or have a most repetitions.
+test "the first four presets play note for note as they always have" {
+  expect [Preset.harbor, :fog, :squall, :blank].map(preset => fingerprint(write(preset.piece())))
+    == ["a857114883456554", "76e1002d8bbaf86b", "dbd40513c786b273", "68f15d54ef16f5bf"]
+}
+
+test "an old link saves the file that it always has" with test_tabs {
+  tab = open_tab("/#a.6.A_______~b.6.B_______~1.116.5.1.1")
+  tab.click("Save MIDI")
+  expect fingerprint(tab.downloads()[0].body) == "d7a04dc58d49da91"
 }
