@@ -1,6 +1,7 @@
 import ./notation
 import ./phrases { Phrase }
-import ./pieces { Buoy, CrowdLimit, Flag, Laps, Lead, Patience, Piece, Wind, max_buoys }
+import ./pieces { Buoy, CrowdLimit, Flag, Laps, Lead, Patience, Piece, Repetitions, Wind, max_buoys }
+import ./presets { Preset }
 
 // A course with a buoy for each phrase, lettered from A.
 pub fn course(tunes: [Str], limit: CrowdLimit = 12) -> Piece {
@@ -12,11 +13,28 @@ pub fn course(tunes: [Str], limit: CrowdLimit = 12) -> Piece {
   Piece { buoys }
 }
 
+// Morning Harbor, with D heard alone and played once by each boat.
+pub fn harbor_with_solo() -> Piece {
+  var piece = Preset.harbor.piece()
+  piece.buoys[3].is_heard_alone = true
+  piece.buoys[3].most_repetitions = 1
+  piece
+}
+
+pub data BuoySketch {
+  phrase: Phrase,
+  limit: CrowdLimit,
+  is_heard_alone: Bool,
+  most_repetitions: Repetitions?,
+}
+
 // What a test generates in order to get any piece at all.
 pub data Sketch {
-  first: (Phrase, CrowdLimit),
-  second: (Phrase, CrowdLimit),
-  others: List<(Phrase, CrowdLimit)>,
+  first: BuoySketch,
+  second: BuoySketch,
+  others: List<BuoySketch>,
+  // Without this, hardly any long course would have both settings off all the way round.
+  has_settings: Bool,
   lead: Lead,
   laps: Laps,
   patience: Patience,
@@ -24,13 +42,15 @@ pub data Sketch {
 }
 
 pub fn Sketch.piece(self) -> Piece {
-  var parts: List<(Phrase, CrowdLimit)> = [@first, @second]
+  var parts: List<BuoySketch> = [@first, @second]
   parts.extend(@others)
   parts.truncate(max_buoys)
   buoys = List.filled_by(parts.size, i => Buoy {
     flag: Flag.all[i],
-    phrase: parts[i].0,
-    limit: parts[i].1,
+    phrase: parts[i].phrase,
+    limit: parts[i].limit,
+    is_heard_alone: @has_settings and parts[i].is_heard_alone,
+    most_repetitions: if @has_settings { parts[i].most_repetitions } else { none },
   })
 
   Piece { buoys, lead: min(@lead, parts.size - 1), laps: @laps, patience: @patience, wind: @wind }

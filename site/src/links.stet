@@ -1,9 +1,10 @@
 // A piece as text that fits in a link, such as "a.3.A_H-~b.7.EHJ~1.116.5.1.1".
 //
-// Each buoy gives its flag, its limit and its steps, with a capital letter for each pitch. The
-// conditions come last and end in a single digit, so a link that's cut short can't be read.
+// Each buoy gives its flag, its limit and its steps, with a capital letter for each pitch. Then
+// come its settings, if they're on, as in "b.7.EHJ.alone.x4". The conditions come last and end in a
+// single digit, so a link that's cut short can't be read.
 import ./phrases { Length, Phrase, Step }
-import ./pieces { Buoy, CrowdLimit, Flag, Laps, Lead, Patience, Piece, Tempo, Wind }
+import ./pieces { Buoy, CrowdLimit, Flag, Laps, Lead, Patience, Piece, Repetitions, Tempo, Wind }
 import ./pitches { Pitch, lowest }
 
 const pitch_codes = "ABCDEFGHIJKLMNOPQRSTUVWXY"
@@ -14,7 +15,10 @@ pub fn write(piece: Piece) -> Text {
 }
 
 fn write_buoy(buoy: Buoy) -> Text {
-  "{buoy.flag.name}.{buoy.limit}.{buoy.phrase.steps.map(write_step).join("")}"
+  var text = "{buoy.flag.name}.{buoy.limit}.{buoy.phrase.steps.map(write_step).join("")}"
+  if buoy.is_heard_alone { text.add(".alone") }
+  if buoy.most_repetitions is some(most) { text.add(".x{most}") }
+  text
 }
 
 fn write_step(step: Step) -> Text {
@@ -46,7 +50,14 @@ pub fn parse(text: Str) -> Piece? {
 
 fn parse_buoy(text: Str) -> Buoy? {
   parts = text.split('.').list()
-  [flag, limit, codes] = parts else return none
+  [flag, limit, codes, ..] = parts else return none
+  is_heard_alone = parts.get(3) == "alone"
+  most_repetitions: Repetitions? = match parts[if is_heard_alone { 4 } else { 3 }..] {
+    [] => none
+    [most] => try Repetitions.of(try most.strip_prefix("x")?.to_int())
+    else => return none
+  }
+
   var steps = List<Step>()
   for code in codes.bytes { steps.push(try parse_step(code)) }
   if Length.of(steps.size) is none { return none }
@@ -54,6 +65,8 @@ fn parse_buoy(text: Str) -> Buoy? {
     flag: try Flag.from_name(flag),
     phrase: Phrase { steps },
     limit: try CrowdLimit.of(try limit.to_int()),
+    is_heard_alone,
+    most_repetitions,
   }
 }
 

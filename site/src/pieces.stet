@@ -8,12 +8,16 @@ pub const max_buoys = 10
 pub const max_lead = 4
 pub const max_laps = 3
 pub const max_patience = 8
+pub const max_repetitions = 16
 pub const min_tempo = 60
 pub const max_tempo = 180
 pub const winds = 1_000_000
 
 // The most boats that may play at a buoy at once.
 pub type CrowdLimit = Int where 1 <= it <= fleet_size
+
+// How many times a boat may play a phrase on one visit.
+pub type Repetitions = Int where 1 <= it <= max_repetitions
 
 // The most buoys by which the leader may be ahead of the last boat.
 pub type Lead = Int where 1 <= it <= max_lead
@@ -42,7 +46,13 @@ pub table Flag | letter: Str | color: Literal {
   j            | "J"         | "#c9a583"
 }
 
-pub data Buoy { key flag: Flag, phrase: Phrase, limit: CrowdLimit }
+pub data Buoy {
+  key flag: Flag,
+  phrase: Phrase,
+  limit: CrowdLimit,
+  is_heard_alone: Bool = false,
+  most_repetitions: Repetitions? = none,
+}
 
 // The lead is less than a lap, so that the leader never catches the last boat from behind.
 pub data Piece {

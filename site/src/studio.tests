@@ -32,6 +32,17 @@ test "a second tab takes up an edit as a step of its own, which neither tab lose
   expect limits(first) == "4 7 1 1 2 5 12 4" and limits(second) == "4 7 1 1 2 5 12 4"
 }
 
+test "a piece that was kept before buoys had settings opens with both off" {
+  tab = open_tab("/")
+  first = `{"flag":"a","phrase":{"steps":[{"strike":60},"rest",{"strike":67},"hold"]},"limit":3}`
+  second = `{"flag":"b","phrase":{"steps":[{"strike":64},{"strike":67},{"strike":69}]},"limit":7}`
+  conditions = `"lead":1,"laps":1,"patience":5,"tempo":116,"wind":1`
+  tab.store(:local, "piece", "\{\"buoys\":[{first},{second}],{conditions}\}")
+  tab.reload()
+  tab.click("Copy link")
+  expect tab.copied()?.cut('#').1 == "a.3.A_H-~b.7.EHJ~1.116.5.1.1"
+}
+
 test "a saved piece that breaks the rules isn't played" {
   tab = open_tab("/")
   tab.press_in("Crowd limit at A", "up")
