@@ -9,6 +9,8 @@ pub type Activity =
   | sailing(pulses_left: Size)
   | waiting(since: Int)
   | playing(Repetition)
+  // It has played all that its buoy allows, and is silent until the lead lets it sail on.
+  | resting
   | home
 
 // `mark` is where the boat is, or is sailing to, and `repeats` counts what it has finished there.

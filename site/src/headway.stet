@@ -29,6 +29,7 @@ pub spec fn stay_left(boat: Boat) -> Int {
     :sailing(left) => rounds + longest_round + left
     :waiting(_) => rounds + longest_round - 1
     :playing(it) => rounds + it.phrase.steps.size - it.step
+    :resting => 1
     :home => 0
   }
 }
@@ -83,7 +84,7 @@ proof fn one_gain_is_enough(before: [Boat], after: [Boat]) {
 // What the first half of a pulse does. A boat at the rear gains ground, unless it's waiting or
 // home.
 pub spec fn presses_on(before: Boat, moved: Boat, fleet: [Boat]) -> Bool {
-  if before.activity is :waiting(_) | :home { return moved == before }
+  if before.activity is :waiting(_) | :home and moved == before { return true }
   moved.mark >= before.mark and (gains_ground(before, moved) or not is_at_the_rear(before, fleet))
 }
 

@@ -17,7 +17,8 @@ pub data Outlook {
   repeats: Size,
   patience: Patience,
   temper: Temper,
-  // The crowd limit here, less every boat that's here or on its way. It's negative in a crush.
+  // The crowd limit here, less every boat that's here or on its way and isn't resting. It's
+  // negative in a crush.
   room: Int where -fleet_size <= it <= fleet_size,
   // How many boats have yet to set out for this buoy.
   followers: Int where 0 <= it < fleet_size,

@@ -54,6 +54,11 @@ pub data Buoy {
   most_repetitions: Repetitions? = none,
 }
 
+// Whether a boat that has finished this many repetitions here may begin another.
+pub fn Buoy.allows_more_than(self, repeats: Size) -> Bool {
+  repeats < (@most_repetitions else return true)
+}
+
 // The lead is less than a lap, so that the leader never catches the last boat from behind.
 pub data Piece {
   buoys: List<Buoy>,

@@ -7,7 +7,7 @@ import ./racing_rules { waits_only_for_room }
 pub spec fn joins_at_the_back(before: Boat, moved: Boat, pulse: Size) -> Bool {
   match (before.activity, moved.activity) {
     (:playing(_), _) => true
-    (:waiting(_), _) => moved == before
+    (:waiting(_), _) => moved == before or moved.activity is :resting
     (_, :waiting(since)) => since == pulse
     else => moved.activity is not :playing(_)
   }

@@ -8,7 +8,8 @@ import ./pieces { Piece, fleet_size }
 import ./queues
 import ./racing_rules {
   begins_within_limit, begins_within_limits, goes_in_turn, is_fair_move, is_within_limits,
-  keeps_crowd_limits, sends_the_fleet_back, waits_only_for_room,
+  keeps_crowd_limits, rests_only_as_needed, sends_the_fleet_back, stops_at_the_most,
+  waits_only_for_room,
 }
 
 // A panic here would stop the music partway through a race.
@@ -23,6 +24,9 @@ const first_leg = 1
 // A leg takes at least this many pulses, and up to three more. That puts the boats out of step.
 const shortest_leg = 4
 
+// What chance decides about one boat's visit to a buoy, and the leg after it.
+data Luck { gust: helm.Gust, leg: Size }
+
 pub type Race {
   pub readonly piece: Piece,
   pub readonly boats: List<Boat>,
@@ -36,6 +40,11 @@ pub type Race {
   // Nobody sails past the finish, or stops short of it.
   claim every boat in @boats {
     if boat.activity is :home { boat.mark == @piece.finish() } else { boat.mark < @piece.finish() }
+  }
+  // A boat comes to a buoy with nothing played, and never rests there until it has played.
+  claim every boat in @boats {
+    (if boat.activity is :moored(_) | :sailing(_) { boat.repeats == 0 })
+      and (if boat.activity is :resting { boat.repeats > 0 })
   }
   // No boat is moored, or sets out on a leg, for longer than headway.stet allows.
   claim every boat in @boats { headway.stay_left(boat) <= headway.longest_stay }
@@ -69,6 +78,11 @@ pub fn Race.advance(edit self) {
   claim terminates
   claim @pulse == old @pulse + 1 and identical(@piece, old @piece)
   claim every i in 0..fleet_size { is_fair_move((old @boats)[i], @boats[i], @piece) }
+  claim every i in 0..fleet_size {
+    rests_only_as_needed((old @boats)[i], @boats[i], old @boats, @piece)
+  }
+
+  claim every boat in @boats { stops_at_the_most(boat, @piece) }
   claim keeps_crowd_limits(old @boats, @boats, @piece)
   claim if is_within_limits(old @boats, @piece) { is_within_limits(@boats, @piece) }
   claim begins_within_limits(@boats, @piece)
@@ -124,7 +138,10 @@ fn Race.move(edit self, i: Size) {
 
   boat = @boats[i]
   @boats[i] = match boat.activity {
+    :waiting(_) if @has_played_enough(boat) => Boat { ..boat, activity: :resting }
     :home | :waiting(_) => return
+    :resting if @is_held(boat.mark) => return
+    :resting => @set_out_from(boat.mark, @luck_of(i).leg)
     :moored(0) => Boat { ..boat, activity: :sailing(first_leg) }
     :moored(left) => Boat { ..boat, activity: :moored(left - 1) }
     :sailing(0) => Boat { ..boat, activity: :waiting(@pulse) }
@@ -140,13 +157,13 @@ fn Race.after_repetition(self, i: Size) -> Boat {
   mark = @boats[i].mark
   repeats = Size.of(@boats[i].repeats + 1) else panic("no race is that long")
 
-  // Luck depends on the place and not the time, so an edit disturbs the rest of the race less.
-  var luck = random.stream(@piece.wind, mark * fleet_size + i)
-  gust = luck.below(2 * helm.max_gust + 1) - helm.max_gust
-  if not @is_held(mark) and helm.wants_to_sail(@outlook(i, repeats, gust)) {
-    if mark + 1 == @piece.finish() { return Boat { mark: mark + 1, activity: :home } }
-    return Boat { mark: mark + 1, activity: :sailing(shortest_leg + luck.below(4)) }
+  is_done = not @piece.buoy_at(mark).allows_more_than(repeats)
+  luck = @luck_of(i)
+  if not @is_held(mark) and (is_done or helm.wants_to_sail(@outlook(i, repeats, luck.gust))) {
+    return @set_out_from(mark, luck.leg)
   }
+
+  if is_done { return Boat { mark, repeats, activity: :resting } }
 
   // A crowd is only over its limit if that has just been lowered.
   if crowd(@boats, mark) > @piece.buoy_at(mark).limit {
@@ -154,6 +171,26 @@ fn Race.after_repetition(self, i: Size) -> Boat {
   }
 
   Boat { mark, repeats, activity: :playing(@fresh_repetition(mark)) }
+}
+
+// This can only be true of a waiting boat if its buoy's number has just been lowered.
+pub fn Race.has_played_enough(self, boat: Boat) -> Bool {
+  not @piece.buoy_at(boat.mark).allows_more_than(boat.repeats)
+}
+
+// Luck depends on the place and not the time, so an edit disturbs the rest of the race less.
+fn Race.luck_of(self, i: Size) -> Luck {
+  require i < fleet_size
+
+  var dice = random.stream(@piece.wind, @boats[i].mark * fleet_size + i)
+  gust = dice.below(2 * helm.max_gust + 1) - helm.max_gust
+  Luck { gust, leg: shortest_leg + dice.below(4) }
+}
+
+fn Race.set_out_from(self, mark: Size, leg: Size) -> Boat {
+  require mark < @piece.finish()
+
+  Boat { mark: mark + 1, activity: if mark + 1 == @piece.finish() { :home } else { :sailing(leg) } }
 }
 
 // Whether leaving this mark would put a boat too far ahead of the last one.
@@ -182,9 +219,11 @@ fn Race.outlook(self, i: Size, repeats: Size, gust: helm.Gust) -> helm.Outlook {
   }
 }
 
-// A buoy's crowd limit, less every boat that's there or on its way.
+// A buoy's crowd limit, less every boat that's there or on its way, and has yet to give up its
+// place.
 pub fn Race.room_at(self, mark: Size) -> Int {
-  @piece.buoy_at(mark).limit - @boats.count(boat => boat.mark == mark and not boat.is_moored())
+  @piece.buoy_at(mark).limit
+    - @boats.count(boat => boat.mark == mark and boat.activity is not :moored(_) | :resting)
 }
 
 fn Race.admit_all(edit self) {

@@ -1,7 +1,8 @@
 import ./helpers { Sketch, course }
 import ./notation
 import ./phrases { Phrase }
-import ./pieces { CrowdLimit, Flag, Laps, Lead, Patience, Wind }
+import ./pieces { CrowdLimit, Flag, Laps, Lead, Patience, Repetitions, Wind }
+import ./presets { Preset }
 
 fn three_buoys(limit: Int = 12) -> Piece {
   Piece { ..course(["C4 D4 E4", "G4 - A4 . .", "C5 ."], limit: limit), lead: 2 }
@@ -36,6 +37,7 @@ test "on any course, every boat plays every phrase in order, and gets home" (ske
 type Change =
   | limit(Flag, CrowdLimit)
   | phrase(Flag, Phrase)
+  | most_repetitions(Flag, Repetitions?)
   | lead(Lead)
   | laps(Laps)
   | patience(Patience)
@@ -46,6 +48,7 @@ fn Change.applied_to(self, take piece: Piece) -> Piece {
   match self {
     :limit(flag, limit) => piece.buoys[Int(flag) % count].limit = limit
     :phrase(flag, phrase) => piece.buoys[Int(flag) % count].phrase = phrase
+    :most_repetitions(flag, most) => piece.buoys[Int(flag) % count].most_repetitions = most
     :lead(lead) => piece.lead = min(lead, count - 1)
     :laps(laps) => piece.laps = laps
     :patience(patience) => piece.patience = patience
@@ -162,4 +165,74 @@ test "the finish can move only while it's ahead of every boat, and the buoys not
   expect not race.amend(three_buoys())
   race.advance_until(it => it.leading_mark() == 6)
   expect not race.amend(Piece { ..piece, laps: 3 })
+}
+
+fn Race.set_most(edit self, buoy: Size, most: Repetitions?) {
+  var piece = @piece
+  piece.buoys[buoy].most_repetitions = most
+  expect @amend(piece)
+}
+
+fn begins_at(boat: Boat, mark: Size) -> Bool {
+  boat.mark == mark and boat.activity is :playing(it) and it.step == 0
+}
+
+test "with at most four repetitions at F, the leaders rest, and others play in their places" {
+  var race = Race(Preset.harbor.piece())
+  race.set_most(5, 4)
+  var begun = List.filled(fleet_size, 0), entries_past_resting = 0
+  while not race.is_over() {
+    race.advance()
+    resting = race.boats.count(boat => boat.mark == 5 and boat.activity is :resting)
+    for i, boat in race.boats {
+      if not begins_at(boat, 5) { continue }
+      begun[i] += 1
+      is_past_limit = resting + crowd(race.boats, 5) > 5
+      if begun[i] == 1 and is_past_limit and crowd(race.boats, 3) > 0 { entries_past_resting += 1 }
+    }
+  }
+
+  expect begun.max() == 4 and begun.min() != 0 and entries_past_resting > 0
+}
+
+test "a boat leaves at the number however patient it is, and may leave sooner" {
+  (patience, most, expected) = each((8, 2, 2), (1, 16, 3))
+  var race = Race(Piece { ..three_buoys(), patience })
+  race.set_most(0, most)
+  var begun = 0
+  while race.boats[0].mark == 0 {
+    race.advance()
+    if begins_at(race.boats[0], 0) { begun += 1 }
+  }
+
+  expect begun == expected and race.boats[0].activity is :sailing(_)
+}
+
+fn is_put_out(boat: Boat) -> Bool { boat.activity is :waiting(_) and boat.repeats > 0 }
+
+test "a waiting boat that has reached a lowered number rests, and leaves without playing" {
+  var piece = Piece { ..three_buoys(), patience: 8 }
+  var race = Race(piece)
+  race.advance_until(it => crowd(it.boats, 1) >= 6)
+  piece.buoys[1].limit = 1
+  expect race.amend(piece)
+  race.advance_until(it => it.boats.any(is_put_out))
+  i = race.boats.find_where(is_put_out) else panic("one was found")
+  race.set_most(1, 1)
+  race.advance()
+  expect race.boats[i].activity is :resting
+  race.set_most(1, each(none, some(16)))
+  race.advance()
+  expect race.boats[i].mark == 2 and race.boats[i].repeats == 0
+}
+
+test "a resting boat doesn't crowd the others" {
+  resting = Boat { mark: 1, activity: :resting, repeats: 1 }
+  boats = List.filled_by(fleet_size, i => if i < 9 {
+    resting
+  } else {
+    Boat { mark: 1, activity: :sailing(1) }
+  })
+
+  expect Race { piece: three_buoys(limit: 5), boats, pulse: 99 }.room_at(1) == 2
 }

@@ -3,12 +3,21 @@
 import ./boats { Boat, crowd }
 import ./pieces { Piece }
 
-// A boat stays where it is, or else it has just played its phrase's last step, and goes to the very
-// next mark.
+// A boat stays where it is, or else it's resting or has just played its phrase's last step, and
+// goes to the very next mark.
 pub spec fn leaves_in_order(before: Boat, after: Boat) -> Bool {
   if after.mark == before.mark { return true }
-  :playing(played) = before.activity else return false
-  played.step == played.phrase.steps.size - 1 and after.mark == before.mark + 1
+  (ends_a_repetition(before) or before.activity is :resting) and after.mark == before.mark + 1
+}
+
+spec fn ends_a_repetition(boat: Boat) -> Bool {
+  boat.activity is :playing(played) and played.step == played.phrase.steps.size - 1
+}
+
+// A boat's count is of the repetitions that it has finished on this visit, even across a wait.
+pub spec fn keeps_count(before: Boat, after: Boat) -> Bool {
+  if after.mark != before.mark { return after.repeats == 0 }
+  after.repeats == before.repeats + (if ends_a_repetition(before) { 1 } else { 0 })
 }
 
 // A boat that's partway through a phrase, of whatever length, moves on by exactly one step.
@@ -31,8 +40,29 @@ pub spec fn starts_at_the_top(before: Boat, after: Boat, piece: Piece) -> Bool {
 
 pub spec fn is_fair_move(before: Boat, after: Boat, piece: Piece) -> Bool {
   leaves_in_order(before, after)
+    and keeps_count(before, after)
     and keeps_the_pulse(before, after)
     and starts_at_the_top(before, after, piece)
+}
+
+spec fn has_reached_the_most(boat: Boat, piece: Piece) -> Bool {
+  piece.buoys[boat.mark % piece.buoys.size].most_repetitions is some(most) and boat.repeats >= most
+}
+
+// A boat that has finished as many as its buoy allows doesn't begin another, or wait to.
+pub spec fn stops_at_the_most(boat: Boat, piece: Piece) -> Bool {
+  wants_more = boat.activity is :waiting(_) or (boat.activity is :playing(it) and it.step == 0)
+  not (wants_more and has_reached_the_most(boat, piece))
+}
+
+// A boat rests once it has reached its buoy's number, and then does nothing else until it sails,
+// which is on the first pulse that begins with the lead allowing it. One that was waiting when the
+// number was lowered rests for a pulse even if it isn't held.
+pub spec fn rests_only_as_needed(before: Boat, after: Boat, fleet: [Boat], piece: Piece) -> Bool {
+  is_held = any last in fleet { before.mark + 1 - last.mark > piece.lead }
+  if before.activity is :resting { return after.mark > before.mark or (after == before and is_held) }
+  if after.activity is not :resting { return true }
+  has_reached_the_most(after, piece) and (is_held or before.activity is :waiting(_))
 }
 
 // No crowd grows past its buoy's limit. One that's over a lowered limit can only shrink.

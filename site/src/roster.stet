@@ -10,6 +10,9 @@ fn doing(race: Race, boat: Boat) -> Text {
   match boat.activity {
     :moored(_) => "Moored"
     :sailing(_) => "Sailing to {letter}"
+    :resting if race.is_held(boat.mark) => "Resting at {letter}, held for the last boat"
+    :resting => "Resting at {letter}, about to sail"
+    :waiting(_) if race.has_played_enough(boat) => "Done at {letter}, about to rest"
     :waiting(_) => "Waiting for room at {letter}"
     :playing(_) if race.is_held(boat.mark) => "Playing {letter}, held for the last boat"
     :playing(_) => "Playing {letter}, repetition {boat.repeats + 1}"
