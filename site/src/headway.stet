@@ -8,7 +8,7 @@ import ./helm { most_repeats }
 import ./phrases { max_steps }
 import ./pieces { Piece, fleet_size, max_buoys, max_laps }
 import ./queues
-import ./racing_rules { waits_only_for_room }
+import ./racing_rules { waits_only_for_cause }
 
 const farthest_mark = max_buoys * max_laps
 
@@ -88,7 +88,8 @@ pub spec fn presses_on(before: Boat, moved: Boat, fleet: [Boat]) -> Bool {
   moved.mark >= before.mark and (gains_ground(before, moved) or not is_at_the_rear(before, fleet))
 }
 
-// If all the boats at the rear are waiting, their buoy is empty, so one of them is let in.
+// If all the boats at the rear are waiting, their buoy is empty and they've nobody to keep quiet
+// for, so one of them is let in.
 pub proof fn a_pulse_gains_ground(before: [Boat], moved: [Boat], after: [Boat], piece: Piece) {
   require before.size == fleet_size and moved.size == fleet_size and after.size == fleet_size
   require every boat in before {
@@ -101,7 +102,7 @@ pub proof fn a_pulse_gains_ground(before: [Boat], moved: [Boat], after: [Boat], 
 
   require every i in 0..fleet_size { presses_on(before[i], moved[i], before) }
   require every i in 0..fleet_size { queues.is_fairly_handled(moved[i], after[i], after, piece) }
-  require waits_only_for_room(after, piece)
+  require waits_only_for_cause(after, piece)
 
   claim before.all(boat => boat.activity is :home)
     or most_pulses_left(after) < most_pulses_left(before)

@@ -1,7 +1,7 @@
 // Why letting boats in one at a time is fair, and leaves no place empty. None of this runs.
 import ./boats { Boat, crowd, queue_before }
 import ./pieces { Piece }
-import ./racing_rules { waits_only_for_room }
+import ./racing_rules { has_cause_to_wait, must_keep_quiet, waits_only_for_cause }
 
 // The only way in is through the queue, which a boat joins at the back.
 pub spec fn joins_at_the_back(before: Boat, moved: Boat, pulse: Size) -> Bool {
@@ -19,27 +19,29 @@ pub spec fn is_fairly_handled(before: Boat, boat: Boat, boats: [Boat], piece: Pi
   (:waiting(since), :playing(it)) = (before.activity, boat.activity) else return false
   boat.mark == before.mark
     and boat.repeats == before.repeats
+    and not must_keep_quiet(boat.mark, boats, piece)
     and it.step == 0
     and it.phrase == piece.buoy_at(boat.mark).phrase
     and crowd(boats, boat.mark) + queue_before(boats, boat.mark, since)
       <= piece.buoy_at(boat.mark).limit
 }
 
-// If the boat is waiting, every place is taken, or kept for a boat that has waited longer.
+// If the boat is waiting, it has to keep quiet, or every place is taken, or kept for a boat that has
+// waited longer.
 pub spec fn is_turned_away(boat: Boat, boats: [Boat], piece: Piece) -> Bool {
   :waiting(since) = boat.activity else return true
+  if must_keep_quiet(boat.mark, boats, piece) { return true }
   crowd(boats, boat.mark) + queue_before(boats, boat.mark, since) >= piece.buoy_at(boat.mark).limit
 }
 
-// No place is kept from the head of a queue, so if it was turned away too, its buoy is full.
-pub proof fn all_wait_for_room(boats: [Boat], piece: Piece) {
+// No place is kept from the head of a queue, so if it was turned away too, its buoy is full or
+// has to be quiet.
+pub proof fn all_wait_for_cause(boats: [Boat], piece: Piece) {
   require every boat in boats { is_turned_away(boat, boats, piece) }
 
-  claim waits_only_for_room(boats, piece)
+  claim waits_only_for_cause(boats, piece)
 
-  prove every boat in boats {
-    if boat.activity is :waiting(_) { crowd(boats, boat.mark) >= piece.buoy_at(boat.mark).limit }
-  } by {
+  prove every boat in boats { has_cause_to_wait(boat, boats, piece) } by {
     spec queue = boats.filter(it => it.mark == boat.mark and it.activity is :waiting(_))
     if queue.min_by(arrival) is some(head) {
       prove queue_before(boats, head.mark, arrival(head)) == 0

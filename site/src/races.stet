@@ -7,9 +7,9 @@ import ./helm
 import ./pieces { Piece, fleet_size }
 import ./queues
 import ./racing_rules {
-  begins_within_limit, begins_within_limits, goes_in_turn, is_fair_move, is_within_limits,
-  keeps_crowd_limits, rests_only_as_needed, sends_the_fleet_back, stops_at_the_most,
-  waits_only_for_room,
+  begins_within_limit, begins_within_limits, goes_in_turn, is_fair_move, is_undisturbed,
+  is_within_limits, keeps_crowd_limits, keeps_quiet, must_keep_quiet, rests_only_as_needed,
+  sends_the_fleet_back, stops_at_the_most, waits_only_for_cause,
 }
 
 // A panic here would stop the music partway through a race.
@@ -52,7 +52,7 @@ pub type Race {
 pub fn Race.new(take piece: Piece) -> Race {
   claim result.piece == piece and result.pulse == 0
   claim every boat in result.boats { boat.mark == 0 and boat.is_moored() }
-  claim is_within_limits(result.boats, piece)
+  claim is_within_limits(result.boats, piece) and is_undisturbed(result.boats, piece)
 
   starters = List.filled_by(fleet_size, i => Boat { mark: 0, activity: :moored(i * start_gap) })
   Race { piece, boats: starters, pulse: 0 }
@@ -86,7 +86,12 @@ pub fn Race.advance(edit self) {
   claim keeps_crowd_limits(old @boats, @boats, @piece)
   claim if is_within_limits(old @boats, @piece) { is_within_limits(@boats, @piece) }
   claim begins_within_limits(@boats, @piece)
-  claim waits_only_for_room(@boats, @piece)
+  claim every i in 0..fleet_size {
+    keeps_quiet((old @boats)[i], @boats[i], old @boats, @boats, @piece)
+  }
+
+  claim if is_undisturbed(old @boats, @piece) { is_undisturbed(@boats, @piece) }
+  claim waits_only_for_cause(@boats, @piece)
   claim every i in 0..fleet_size { goes_in_turn((old @boats)[i], @boats[i], @boats, old @pulse) }
 
   // So every race ends, however it's edited on the way, since an edit leaves the boats as they are.
@@ -165,8 +170,8 @@ fn Race.after_repetition(self, i: Size) -> Boat {
 
   if is_done { return Boat { mark, repeats, activity: :resting } }
 
-  // A crowd is only over its limit if that has just been lowered.
-  if crowd(@boats, mark) > @piece.buoy_at(mark).limit {
+  // Only an edit can put a crowd over its limit, or make a boat keep quiet where it's playing.
+  if crowd(@boats, mark) > @piece.buoy_at(mark).limit or @quiet_for(mark) is not none {
     return Boat { mark, repeats, activity: :waiting(@pulse) }
   }
 
@@ -203,6 +208,21 @@ pub fn Race.is_held(self, mark: Size) -> Bool {
   @boats.any(other => mark - other.mark >= @piece.lead)
 }
 
+// The first mark that has to be heard alone, or gather the fleet, before a boat may play at this
+// one.
+pub fn Race.quiet_for(self, mark: Size) -> Size? {
+  claim (result is not none) == must_keep_quiet(mark, @boats, @piece)
+  claim if result is some(it) { @piece.buoy_at(it).is_heard_alone and it <= mark }
+
+  last = @last_mark()
+  if last >= mark { return none }
+  for it in last..=mark {
+    if @piece.buoy_at(it).is_heard_alone { return it }
+  }
+
+  none
+}
+
 fn Race.outlook(self, i: Size, repeats: Size, gust: helm.Gust) -> helm.Outlook {
   require i < fleet_size and not @boats[i].is_moored()
 
@@ -231,7 +251,7 @@ fn Race.admit_all(edit self) {
     queues.is_fairly_handled((old @boats)[i], @boats[i], @boats, @piece)
   }
 
-  claim keeps_crowd_limits(old @boats, @boats, @piece) and waits_only_for_room(@boats, @piece)
+  claim keeps_crowd_limits(old @boats, @boats, @piece) and waits_only_for_cause(@boats, @piece)
 
   spec before = @boats
   for i in 0..fleet_size {
@@ -246,18 +266,21 @@ fn Race.admit_all(edit self) {
     @admit(i)
   }
 
-  proof queues.all_wait_for_room(@boats, @piece)
+  proof queues.all_wait_for_cause(@boats, @piece)
 }
 
-// Lets a waiting boat play, if there's room for it and for those that have waited longer.
+// Lets a waiting boat play, if the way is clear, and there's room for it and for those that have
+// waited longer.
 fn Race.admit(edit self, i: Size) {
   require i < fleet_size
 
   mark = @boats[i].mark
   :waiting(since) = @boats[i].activity else return
-  if crowd(@boats, mark) + queue_before(@boats, mark, since) < @piece.buoy_at(mark).limit {
-    @boats[i].activity = :playing(@fresh_repetition(mark))
+  if crowd(@boats, mark) + queue_before(@boats, mark, since) >= @piece.buoy_at(mark).limit {
+    return
   }
+
+  if @quiet_for(mark) is none { @boats[i].activity = :playing(@fresh_repetition(mark)) }
 }
 
 fn Race.fresh_repetition(self, mark: Size) -> Repetition {

@@ -1,7 +1,7 @@
-import ./helpers { Sketch, course }
+import ./helpers { Sketch, course, harbor_with_solo }
 import ./notation
 import ./phrases { Phrase }
-import ./pieces { CrowdLimit, Flag, Laps, Lead, Patience, Repetitions, Wind }
+import ./pieces { Buoy, CrowdLimit, Flag, Laps, Lead, Patience, Repetitions, Wind }
 import ./presets { Preset }
 
 fn three_buoys(limit: Int = 12) -> Piece {
@@ -37,6 +37,7 @@ test "on any course, every boat plays every phrase in order, and gets home" (ske
 type Change =
   | limit(Flag, CrowdLimit)
   | phrase(Flag, Phrase)
+  | heard_alone(Flag, Bool)
   | most_repetitions(Flag, Repetitions?)
   | lead(Lead)
   | laps(Laps)
@@ -48,6 +49,7 @@ fn Change.applied_to(self, take piece: Piece) -> Piece {
   match self {
     :limit(flag, limit) => piece.buoys[Int(flag) % count].limit = limit
     :phrase(flag, phrase) => piece.buoys[Int(flag) % count].phrase = phrase
+    :heard_alone(flag, is_on) => piece.buoys[Int(flag) % count].is_heard_alone = is_on
     :most_repetitions(flag, most) => piece.buoys[Int(flag) % count].most_repetitions = most
     :lead(lead) => piece.lead = min(lead, count - 1)
     :laps(laps) => piece.laps = laps
@@ -235,4 +237,89 @@ test "a resting boat doesn't crowd the others" {
   })
 
   expect Race { piece: three_buoys(limit: 5), boats, pulse: 99 }.room_at(1) == 2
+}
+
+// The letters of the boats that are playing, on each pulse of a whole race.
+fn letters_heard(piece: Piece) -> List<Text> {
+  var race = Race(piece), heard = List<Text>()
+  while not race.is_over() {
+    race.advance()
+    playing = race.boats.filter(boat => boat.activity is :playing(_))
+    heard.push(playing.map(boat => piece.buoy_at(boat.mark).flag.letter).join(""))
+  }
+
+  heard
+}
+
+test "a solo that's heard alone follows C at once, lasts 84 pulses, and gives way to two at E" {
+  heard = letters_heard(harbor_with_solo())
+  start = heard.find_where(it => it.has('D')) else panic("D is never played")
+  expect heard[start - 1].has('C') and heard[start..start + 84].all(it => it == "D")
+  expect heard[start + 84] == "EE" and heard.count(it => it.has('D')) == 84
+}
+
+test "in any wind, eleven boats come in together on the pulse after a solo" (wind: Wind) {
+  var piece = Piece { ..course(["C4 D4 E4 F4 G4 A4 B4 C5", "C#4 - - -"]), wind }
+  piece.buoys[0] = Buoy { ..piece.buoys[0], limit: 1, is_heard_alone: true, most_repetitions: 1 }
+  heard = letters_heard(piece)
+  expect heard[2..98].all(it => it == "A") and heard[98] == "B".repeat(11)
+}
+
+test "with ten solos all heard alone, one boat plays at a time, lap after lap" {
+  var piece = Piece { ..course(List.filled(10, "C4 D4 E4"[..]), limit: 1), lead: 4, laps: 3 }
+  for edit buoy in piece.buoys {
+    (buoy.is_heard_alone, buoy.most_repetitions) = (true, some(1))
+  }
+
+  heard = letters_heard(piece)
+  lap = piece.buoys.map(buoy => buoy.flag.letter.repeat(fleet_size * 3)).join("")
+  expect heard.all(it => it.size <= 1) and heard.join("") == lap.repeat(3)
+}
+
+test "a boat that has to fall quiet finishes its repetition, and keeps its count" {
+  var race = Race(Preset.harbor.piece())
+  race.advance_until(it => it.pulse == 240)
+  before = race.boats[0]
+  :playing(it) = before.activity else panic("Tern is playing F, and is held")
+  expect race.amend(Change.heard_alone(:d, true).applied_to(race.piece))
+  for _ in it.step + 1..it.phrase.length() {
+    race.advance()
+    expect race.boats[0].is_playing_at(5)
+  }
+
+  race.advance()
+  expect race.boats[0].activity is :waiting(_) and race.boats[0].repeats == before.repeats + 1
+  race.advance_until(now => now.boats[0].activity is not :waiting(_))
+  expect race.last_mark() > 3 and race.boats[0].repeats == before.repeats + 1
+}
+
+// This goes by what can be heard, and uses none of the race's own counts or questions.
+test "through any edits, a phrase is heard alone, and no boat begins more than is allowed" (
+  sketch: Sketch,
+  changes: [Change; 6],
+  gap: Gap,
+) {
+  set_time_limit(120s)
+  var race = Race(sketch.piece()), edited_at = 0
+  var begun = Map<(Int, Int), Int>()
+  while not race.is_over() {
+    if race.pulse % gap == 0 and race.pulse / gap < 30 {
+      edited = changes[race.pulse / gap % changes.size].applied_to(race.piece)
+      if edited != race.piece and race.amend(edited) { edited_at = race.pulse }
+    }
+
+    race.advance()
+    var marks = Set<Size>()
+    for i, boat in race.boats {
+      :playing(it) = boat.activity else continue
+      if race.pulse - it.step > edited_at { marks.add(boat.mark) }
+      if it.step > 0 { continue }
+      begun.get_or_insert((i, boat.mark), 0) += 1
+      if race.piece.buoy_at(boat.mark).most_repetitions is some(most) {
+        expect begun.get_or_insert((i, boat.mark), 0) <= most
+      }
+    }
+
+    expect marks.size <= 1 or marks.all(mark => not race.piece.buoy_at(mark).is_heard_alone)
+  }
 }

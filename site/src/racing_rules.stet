@@ -88,11 +88,47 @@ pub spec fn is_within_limits(boats: [Boat], piece: Piece) -> Bool {
   every mark: Size { crowd(boats, mark) <= piece.buoy_at(mark).limit }
 }
 
-// A boat is only kept waiting at a buoy that's full.
-pub spec fn waits_only_for_room(boats: [Boat], piece: Piece) -> Bool {
-  every boat in boats {
-    if boat.activity is :waiting(_) { crowd(boats, boat.mark) >= piece.buoy_at(boat.mark).limit }
+// A boat is still behind this mark, which is heard alone, or has yet to sail on from an earlier one
+// that is.
+pub spec fn must_keep_quiet(mark: Size, boats: [Boat], piece: Piece) -> Bool {
+  any other in boats {
+    other.mark < mark and any it in other.mark..=mark { piece.buoy_at(it).is_heard_alone }
   }
+}
+
+pub spec fn is_intruding(boat: Boat, boats: [Boat], piece: Piece) -> Bool {
+  boat.activity is :playing(_) and must_keep_quiet(boat.mark, boats, piece)
+}
+
+// No pulse makes a boat play where it should keep quiet. If an edit has, it only finishes the
+// repetition that it's in.
+pub spec fn keeps_quiet(before: Boat, after: Boat, fleet: [Boat], boats: [Boat], piece: Piece) -> Bool {
+  not is_intruding(after, boats, piece)
+    or (is_intruding(before, fleet, piece) and after.activity is :playing(it) and it.step > 0)
+}
+
+// This is true at the start, and no pulse undoes it. Only making a buoy heard alone can.
+pub spec fn is_undisturbed(boats: [Boat], piece: Piece) -> Bool {
+  every boat in boats { not is_intruding(boat, boats, piece) }
+}
+
+// So a phrase that's heard alone has no other with it, unless an edit has left a boat intruding.
+pub proof fn nothing_else_is_heard(one: Boat, other: Boat, boats: [Boat], piece: Piece) {
+  require boats.has(one) and one.activity is :playing(_) and piece.buoy_at(one.mark).is_heard_alone
+  require boats.has(other) and other.activity is :playing(_)
+
+  claim other.mark == one.mark or is_intruding(one, boats, piece) or is_intruding(other, boats, piece)
+}
+
+// A boat is only kept waiting at a buoy that's full, or for a phrase that's heard alone.
+pub spec fn waits_only_for_cause(boats: [Boat], piece: Piece) -> Bool {
+  every boat in boats { has_cause_to_wait(boat, boats, piece) }
+}
+
+pub spec fn has_cause_to_wait(boat: Boat, boats: [Boat], piece: Piece) -> Bool {
+  boat.activity is not :waiting(_)
+    or crowd(boats, boat.mark) >= piece.buoy_at(boat.mark).limit
+    or must_keep_quiet(boat.mark, boats, piece)
 }
 
 // A boat that goes in on this pulse leaves nobody outside who came before it.

@@ -13,11 +13,18 @@ fn doing(race: Race, boat: Boat) -> Text {
     :resting if race.is_held(boat.mark) => "Resting at {letter}, held for the last boat"
     :resting => "Resting at {letter}, about to sail"
     :waiting(_) if race.has_played_enough(boat) => "Done at {letter}, about to rest"
-    :waiting(_) => "Waiting for room at {letter}"
+    :waiting(_) => why_waiting(race, boat.mark)
     :playing(_) if race.is_held(boat.mark) => "Playing {letter}, held for the last boat"
     :playing(_) => "Playing {letter}, repetition {boat.repeats + 1}"
     :home => "Home"
   }
+}
+
+fn why_waiting(race: Race, mark: Size) -> Text {
+  letter = race.piece.buoy_at(mark).flag.letter
+  alone = race.quiet_for(mark) else return "Waiting for room at {letter}"
+  if alone == mark { return "Early, and keeping quiet for {letter}" }
+  "At {letter}, keeping quiet for {race.piece.buoy_at(alone).flag.letter}"
 }
 
 fn summary(race: Race) -> Text {
