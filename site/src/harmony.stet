@@ -40,13 +40,14 @@ pub view HarshPairings() {
 
 // The phrases that could sound along with the chosen one.
 pub view Neighbors() {
+  live own = @all_pairings.filter(it => it.has(studio.chosen_index))
+
   <div>
     <h3>"Could be heard with"</h3>
     <ul class="neighbors">
-      for it in @all_pairings.filter(it => it.has(studio.chosen_index)) key (it.first, it.second) {
-        <Neighbor pairing={it}/>
-      }
+      for it in @own key (it.first, it.second) { <Neighbor pairing={it}/> }
     </ul>
+    if @own.is_empty() { <p class="muted">"Nothing"</p> }
   </div>
 }
 

@@ -1,4 +1,5 @@
 import test_tabs { css, open_tab, role }
+import ./helpers { harbor_with_solo }
 import ./links
 import ./presets { Preset }
 import ./seas { Sea }
@@ -71,4 +72,30 @@ test "the presets have their marks" {
 
   tab = open_tab("/#{links.write(preset.piece())}")
   expect tab.texts(css(".harsh-pairings button")).join(", ") == marks
+}
+
+test "a phrase that's heard alone is paired with nothing, and parts its neighbors" {
+  tab = open_tab("/#{links.write(harbor_with_solo())}")
+  tab.click("Edit phrase D")
+  expect tab.count(css(".neighbors li")) == 0 and tab.is_visible("Nothing")
+  tab.click("Edit phrase C")
+  expect tab.texts(css(".neighbors b")) == ["A", "B", "Itself"] and not tab.is_visible("Nothing")
+  tab.click("Edit phrase E")
+  expect tab.texts(css(".neighbors b")) == ["Itself", "F", "G"]
+}
+
+test "a harsh phrase loses its marks if it's heard alone, and the others keep theirs" {
+  (start, index, marks) =
+    each((harbor_with_solo(), 7, ""), (Preset.squall.piece(), 6, "C and itself, D and itself"))
+  var piece = start
+  piece.buoys[index].is_heard_alone = true
+  tab = open_tab("/#{links.write(piece)}")
+  expect tab.texts(css(".harsh-pairings button")).join(", ") == marks
+}
+
+test "phrases on either side of one that's heard alone can still meet across the start" {
+  tab = open_tab("/#a.6.A-~b.6.H-.alone~c.6.B-~0.120.3.1.2")
+  expect tab.is_visible("No harsh pairings")
+  tab.click("2 laps")
+  expect tab.texts(css(".harsh-pairings button")) == ["A and C"]
 }

@@ -3,6 +3,7 @@ import ./boats { crowd }
 import ./clashes { Friction }
 import ./pieces { Piece, fleet_size }
 import ./races { Race }
+import ./racing_rules { is_intruding }
 
 // Two buoys, by their places on the course. They're the same one for a phrase against itself.
 pub data Pairing { first: Size, second: Size, friction: Friction }
@@ -15,13 +16,24 @@ pub fn Pairing.partner_of(self, index: Size) -> Size {
 
 // Whether one boat could be playing at each of these buoys on the same pulse.
 pub fn can_meet(piece: Piece, a: Size, b: Size) -> Bool {
-  require a < piece.buoys.size
+  require a < piece.buoys.size and b < piece.buoys.size
 
   if a == b { return piece.buoys[a].limit > 1 }
-  apart = (a - b).abs()
+  (first, second) = (min(a, b), max(a, b))
 
   // The end of the course only meets its start if there's another lap.
-  apart <= piece.lead or (piece.laps > 1 and piece.buoys.size - apart <= piece.lead)
+  can_span(piece, first, second)
+    or (piece.laps > 1 and can_span(piece, second, first + piece.buoys.size))
+}
+
+// Whether boats could be playing at both of these marks at once.
+fn can_span(piece: Piece, behind: Size, ahead: Size) -> Bool {
+  if ahead - behind > piece.lead { return false }
+  for mark in behind..=ahead {
+    if piece.buoy_at(mark).is_heard_alone { return false }
+  }
+
+  true
 }
 
 // Wherever two boats of any race are, the check has counted on their buoys meeting.
@@ -31,12 +43,16 @@ pub proof fn no_meeting_is_missed(race: Race, one: Size, other: Size) {
 
   spec a = race.piece.index_at(race.boats[one].mark)
   spec b = race.piece.index_at(race.boats[other].mark)
-  claim a == b or can_meet(race.piece, a, b)
 
-  // That goes for a phrase against itself too. The one exception is a limit that has just been
+  // That's unless an edit has left one of them finishing a repetition where it should keep quiet.
+  spec is_leftover = is_intruding(race.boats[one], race.boats, race.piece)
+    or is_intruding(race.boats[other], race.boats, race.piece)
+  claim a == b or is_leftover or can_meet(race.piece, a, b)
+
+  // It goes for a phrase against itself too. The one exception is a limit that has just been
   // lowered, while the boats that were there finish their repetitions.
   spec is_over_limit = crowd(race.boats, race.boats[one].mark) > race.piece.buoys[a].limit
-  claim if one != other and not is_over_limit { can_meet(race.piece, a, b) }
+  claim if a == b and one != other and not is_over_limit { can_meet(race.piece, a, b) }
 
   // Boats at one buoy are on the same lap, so a mark's crowd is all of its buoy's crowd.
   claim if a == b { race.boats[one].mark == race.boats[other].mark }
@@ -69,7 +85,7 @@ pub fn find(piece: Piece) -> List<Pairing> {
 
 // Whether every buoy from `a` up to `end` that can meet `a` is paired with it.
 spec fn has_row(found: [Pairing], piece: Piece, a: Size, end: Size) -> Bool {
-  require a < piece.buoys.size
+  require a < piece.buoys.size and end <= piece.buoys.size
 
   every b in a..end {
     if can_meet(piece, a, b) {

@@ -1,4 +1,5 @@
 import ./helpers { Sketch, course }
+import ./pieces { Buoy }
 
 fn five_buoys() -> Piece { course(["C4 .", "D4 .", "E4 .", "G4 .", "B4 ."], limit: 1) }
 
@@ -19,6 +20,32 @@ test "the last phrase meets the first only if there's a second lap" {
 
 test "a phrase meets itself only if two boats may play it" {
   expect names(course(["C4 .", "D4 ."], limit: 2)) == "AA AB BB"
+}
+
+test "a phrase that's heard alone meets only itself, and parts those on either side" {
+  var piece = Piece { ..five_buoys(), lead: 2, laps: 2 }
+  piece.buoys[1] = Buoy { ..piece.buoys[1], limit: 2, is_heard_alone: true }
+  expect names(piece) == "AD AE BB CD CE DE"
+  piece.buoys[4].is_heard_alone = true
+  expect names(piece) == "BB CD"
+}
+
+test "two phrases are paired just if the lead can cover them with no buoy heard alone" (
+  sketch: Sketch,
+) {
+  piece = sketch.piece()
+  count = piece.buoys.size
+  var expected = Set<(Int, Int)>()
+  for behind in 0..count * piece.laps {
+    for ahead in behind..min(behind + piece.lead + 1, count * piece.laps) {
+      if piece.buoys[ahead % count].is_heard_alone { break }
+      (a, b) = (behind % count, ahead % count)
+      if a != b { expected.add((min(a, b), max(a, b))) }
+    }
+  }
+
+  found = find(piece).filter(it => it.first != it.second)
+  expect found.size == expected.size and found.all(it => expected.has((it.first, it.second)))
 }
 
 test "every clash that's heard in a race was marked beforehand" (sketch: Sketch) {
