@@ -1,6 +1,8 @@
 import ./notation
 import ./phrases { Phrase }
-import ./pieces { Buoy, CrowdLimit, Flag, Laps, Lead, Patience, Piece, Repetitions, Wind, max_buoys }
+import ./pieces {
+  Buoy, CrowdLimit, Flag, Laps, Lead, Patience, Piece, Repetitions, Wind, max_buoys,
+}
 import ./presets { Preset }
 
 // A course with a buoy for each phrase, lettered from A.

@@ -28,6 +28,10 @@ pub fn can_meet(piece: Piece, a: Size, b: Size) -> Bool {
 
 // Whether boats could be playing at both of these marks at once.
 fn can_span(piece: Piece, behind: Size, ahead: Size) -> Bool {
+  claim result
+    == (ahead - behind <= piece.lead
+      and every mark in behind..=ahead { not piece.buoy_at(mark).is_heard_alone })
+
   if ahead - behind > piece.lead { return false }
   for mark in behind..=ahead {
     if piece.buoy_at(mark).is_heard_alone { return false }
@@ -56,6 +60,28 @@ pub proof fn no_meeting_is_missed(race: Race, one: Size, other: Size) {
 
   // Boats at one buoy are on the same lap, so a mark's crowd is all of its buoy's crowd.
   claim if a == b { race.boats[one].mark == race.boats[other].mark }
+
+  if a != b and not is_leftover {
+    spec behind = min(race.boats[one].mark, race.boats[other].mark)
+    spec ahead = max(race.boats[one].mark, race.boats[other].mark)
+    prove every mark in behind..=ahead { not race.piece.buoy_at(mark).is_heard_alone }
+    every_lap_is_alike(race.piece, behind, ahead)
+  }
+}
+
+proof fn every_lap_is_alike(piece: Piece, behind: Size, ahead: Size) {
+  require behind < ahead < piece.finish() and ahead - behind <= piece.lead
+  require every mark in behind..=ahead { not piece.buoy_at(mark).is_heard_alone }
+
+  claim can_meet(piece, piece.index_at(behind), piece.index_at(ahead))
+  claim can_meet(piece, piece.index_at(ahead), piece.index_at(behind))
+
+  spec start = piece.index_at(behind)
+  prove every mark in start..=start + ahead - behind {
+    piece.index_at(mark) == piece.index_at(behind + mark - start)
+  }
+
+  prove can_span(piece, start, start + ahead - behind)
 }
 
 pub fn find(piece: Piece) -> List<Pairing> {

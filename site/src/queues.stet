@@ -26,8 +26,8 @@ pub spec fn is_fairly_handled(before: Boat, boat: Boat, boats: [Boat], piece: Pi
       <= piece.buoy_at(boat.mark).limit
 }
 
-// If the boat is waiting, it has to keep quiet, or every place is taken, or kept for a boat that has
-// waited longer.
+// If the boat is waiting, it has to keep quiet, or every place is taken, or kept for a boat that
+// has waited longer.
 pub spec fn is_turned_away(boat: Boat, boats: [Boat], piece: Piece) -> Bool {
   :waiting(since) = boat.activity else return true
   if must_keep_quiet(boat.mark, boats, piece) { return true }

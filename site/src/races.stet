@@ -7,9 +7,9 @@ import ./helm
 import ./pieces { Piece, fleet_size }
 import ./queues
 import ./racing_rules {
-  begins_within_limit, begins_within_limits, goes_in_turn, is_fair_move, is_undisturbed,
-  is_within_limits, keeps_crowd_limits, keeps_quiet, must_keep_quiet, rests_only_as_needed,
-  sends_the_fleet_back, stops_at_the_most, waits_only_for_cause,
+  begins_in_the_clear, quiet_only_lifts, begins_within_limit, begins_within_limits, goes_in_turn,
+  is_fair_move, is_undisturbed, is_within_limits, keeps_crowd_limits, keeps_quiet, must_keep_quiet,
+  rests_only_as_needed, sends_the_fleet_back, stops_at_the_most, waits_only_for_cause,
 }
 
 // A panic here would stop the music partway through a race.
@@ -104,6 +104,9 @@ pub fn Race.advance(edit self) {
 
   // This comes second, so that a place that's given up is taken on the same pulse.
   @admit_all()
+  proof quiet_only_lifts(before, moved, @piece)
+  proof quiet_only_lifts(moved, @boats, @piece)
+  prove every i in 0..fleet_size { begins_in_the_clear(@boats[i], @boats, @piece) }
   proof headway.a_pulse_gains_ground(before, moved, @boats, @piece)
   @pulse += 1
 }
@@ -128,13 +131,24 @@ fn Race.move_all(edit self) {
   claim every i in 0..fleet_size { queues.joins_at_the_back((old @boats)[i], @boats[i], @pulse) }
   claim keeps_crowd_limits(old @boats, @boats, @piece) and begins_within_limits(@boats, @piece)
   claim every i in 0..fleet_size { headway.presses_on((old @boats)[i], @boats[i], old @boats) }
+  claim every i in 0..fleet_size {
+    rests_only_as_needed((old @boats)[i], @boats[i], old @boats, @piece)
+  }
+
+  claim every i in 0..fleet_size { stops_at_the_most(@boats[i], @piece) }
+  claim every i in 0..fleet_size { begins_in_the_clear(@boats[i], @boats, @piece) }
 
   spec before = @boats
   for i in 0..fleet_size {
     invariant every j in 0..i { headway.presses_on(before[j], @boats[j], before) }
+    invariant every j in 0..i { rests_only_as_needed(before[j], @boats[j], before, @piece) }
+    invariant every j in 0..i { stops_at_the_most(@boats[j], @piece) }
+    invariant every j in 0..i { begins_in_the_clear(@boats[j], @boats, @piece) }
     invariant every j in i..fleet_size { before[j] == @boats[j] }
 
+    spec so_far = @boats
     @move(i)
+    proof quiet_only_lifts(so_far, @boats, @piece)
   }
 }
 

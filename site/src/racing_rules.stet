@@ -60,7 +60,10 @@ pub spec fn stops_at_the_most(boat: Boat, piece: Piece) -> Bool {
 // number was lowered rests for a pulse even if it isn't held.
 pub spec fn rests_only_as_needed(before: Boat, after: Boat, fleet: [Boat], piece: Piece) -> Bool {
   is_held = any last in fleet { before.mark + 1 - last.mark > piece.lead }
-  if before.activity is :resting { return after.mark > before.mark or (after == before and is_held) }
+  if before.activity is :resting {
+    return after.mark > before.mark or (after == before and is_held)
+  }
+
   if after.activity is not :resting { return true }
   has_reached_the_most(after, piece) and (is_held or before.activity is :waiting(_))
 }
@@ -96,13 +99,34 @@ pub spec fn must_keep_quiet(mark: Size, boats: [Boat], piece: Piece) -> Bool {
   }
 }
 
+// Boats only go forward, so a way that's clear stays clear until the piece is edited.
+pub proof fn quiet_only_lifts(before: [Boat], after: [Boat], piece: Piece) {
+  require before.size == after.size
+    and every i in 0..before.size { before[i].mark <= after[i].mark }
+
+  claim every mark: Size {
+    if must_keep_quiet(mark, after, piece) { must_keep_quiet(mark, before, piece) }
+  }
+}
+
+pub spec fn begins_in_the_clear(boat: Boat, boats: [Boat], piece: Piece) -> Bool {
+  :playing(it) = boat.activity else return true
+  it.step > 0 or not must_keep_quiet(boat.mark, boats, piece)
+}
+
 pub spec fn is_intruding(boat: Boat, boats: [Boat], piece: Piece) -> Bool {
   boat.activity is :playing(_) and must_keep_quiet(boat.mark, boats, piece)
 }
 
 // No pulse makes a boat play where it should keep quiet. If an edit has, it only finishes the
 // repetition that it's in.
-pub spec fn keeps_quiet(before: Boat, after: Boat, fleet: [Boat], boats: [Boat], piece: Piece) -> Bool {
+pub spec fn keeps_quiet(
+  before: Boat,
+  after: Boat,
+  fleet: [Boat],
+  boats: [Boat],
+  piece: Piece,
+) -> Bool {
   not is_intruding(after, boats, piece)
     or (is_intruding(before, fleet, piece) and after.activity is :playing(it) and it.step > 0)
 }
@@ -117,7 +141,9 @@ pub proof fn nothing_else_is_heard(one: Boat, other: Boat, boats: [Boat], piece:
   require boats.has(one) and one.activity is :playing(_) and piece.buoy_at(one.mark).is_heard_alone
   require boats.has(other) and other.activity is :playing(_)
 
-  claim other.mark == one.mark or is_intruding(one, boats, piece) or is_intruding(other, boats, piece)
+  claim other.mark == one.mark
+    or is_intruding(one, boats, piece)
+    or is_intruding(other, boats, piece)
 }
 
 // A boat is only kept waiting at a buoy that's full, or for a phrase that's heard alone.
