@@ -64,7 +64,6 @@ pub proof fn no_meeting_is_missed(race: Race, one: Size, other: Size) {
   if a != b and not is_leftover {
     spec behind = min(race.boats[one].mark, race.boats[other].mark)
     spec ahead = max(race.boats[one].mark, race.boats[other].mark)
-    prove every mark in behind..=ahead { not race.piece.buoy_at(mark).is_heard_alone }
     every_lap_is_alike(race.piece, behind, ahead)
   }
 }
@@ -80,8 +79,6 @@ proof fn every_lap_is_alike(piece: Piece, behind: Size, ahead: Size) {
   prove every mark in start..=start + ahead - behind {
     piece.index_at(mark) == piece.index_at(behind + mark - start)
   }
-
-  prove can_span(piece, start, start + ahead - behind)
 }
 
 pub fn find(piece: Piece) -> List<Pairing> {

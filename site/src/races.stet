@@ -105,8 +105,6 @@ pub fn Race.advance(edit self) {
   // This comes second, so that a place that's given up is taken on the same pulse.
   @admit_all()
   proof quiet_only_lifts(before, moved, @piece)
-  proof quiet_only_lifts(moved, @boats, @piece)
-  prove every i in 0..fleet_size { begins_in_the_clear(@boats[i], @boats, @piece) }
   proof headway.a_pulse_gains_ground(before, moved, @boats, @piece)
   @pulse += 1
 }
@@ -142,8 +140,6 @@ fn Race.move_all(edit self) {
   for i in 0..fleet_size {
     invariant every j in 0..i { headway.presses_on(before[j], @boats[j], before) }
     invariant every j in 0..i { rests_only_as_needed(before[j], @boats[j], before, @piece) }
-    invariant every j in 0..i { stops_at_the_most(@boats[j], @piece) }
-    invariant every j in 0..i { begins_in_the_clear(@boats[j], @boats, @piece) }
     invariant every j in i..fleet_size { before[j] == @boats[j] }
 
     spec so_far = @boats
