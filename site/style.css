@@ -25,18 +25,30 @@
 .masthead { display: flex; flex-wrap: wrap; align-items: center; justify-content: space-between; gap: 0.75rem; margin-bottom: 1rem; }
 .masthead h1 { font-size: 1.9rem; font-style: italic; font-weight: 500; }
 
-main { display: grid; grid-template-columns: minmax(0, 1fr) clamp(22rem, 27vw, 27rem); gap: 1rem; }
+main { display: grid; grid-template-columns: minmax(0, 1fr); gap: 1rem; }
 
 .panel { min-width: 0; padding: 1rem; border: 1px solid var(--border); border-radius: 14px; background: var(--card); }
 .panel h3 { font-family: var(--font-heading); }
 .panel h2 { font-family: var(--font-heading); font-size: 1.3rem; font-weight: 500; }
-.stage { display: flex; flex-direction: column; padding: 0; overflow: hidden; }
-.stage > footer { flex: 1; justify-content: space-between; padding: 0.5rem 1rem; }
+.stage { padding: 0; overflow: hidden; }
+.stage > footer { justify-content: space-between; padding: 0.5rem 1rem; }
 
 [role="menuitem"] { padding-block: 0.4rem; }
 
-@media (width < 1000px) {
-  main { grid-template-columns: minmax(0, 1fr); }
+/* The middle row takes up however much the editor is taller than the stage, so neither stretches. */
+@media (width >= 1000px) {
+  main {
+    grid-template:
+      "stage editor" auto
+      "lists editor" auto
+      "lists conditions" 1fr / minmax(0, 1fr) clamp(22rem, 27vw, 27rem);
+    align-items: start;
+  }
+
+  .stage { grid-area: stage; }
+  .editor { grid-area: editor; }
+  .lists { grid-area: lists; }
+  .conditions { grid-area: conditions; }
 }
 
 @media (width < 600px) {

@@ -56,7 +56,7 @@ view Page() {
         </footer>
       </section>
       <Editor buoy={studio.chosen} key={studio.chosen.flag}/>
-      <div class="stack">
+      <div class="lists stack">
         <Course/>
         <Roster/>
       </div>

@@ -1,5 +1,7 @@
 import test_tabs { BrowserTab, css, open_tab, wait }
+import ./links
 import ./listener { Listener }
+import ./presets { Preset }
 import ./readings { limits }
 
 with test_tabs, Speaker = Listener {}
@@ -47,6 +49,20 @@ test "on a phone the page fits, and a tap on a buoy brings its phrase into view"
   wait(1s)
   expect 0.0 < tab.bounding_box(css(".roll")).y < 400.0
   expect tab.value("Notes") == "E4 G4 A4 G4 E5 ."
+}
+
+fn bottom_of(tab: BrowserTab, selector: Str) -> F64 {
+  box = tab.bounding_box(css(selector))
+  box.y + box.height
+}
+
+test "a long list of neighbors leaves no band under the chart, and the harsh pairings in sight" {
+  tab = open_tab("/#{links.write(Preset.squall.piece())}")
+  tab.resize(1280, 800)
+  tab.click("Buoy C")
+  expect bottom_of(tab, ".editor") > 800.0 and bottom_of(tab, ".harsh-pairings") <= 800.0
+  expect bottom_of(tab, ".stage") - bottom_of(tab, ".chart") < 90.0
+  expect tab.bounding_box(css(".lists")).y - bottom_of(tab, ".stage") < 20.0
 }
 
 test "random use doesn't break the page" {

@@ -11,7 +11,7 @@ fn change_wind() {
 pub view Conditions() {
   piece = studio.piece
 
-  <section class="panel stack" aria-label="Conditions">
+  <section class="panel conditions stack" aria-label="Conditions">
     <header class="row">
       <h2>"Conditions"</h2>
       <button
