@@ -39,8 +39,8 @@ main { display: grid; grid-template-columns: minmax(0, 1fr); gap: 1rem; }
 @media (width >= 1000px) {
   main {
     grid-template:
-      "stage editor" auto
-      "lists editor" auto
+      "stage editor" min-content
+      "lists editor" min-content
       "lists conditions" 1fr / minmax(0, 1fr) clamp(22rem, 27vw, 27rem);
     align-items: start;
   }

@@ -63,6 +63,7 @@ test "a long list of neighbors leaves no band under the chart, and the harsh pai
   expect bottom_of(tab, ".editor") > 800.0 and bottom_of(tab, ".harsh-pairings") <= 800.0
   expect bottom_of(tab, ".stage") - bottom_of(tab, ".chart") < 90.0
   expect tab.bounding_box(css(".lists")).y - bottom_of(tab, ".stage") < 20.0
+  expect tab.bounding_box(css(".conditions")).y - bottom_of(tab, ".editor") < 20.0
 }
 
 test "random use doesn't break the page" {
