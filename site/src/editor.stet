@@ -5,6 +5,7 @@ import ./notation
 import ./phrases { Length, Phrase, max_steps, min_steps }
 import ./pieces { Buoy }
 import ./roll { Roll }
+import ./settings { Settings }
 import ./studio
 
 pub view Editor(buoy: Buoy) {
@@ -18,6 +19,7 @@ pub view Editor(buoy: Buoy) {
     </header>
     <Roll buoy={buoy}/>
     <NotesField buoy={buoy}/>
+    <Settings buoy={buoy}/>
     <Neighbors/>
   </section>
 }
