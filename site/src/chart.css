@@ -21,6 +21,7 @@ svg { display: block; width: 100%; }
 .flash { opacity: 0; }
 
 .ring { fill: currentColor; fill-opacity: 0.08; stroke: currentColor; stroke-opacity: 0.55; stroke-width: 1.5; }
+.ring.alone { stroke-opacity: 1; stroke-width: 4; }
 
 .discord { fill: none; stroke: var(--harsh); stroke-width: 2.5; stroke-linejoin: round; }
 

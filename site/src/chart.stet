@@ -85,6 +85,7 @@ view Island() {
 view Ring(buoy: Buoy, at: Point) {
   <circle
     class="ring"
+    class.alone={buoy.is_heard_alone}
     cx={at.x}
     cy={at.y}
     r={ring_radius(buoy.limit)}

@@ -32,3 +32,6 @@
 
 /* This gives a finger more to aim at. */
 .tag::before { content: ""; position: absolute; inset: -10px -6px -4px; }
+
+.sign { position: absolute; display: flex; gap: 3px; padding: 0 4px; translate: -50% 5px; border-radius: 4px; background: currentColor; font-size: clamp(10px, 1.4cqw, 14px); font-weight: 700; line-height: 1.15; pointer-events: none; }
+.sign span { color: var(--background); }

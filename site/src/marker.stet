@@ -43,6 +43,7 @@ pub view Marker(buoy: Buoy, at: Point, sea: Sea) {
   }
 
   left = 100.0 * at.x / sea.width
+  ring_top = 100.0 * (at.y - ring_radius(buoy.limit)) / sea.height
 
   <div
     class="marker"
@@ -63,7 +64,16 @@ pub view Marker(buoy: Buoy, at: Point, sea: Sea) {
     >
       <span>{buoy.flag.letter}</span>
     </button>
-    <LimitTag buoy={buoy} left={left} top={100.0 * (at.y - ring_radius(buoy.limit)) / sea.height}/>
+    <LimitTag buoy={buoy} left={left} top={ring_top}/>
+    if buoy.has_settings() { <Sign buoy={buoy} left={left} top={ring_top}/> }
+  </div>
+}
+
+// A buoy's settings hang under its tag.
+view Sign(buoy: Buoy, left: F64, top: F64) {
+  <div class="sign" style.left="{left}%" style.top="{top}%">
+    if buoy.is_heard_alone { <span>"alone"</span> }
+    if buoy.most_repetitions is some(most) { <span>"×{most}"</span> }
   </div>
 }
 

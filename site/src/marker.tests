@@ -56,3 +56,12 @@ test "the keys set a limit, and the fleet obeys it without starting over" {
   wait(1s)
   expect tab.count(css(".chart .playing")) == 1 and tab.count(css(".chart .waiting")) == 1
 }
+
+test "the chart shows each buoy's settings, whichever is chosen" {
+  tab = open_tab("/#a.6.A-~b.1.H-.alone~c.6.C-.x16~d.12.E-.alone.x1~0.120.3.1.1")
+  expect tab.texts(css(".marker")).map(it => it.words().list().join(""))
+    == ["A6", "B1alone", "C6×16", "D12alone×1"]
+  expect tab.count(css(".ring.alone")) == 2 and tab.count(css(`.ring.alone[r="48"]`)) == 1
+  tab.click("Heard alone")
+  expect tab.count(css(".sign")) == 4 and tab.count(css(".ring.alone")) == 3
+}

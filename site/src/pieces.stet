@@ -54,6 +54,8 @@ pub data Buoy {
   most_repetitions: Repetitions? = none,
 }
 
+pub fn Buoy.has_settings(self) -> Bool { @is_heard_alone or @most_repetitions is not none }
+
 // Whether a boat that has finished this many repetitions here may begin another.
 pub fn Buoy.allows_more_than(self, repeats: Size) -> Bool {
   repeats < (@most_repetitions else return true)
