@@ -6,6 +6,7 @@
 }
 
 svg { display: block; width: 100%; }
+.afloat { position: absolute; inset: 0; pointer-events: none; }
 
 .wave, .leg, .arrow { fill: none; stroke: #bfe6f5; stroke-width: 1.5; stroke-linecap: round; }
 .wave { opacity: 0.1; }

@@ -32,9 +32,13 @@ pub view Chart() {
       <Island/>
       for i, buoy in @piece.buoys { <Ring buoy={buoy} at={@places[i]}/> }
       <Discords/>
-      <Flotilla sea={@sea} key={@sea}/>
     </svg>
     for i, buoy in @piece.buoys { <Marker buoy={buoy} at={@places[i]} sea={@sea}/> }
+
+    // A boat that passes a tag goes over it.
+    <svg class="afloat" viewBox="0 0 {@sea.width} {@sea.height}" aria-hidden="true">
+      <Flotilla sea={@sea} key={@sea}/>
+    </svg>
   </div>
 }
 

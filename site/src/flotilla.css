@@ -4,9 +4,10 @@
 .mainsail { fill: #fff; }
 .sail { transition: scale 0.4s; }
 
-/* A boat that's waiting for room furls its sails. */
-.waiting { opacity: 0.5; }
+/* A boat that's waiting furls its sails, and one that's resting lowers them. */
+.waiting, .resting { opacity: 0.5; }
 .waiting .sail { scale: 0.25 1; }
+.resting .sail { scale: 1 0.3; }
 
 .ripple { opacity: 0; }
 

@@ -5,7 +5,7 @@ import ./pieces { fleet_size }
 import ./player
 import ./seas { Point, Sea }
 
-const drift_per_second = 0.22
+const drift_per_second = 0.8
 const top_speed = 260.0
 
 // `facing` goes from -1, for left, to 1, for right.
@@ -21,7 +21,7 @@ fn Hull.glide(edit self, berth: Point, seconds: F64) {
 
 pub view Flotilla(sea: Sea) {
   var drift = 0.0
-  live berths = List.filled_by(fleet_size, i => sea.berth(player.race, i, @drift))
+  live berths = List.filled_by(fleet_size, i => sea.berth(player.race, i, @drift.sin()))
   var hulls = @berths.map(at => Hull { at })
   live gaps = List.filled_by(fleet_size, i => @hulls[i].at.distance_to(@berths[i]))
 
@@ -56,6 +56,7 @@ pub view Sailboat(crew: Crew, boat: Boat) {
     class="boat"
     class.playing={boat.activity is :playing(_)}
     class.waiting={boat.activity is :waiting(_)}
+    class.resting={boat.activity is :resting}
   >
     <path class="mast" d="M0 5V-18"/>
     <path class="sail mainsail" d="M-1.5 -18Q-5 -5 -12 3H-1.5Z"/>

@@ -1,6 +1,6 @@
 // Where things are on the chart.
 import math { pi, tau }
-import ./pieces { CrowdLimit, fleet_size }
+import ./pieces { Buoy, CrowdLimit, fleet_size }
 import ./races { Race }
 
 pub data Point { x: F64, y: F64 }
@@ -59,19 +59,41 @@ fn along_track(distance: F64) -> Point {
 
 pub fn ring_radius(limit: CrowdLimit) -> F64 { 44.0 + 4.0 * F64(limit) }
 
-// Where a boat is heading. It plays inside its buoy's ring, and waits outside it. `drift` is the
-// angle by which the boats have circled their buoys.
-pub fn Sea.berth(self, race: Race, index: Size, drift: F64) -> Point {
-  boat = race.boats[index]
-  if boat.activity is :moored(_) | :home { return @mooring(index) }
+// How far a boat's middle keeps from the top of its ring, to the side or downward, so as to clear the
+// tag there, and the sign under it. Those are at their biggest for the chart on a phone.
+const tag_reach = 60.0
+const tag_depth = 29.0
+const sign_depth = 46.0
 
-  limit = race.piece.buoy_at(boat.mark).limit
-  is_inside = boat.activity is :playing(_) or race.room_at(boat.mark) >= 0
+// Where a boat is heading. It plays inside its buoy's ring, and is silent outside it. `sway` goes
+// from -1 to 1 and back, and rocks the boats round their buoys.
+pub fn Sea.berth(self, race: Race, index: Size, sway: F64) -> Point {
+  boat = race.boats[index]
+  is_inside = match boat.activity {
+    :moored(_) | :home => return @mooring(index)
+    :playing(_) => true
+    :resting => false
+    :sailing(_) | :waiting(_) => race.room_at(boat.mark) >= 0 and race.quiet_for(boat.mark) is none
+  }
+
+  center = @buoy(race.piece.index_at(boat.mark), race.piece.buoys.size)
+  at = place_by_ring(center, race.piece.buoy_at(boat.mark), is_inside, index, sway)
+
+  // Outside the widest rings, a boat would be partly off the chart.
+  Point { x: at.x.clamp(16.0, @width - 16.0), y: at.y.clamp(19.0, @height - 12.0) }
+}
+
+fn place_by_ring(center: Point, buoy: Buoy, is_inside: Bool, index: Size, sway: F64) -> Point {
+  ring = ring_radius(buoy.limit)
+  lane = ring + (if is_inside { -16.0 } else { 20.0 })
+  depth = if buoy.has_settings() { sign_depth } else { tag_depth }
+
+  // The lane is empty for this angle on each side of its top.
+  gap = min(min(tag_reach / lane, 1.0).asin(), ((ring - depth) / lane).acos())
 
   // Boats with neighboring numbers tend to travel together, so they're put far apart.
-  angle = drift + tau * F64(index * 5) / F64(fleet_size)
-  @buoy(race.piece.index_at(boat.mark), race.piece.buoys.size)
-    .moved(angle, ring_radius(limit) + (if is_inside { -16.0 } else { 20.0 }))
+  share = (F64(index * 5 % fleet_size) + 0.5 + 0.5 * sway) / F64(fleet_size)
+  center.moved(gap - pi / 2.0 + share * (tau - 2.0 * gap), lane)
 }
 
 fn Sea.mooring(self, index: Size) -> Point {
