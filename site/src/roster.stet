@@ -10,7 +10,7 @@ fn doing(race: Race, boat: Boat) -> Text {
   match boat.activity {
     :moored(_) => "Moored"
     :sailing(_) => "Sailing to {letter}"
-    :resting if race.is_held(boat.mark) => "Resting at {letter}, held for the last boat"
+    :resting if race.is_held(boat.mark) => "Resting at {letter}, held by the lead"
     :resting => "Resting at {letter}, about to sail"
     :waiting(_) if race.has_played_enough(boat) => "Done at {letter}, about to rest"
     :waiting(_) => why_waiting(race, boat.mark)

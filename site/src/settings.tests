@@ -123,7 +123,7 @@ test "boats rest at F while D is still playing, and others go in" {
   tab.type("Most repetitions", "4")
   let_stream_catch_up()
   tab.type("Place in the piece", "290")
-  expect doings(tab, "Resting at F, held for the last boat") >= 5
+  expect doings(tab, "Resting at F, held by the lead") >= 5
   expect doings(tab, "Playing F") > 0 and doings(tab, "Playing D") == 1
   tab.press_in("Place in the piece", "end")
   expect doings(tab, "Home") == 12
