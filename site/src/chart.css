@@ -25,6 +25,8 @@ svg { display: block; width: 100%; }
 .ring.alone { stroke-opacity: 1; stroke-width: 4; }
 
 .discord { fill: none; stroke: var(--harsh); stroke-width: 2.5; stroke-linejoin: round; }
+.discord.chosen { stroke-width: 4.5; }
+svg:has(> .chosen) .discord:not(.chosen) { stroke-width: 1.5; opacity: 0.45; }
 
 @media (prefers-reduced-motion: no-preference) {
   .flash { animation: flash 0.5s ease-out; }

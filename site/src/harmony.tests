@@ -99,3 +99,16 @@ test "phrases on either side of one that's heard alone can still meet across the
   tab.click("2 laps")
   expect tab.texts(css(".harsh-pairings button")) == ["A and C"]
 }
+
+test "the chosen buoy's marks stand out, over the others" {
+  tab = open_tab("/#{links.write(Preset.squall.piece())}")
+  tab.click("Edit phrase C")
+  expect tab.count(css(".discord")) == 6 and tab.count(css(".discord.chosen")) == 2
+  expect tab.count(css(".chosen ~ .discord:not(.chosen)")) == 0
+  line = tab.attribute(css("path.discord.chosen"), "d") else panic("the mark isn't a line")
+  expect line.starts_with("M{Sea.wide.buoy(2, 7).text()}")
+  tab.click("Edit phrase G")
+  expect tab.count(css("path.discord.chosen")) == 4 and tab.count(css("circle.chosen")) == 0
+  tab.click("Edit phrase E")
+  expect tab.count(css(".discord.chosen")) == 0
+}
