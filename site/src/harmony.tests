@@ -67,6 +67,7 @@ test "the presets have their marks" {
     (Preset.harbor, "G and H"),
     (Preset.fog, ""),
     (Preset.squall, "A and G, B and G, C and itself, C and G, D and itself, F and G"),
+    (Preset.narrows, ""),
     (Preset.blank, ""),
   )
 

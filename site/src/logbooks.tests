@@ -18,7 +18,7 @@ fn crowds_in(logbook: Logbook) -> List<List<F64>> {
 }
 
 test "the logbook is what's heard, even with an edit partway" {
-  var piece = Preset.all[each(0..4)].piece()
+  var piece = Preset.all[each(0..Preset.all.size)].piece()
   var race = Race(piece)
   var logbook = Logbook(race)
   var heard = List<List<F64>>(), legs = List<Int>()
@@ -104,7 +104,7 @@ test "a wide buoy gathers a pileup, and a narrow one thins the whole fleet" {
 }
 
 test "with no edit, a place is found again on just the same pulse" {
-  logbook = Logbook(Race(Preset.all[each(0..4)].piece()))
+  logbook = Logbook(Race(Preset.all[each(0..Preset.all.size)].piece()))
   stream = Stream(logbook)
   for pulse in 0..=logbook.entries.size { expect logbook.pulse_at(stream.place_at(pulse)) == pulse }
 }

@@ -323,3 +323,10 @@ test "through any edits, a phrase is heard alone, and no boat begins more than i
     expect marks.size <= 1 or marks.all(mark => not race.piece.buoy_at(mark).is_heard_alone)
   }
 }
+
+test "The Narrows has boats that rest, and boats that keep quiet" {
+  var race = Race(Preset.narrows.piece())
+  race.advance_until(it => it.boats.any(boat => boat.activity is :resting))
+  race.advance_until(it => crowd(it.boats, 3) == 1 and it.boats.count(boat => boat.mark == 4) > 6)
+  expect race.boats.count(boat => boat.activity is :playing(_)) == 1
+}
