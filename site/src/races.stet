@@ -218,16 +218,18 @@ pub fn Race.is_held(self, mark: Size) -> Bool {
   @boats.any(other => mark - other.mark >= @piece.lead)
 }
 
-// The first mark that has to be heard alone, or gather the fleet, before a boat may play at this
-// one.
+// The first mark that has yet to be heard alone before a boat may play at this one. No boat is more
+// than the lead behind, so there's no need to look farther back.
 pub fn Race.quiet_for(self, mark: Size) -> Size? {
-  claim (result is not none) == must_keep_quiet(mark, @boats, @piece)
+  claim if @boats.any(boat => boat.mark == mark) {
+    (result is not none) == must_keep_quiet(mark, @boats, @piece)
+  }
+
   claim if result is some(it) { @piece.buoy_at(it).is_heard_alone and it <= mark }
 
-  last = @last_mark()
-  if last >= mark { return none }
-  for it in last..=mark {
-    if @piece.buoy_at(it).is_heard_alone { return it }
+  for it in max(0, mark - @piece.lead)..=mark {
+    if not @piece.buoy_at(it).is_heard_alone { continue }
+    if @boats.any(other => other.mark <= it and other.mark < mark) { return it }
   }
 
   none
