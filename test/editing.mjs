@@ -4,47 +4,17 @@
 import assert from "node:assert/strict"
 import { after, test } from "node:test"
 import { openBrowser } from "./chromium.mjs"
-import { gaps, pulseLength, wholePulses } from "./measures.mjs"
+import { assertSteady, marathon, onPhone, slider, tick } from "./phone.mjs"
 
-// Ten solos of 16 steps, at 120 beats a minute. At the most patience, a lap takes half an hour.
-function marathon(laps, patience = 8) {
-  const buoys = [..."abcdefghij"].map(flag => `${flag}.1.ACEFHJLMACEFHJLM`)
-  return `${buoys.join("~")}~0.120.${patience}.${laps}.1`
-}
-
-// A little slower than a desktop's Chromium is with its processor slowed four times.
-const phoneStepsPerSecond = 50_000_000
-
-const tick = 0.02
-
-// During a drag, that Chromium favors the pointer and frames, and puts timers off for this long.
+// During a drag, a slowed Chromium favors the pointer and frames, and puts timers off for this long.
 const timerGapInDrag = 0.2
 
 const limitAtD = `[aria-label="Crowd limit at D"]`
-const slider = `[aria-label="Place in the piece"]`
 const pixelsPerBoat = 9
 
 const timeLimit = { timeout: 300_000 }
 const browser = await openBrowser(process.env.SITE, { countsSteps: true })
 after(browser.close)
-
-// Lets time pass, but keeps the page busy for as long as its steps would take on a phone.
-// `act` is called whenever it's free, with the seconds that have passed.
-async function onPhone(tab, seconds, { act = () => {}, timerGap = 0 } = {}) {
-  await tab.countSteps()
-  for (let now = 0, owed = 0, nextTimers = 0; now < seconds || owed >= tick; now += tick) {
-    if (owed >= tick) {
-      await tab.stayBusy(tick)
-      owed -= tick
-    } else {
-      await act(now)
-      const hasTimers = now >= nextTimers
-      if (hasTimers) nextTimers = now + timerGap
-      await tab.wait(tick, { hasTimers, hasFrames: true })
-      owed += await tab.countSteps() / phoneStepsPerSecond
-    }
-  }
-}
 
 // From 1 to 12 and back, twice in eight seconds.
 async function dragUpAndDown(tab) {
@@ -52,12 +22,6 @@ async function dragUpAndDown(tab) {
   const act = now => tab.pullUp(11 * pixelsPerBoat * (1 - Math.abs(now / 2 % 2 - 1)))
   await onPhone(tab, 8, { act, timerGap: timerGapInDrag })
   await tab.letGo()
-}
-
-async function assertSteady(tab, tempo, seconds) {
-  const pulses = gaps((await tab.finish()).starts()).map(gap => wholePulses(gap, tempo))
-  assert.deepEqual(pulses, Array(pulses.length).fill(1))
-  assert.ok(pulses.length >= seconds / pulseLength(tempo) - 3, "the pulse stopped")
 }
 
 const pieces = [["Morning Harbor", "", 116], ["a long piece", marathon(3), 120]]
@@ -83,6 +47,8 @@ const edits = {
   "Tempo": tab => tab.type("Tempo", 100),
   "the wind": tab => tab.click("Change the wind"),
   "the lead": tab => tab.click("2 buoys"),
+  "Heard alone": tab => tab.click("Heard alone"),
+  "Most repetitions": tab => tab.type("Most repetitions", 2),
   "Undo": tab => tab.click("Undo"),
   "Redo": tab => tab.click("Redo"),
 }

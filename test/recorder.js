@@ -155,9 +155,10 @@
     letGo() { point("pointerup", 0) },
 
     type(label, text) {
-      const field = document.querySelector(`input[aria-label="${label}"]`)
+      const field = document.querySelector(`:is(input, select)[aria-label="${label}"]`)
       field.value = text
       field.dispatchEvent(new Event("input", { bubbles: true }))
+      if (field.matches("select")) field.dispatchEvent(new Event("change", { bubbles: true }))
     },
 
     read: (selector, name) => document.querySelector(selector).getAttribute(name),

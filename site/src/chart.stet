@@ -100,11 +100,19 @@ view Ring(buoy: Buoy, at: Point) {
 // A harsh pairing is a jagged line between its buoys, or a broken circle round a lone one. The
 // chosen buoy's are drawn last, over the others.
 view Discords() {
-  for it in harmony.harsh.sorted_by(pair => pair.has(studio.chosen_index)) key (it.first, it.second) {
+  for it in harmony.harsh.sorted_by(pair => pair.has(studio.chosen_index))
+      key (it.first, it.second) {
     (from, to) = (@places[it.first], @places[it.second])
     is_chosen = it.has(studio.chosen_index)
     if it.first == it.second {
-      <circle class="discord" class.chosen={is_chosen} cx={from.x} cy={from.y} r="30" stroke-dasharray="5 5"/>
+      <circle
+        class="discord"
+        class.chosen={is_chosen}
+        cx={from.x}
+        cy={from.y}
+        r="30"
+        stroke-dasharray="5 5"
+      />
     } else {
       <path class="discord" class.chosen={is_chosen} d={@sea.zigzag(from, to)}/>
     }

@@ -1,5 +1,5 @@
 import ./helpers { Sketch }
-import ./pieces { CrowdLimit, Patience, Wind }
+import ./pieces { CrowdLimit, Patience, Repetitions, Wind }
 import ./presets { Preset }
 import ./streams { Stream }
 
@@ -43,6 +43,8 @@ type Event =
   | sail(Few)
   | forecast(Few)
   | set_limit(CrowdLimit)
+  | set_heard_alone(Bool)
+  | set_most_repetitions(Repetitions?)
   | set_patience(Patience)
   | set_wind(Wind)
 
@@ -59,10 +61,13 @@ test "however edits, pulses and forecasting take turns, the logbook is what's he
   var logbook = Logbook(race)
   var heard = List<List<F64>>()
   for event in events {
+    (last, first) = (piece.index_at(race.last_mark()), piece.index_at(race.leading_mark()))
     match event {
       :sail(pulses) => sail(edit race, pulses, edit heard)
       :forecast(pulses) => logbook.forecast(pulses)
-      :set_limit(limit) => piece.buoys[race.last_mark() % piece.buoys.size].limit = limit
+      :set_limit(limit) => piece.buoys[last].limit = limit
+      :set_heard_alone(is_on) => piece.buoys[last].is_heard_alone = is_on
+      :set_most_repetitions(most) => piece.buoys[first].most_repetitions = most
       :set_patience(patience) => piece.patience = patience
       :set_wind(wind) => piece.wind = wind
     }

@@ -59,8 +59,8 @@ fn along_track(distance: F64) -> Point {
 
 pub fn ring_radius(limit: CrowdLimit) -> F64 { 44.0 + 4.0 * F64(limit) }
 
-// How far a boat's middle keeps from the top of its ring, to the side or downward, so as to clear the
-// tag there, and the sign under it. Those are at their biggest for the chart on a phone.
+// How far a boat's middle keeps from the top of its ring, to the side or downward, so as to clear
+// the tag there, and the sign under it. Those are at their biggest for the chart on a phone.
 const tag_reach = 60.0
 const tag_depth = 29.0
 const sign_depth = 46.0
