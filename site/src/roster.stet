@@ -1,5 +1,5 @@
 // Each boat by name, with what it's doing.
-import ./boats { Boat }
+import ./boats { Boat, crowd }
 import ./fleet { Crew }
 import ./flotilla { Sailboat }
 import ./player
@@ -21,10 +21,16 @@ fn doing(race: Race, boat: Boat) -> Text {
 }
 
 fn why_waiting(race: Race, mark: Size) -> Text {
-  letter = race.piece.buoy_at(mark).flag.letter
-  alone = race.quiet_for(mark) else return "Waiting for room at {letter}"
-  if alone == mark { return "Early, and keeping quiet for {letter}" }
-  "At {letter}, keeping quiet for {race.piece.buoy_at(alone).flag.letter}"
+  buoy = race.piece.buoy_at(mark)
+  letter = buoy.flag.letter
+  match race.quiet_for(mark) {
+    some(alone) if alone == mark => "Early, and keeping quiet for {letter}"
+    some(alone) => "At {letter}, keeping quiet for {race.piece.buoy_at(alone).flag.letter}"
+    none if crowd(race.boats, mark) >= buoy.limit => "Waiting for room at {letter}"
+
+    // An edit has just cleared the way.
+    none => "Waiting for the next pulse at {letter}"
+  }
 }
 
 fn summary(race: Race) -> Text {

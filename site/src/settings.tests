@@ -140,8 +140,21 @@ test "the fleet falls quiet for D where it is, and goes in again on the pulse af
     (doings(tab, "At E, keeping quiet for D"), doings(tab, "At F, keeping quiet for D"))
   expect at_e >= 2 and at_f >= 5 and doings(tab, "Waiting") == doings(tab, "Waiting for room at D")
   tab.click("Undo")
+  expect doings(tab, "Waiting for the next pulse") == at_e + at_f
   sail(tab, 1)
   expect doings(tab, "Playing E") == 2 and doings(tab, "Playing F") == 5 and doings(tab, "At") == 0
+}
+
+test "a waiting boat that has reached a lowered number is shown as done, and then as resting" {
+  tab = open_at_1_02()
+  tab.click("Edit phrase D")
+  tab.click("Heard alone")
+  sail(tab, 8)
+  tab.click("Edit phrase F")
+  tab.type("Most repetitions", "1")
+  expect doings(tab, "Done at F, about to rest") == 4
+  sail(tab, 1)
+  expect doings(tab, "Resting at F") == 4 and doings(tab, "Done") == 0
 }
 
 test "boats that have been put to rest stay silent, and sail once the last has left D" {
