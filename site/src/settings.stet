@@ -14,33 +14,39 @@ fn set_most_repetitions(most: Repetitions?) {
 
 pub view Settings(buoy: Buoy) {
   <div class="settings">
-    <label>
-      <input
-        type="checkbox"
-        role="switch"
-        aria-describedby="alone-hint"
-        checked={buoy.is_heard_alone}
-        on.change={set_heard_alone(checked)}
-      />
-      "Heard alone"
-    </label>
-    <small id="alone-hint" class="muted">"No other phrase plays with it. Early boats wait."</small>
-    <label>
-      "Most repetitions"
-      <select
-        aria-label="Most repetitions"
-        aria-describedby="most-hint"
-        value={buoy.most_repetitions}
-        on.change={set_most_repetitions(value)}
-      >
-        <option value="">"Off"</option>
+    <div>
+      <label>
+        <input
+          type="checkbox"
+          role="switch"
+          aria-describedby="alone-hint"
+          checked={buoy.is_heard_alone}
+          on.change={set_heard_alone(checked)}
+        />
+        "Heard alone"
+      </label>
+      <small id="alone-hint" class="muted">
+        "No other phrase plays with it. Early boats wait."
+      </small>
+    </div>
+    <div>
+      <label>
+        "Most repetitions"
+        <select
+          aria-label="Most repetitions"
+          aria-describedby="most-hint"
+          value={buoy.most_repetitions}
+          on.change={set_most_repetitions(value)}
+        >
+          <option value="">"Off"</option>
 
-        // These count down, so the arrow keys don't pass through 1 and put racing boats to rest.
-        for most in reverse 1..=max_repetitions { <option value="{most}">"{most}"</option> }
-      </select>
-    </label>
-    <small id="most-hint" class="muted">
-      "After that many, a boat sails on, or rests if it's held."
-    </small>
+          // These count down, so the arrow keys don't pass through 1 and put racing boats to rest.
+          for most in reverse 1..=max_repetitions { <option value="{most}">"{most}"</option> }
+        </select>
+      </label>
+      <small id="most-hint" class="muted">
+        "After that many, a boat sails on, or rests if it's held."
+      </small>
+    </div>
   </div>
 }

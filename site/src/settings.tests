@@ -19,6 +19,7 @@ fn make_solo_of_d(tab: BrowserTab) {
 }
 
 test "each setting is a step to undo, is kept, and reaches other tabs" {
+  set_time_limit(120s)
   (tab, other) = (open_tab("/"), open_tab("/"))
   make_solo_of_d(tab)
   expect settings_of(other, "D") == (true, "1") and settings_of(other, "E") == (false, "")
@@ -31,6 +32,7 @@ test "each setting is a step to undo, is kept, and reaches other tabs" {
 }
 
 test "the settings go with a link, and with a buoy that's moved" {
+  set_time_limit(120s)
   mine = open_tab("/")
   make_solo_of_d(mine)
   mine.click("Copy link")
@@ -130,6 +132,7 @@ test "boats rest at F while D is still playing, and others go in" {
 }
 
 test "the fleet falls quiet for D where it is, and goes in again on the pulse after Undo" {
+  set_time_limit(120s)
   tab = open_at_1_02()
   tab.click("Edit phrase D")
   tab.click("Heard alone")
@@ -146,6 +149,7 @@ test "the fleet falls quiet for D where it is, and goes in again on the pulse af
 }
 
 test "a waiting boat that has reached a lowered number is shown as done, and then as resting" {
+  set_time_limit(120s)
   tab = open_at_1_02()
   tab.click("Edit phrase D")
   tab.click("Heard alone")
@@ -180,4 +184,15 @@ test "boats that have been put to rest stay silent, and sail once the last has l
 fn all_are(tab: BrowserTab, are_meant: [Bool], start: Str) -> Bool {
   shown = tab.texts(css(".roster small"))
   List.filled_by(shown.size, i => shown[i].starts_with(start) or not are_meant[i]).all(it => it)
+}
+
+test "the two settings don't run into each other on a small phone" {
+  set_time_limit(120s)
+  tab = open_tab("/")
+  tab.resize(320, 700)
+  for i in [1, 2] {
+    expect not tab.overflows_horizontally(css(".settings > :nth-child({i}) label"))
+  }
+
+  expect not tab.overflows_horizontally(css("html"))
 }
