@@ -9,9 +9,10 @@ spreads, and neighboring phrases overlap in changing ways. The page synthesizes 
   text has a mistake, the phrase stays as the grid last drew it.
 - **Drag a buoy up or down** to set its crowd limit, or use the arrow keys on its tag. A high limit
   gathers a pileup, and a low one makes a thin stretch.
-- **Make a buoy heard alone,** or give it a **most repetitions**, for a clear stretch or a short stay.
+- **Heard alone** and **Most repetitions**, under the phrase, make a clear stretch or a short stay.
+  The chart shows them under a buoy's tag, as "alone" and "×4". The Narrows is a preset with both.
 - **A red zigzag** joins two phrases that could be heard together and would be harsh. Choose either
-  to see the notes that are to blame.
+  to bring its zigzags forward, and see the notes that are to blame.
 - One piece is kept in your browser, and is the same in every tab. You can send it as a link, or
   save it as MIDI. Opening another, from a link or a preset, asks before it replaces yours.
 - **Undo** takes back the last thousand edits, whichever tab made them, until you leave the page.
@@ -46,6 +47,8 @@ The ticket left these open.
   So a number that's lowered and put back during a pause changes nothing.
 - If a buoy is made heard alone while it's playing, the boats behind it don't stop for the rest of
   that repetition. That would be another reason to wait.
+- The numbers are listed from Off down to 1, so that the arrow keys never pass through a lower one
+  than was meant, which could put boats to rest.
 - A boat that's kept quiet by several buoys is shown as keeping quiet for the first to be heard.
 
 ## What the brief left open
@@ -57,8 +60,9 @@ The ticket left these open.
   struck or held. The worst way is the one with the greatest share. Less than a quarter is "tangy",
   and no clash is "sweet". A phrase is checked against itself too, unless its limit is 1. The check
   leaves out the notes' echo.
-- **The marks are for the piece as written.** After an edit, an old phrase, or two boats at a buoy
-  whose limit has just become 1, may be heard unchecked for the rest of one repetition.
+- **The marks are for the piece as written.** After an edit, an old phrase, two boats at a buoy
+  whose limit has just become 1, or a boat that now has to keep quiet, may be heard unchecked for
+  the rest of one repetition.
 - **For the lead, a boat counts as at the buoy that it's bound for,** and a moored one as at the
   first. So with a lead of 1, the leader can be playing C while the last boat is still sailing to B.
 - **A race ends** after one to three laps. Its luck comes from the piece's "wind", so a piece always
@@ -81,7 +85,7 @@ The ticket left these open.
 These are **proved**, for every piece and every pulse.
 
 - Boats visit phrases in order, and leave only from the last step of a repetition that they began at
-  its first.
+  its first, or from a rest. No boat rests at a buoy before it has finished a repetition there.
 - The leader is never more than the chosen number of buoys ahead of the last boat, even across an
   edit. That rule never holds the last boat back.
 - On each pulse, every boat that's partway through a phrase moves on by exactly one step, whatever
@@ -90,12 +94,18 @@ These are **proved**, for every piece and every pulse.
   held. That comes from the phrase that it began, even if the buoy's has been edited since.
 - No crowd grows past its buoy's limit. While one is over a limit that was just lowered, nobody in
   it begins another repetition.
-- A boat waits only at a buoy that's full, and never goes in while one that came earlier is left
-  outside.
+- While a phrase that's heard alone is playing, no other is, unless one of the two boats is finishing
+  a repetition that it began before an edit. No boat begins one where it has to keep quiet.
+- A boat waits only at a buoy that's full, or to keep quiet, and never goes in while one that came
+  earlier is left outside.
+- No boat begins more repetitions on a visit than its buoy allows, and a wait doesn't lose its count.
+- A boat rests only once it has reached that number, and only if the lead held it or it was waiting.
+  It never plays there again, and sails on the first pulse that begins with the lead allowing it.
 - Every race ends, with every boat having gone round every lap, however often it's edited on the
   way. It takes every edit but those listed above.
-- If two boats are playing, their buoys' phrases are checked against each other for harshness. If
-  they're at the same buoy, and it isn't over its limit, its phrase is checked against itself.
+- If two boats are playing, their buoys' phrases are checked against each other for harshness,
+  unless an edit has left one finishing a repetition where it has to keep quiet. If they're at the
+  same buoy, and it isn't over its limit, its phrase is checked against itself.
 
 The proofs **stop** here.
 
@@ -109,6 +119,8 @@ These are **only tested**.
   its lead. The proofs would allow a race in which boats ignored all of those.
 - How harsh a pair is, which is compared with playing both loops out, and that pairs which can't
   meet aren't listed.
+- A piece with both settings off plays as it did before them. The first four presets and an old link
+  are compared with the MIDI files that they saved then.
 - The race has the piece that's on the screen, and starts again if it can't take an edit. Every page
   test checks that after each event.
 - The sound. test/sound.mjs records the built page through Chromium's Web Audio, on a clock of its
@@ -118,11 +130,11 @@ These are **only tested**.
   or more, the pulse may start afresh, for all boats together. No test has a real sound card, or
   judges how the instruments sound.
 - The pulse holds through every edit that the fleet takes where it is, however long the piece.
-  test/editing.mjs counts the steps that the page's script runs, so its verdict is the same on any
-  machine. An edit may take hardly any more in a race three times as long, and at a modest phone's
-  pace a drag doesn't move a knock. The browser's own work, such as layout and painting, isn't
-  counted. A jump, or an edit that sends the fleet back, may work out the whole race at once, so in
-  a long piece the music takes a moment to resume.
+  test/editing.mjs and test/settings.mjs count the steps that the page's script runs, so their
+  verdict is the same on any machine. An edit may take hardly any more in a race three times as
+  long, and at a modest phone's pace neither a drag nor a setting moves a knock. The browser's own
+  work, such as layout and painting, isn't counted. A jump, or an edit that sends the fleet back,
+  may work out the whole race at once, so in a long piece the music takes a moment to resume.
 - Once the stream has caught up, it shows exactly the race that's heard. Its lag changes no note.
 - All that the page draws, and editing, jumps, undo, saving, links and MIDI.
 
@@ -145,4 +157,5 @@ listen to it, which are JavaScript because a page test can't reach the sound or 
 
 The page uses Stet's look, icons, menus, dialog, toasts, tooltips, shortcuts, sortable and undo. It
 leaves out data_table, since its two short lists have nothing to sort or filter, and zoomable and
-panes, since the whole chart always fits and a drag on it sets a limit.
+panes, since the whole chart always fits and a drag on it sets a limit. Most repetitions is a plain
+select and not a combobox, since there's nothing to search for among sixteen numbers.
