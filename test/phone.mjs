@@ -13,6 +13,8 @@ const phoneStepsPerSecond = 50_000_000
 
 export const tick = 0.02
 
+export const limitAtD = `[aria-label="Crowd limit at D"]`
+export const pixelsPerBoat = 9
 export const slider = `[aria-label="Place in the piece"]`
 
 // Lets time pass, but keeps the page busy for as long as its steps would take on a phone.
