@@ -94,11 +94,11 @@ These are **proved**, for every piece and every pulse.
   held. That comes from the phrase that it began, even if the buoy's has been edited since.
 - No crowd grows past its buoy's limit. While one is over a limit that was just lowered, nobody in
   it begins another repetition.
-- While a phrase that's heard alone is playing, no other is, unless one of the two boats is finishing
-  a repetition that it began before an edit. No boat begins one where it has to keep quiet.
+- While a phrase that's heard alone is playing, no other is, unless one of the two boats is
+  finishing a repetition from before an edit. No boat begins one where it has to keep quiet.
 - A boat waits only at a buoy that's full, or to keep quiet, and never goes in while one that came
   earlier is left outside.
-- No boat begins more repetitions on a visit than its buoy allows, and a wait doesn't lose its count.
+- No boat begins more repetitions on a visit than its buoy allows, even across a wait.
 - A boat rests only once it has reached that number, and only if the lead held it or it was waiting.
   It never plays there again, and sails on the first pulse that begins with the lead allowing it.
 - Every race ends, with every boat having gone round every lap, however often it's edited on the
@@ -130,7 +130,7 @@ These are **only tested**.
   or more, the pulse may start afresh, for all boats together. No test has a real sound card, or
   judges how the instruments sound.
 - The pulse holds through every edit that the fleet takes where it is, however long the piece.
-  test/editing.mjs and test/settings.mjs count the steps that the page's script runs, so their
+  test/editing.mjs, dragging.mjs and settings.mjs count the steps that the page runs, so their
   verdict is the same on any machine. An edit may take hardly any more in a race three times as
   long, and at a modest phone's pace neither a drag nor a setting moves a knock. The browser's own
   work, such as layout and painting, isn't counted. A jump, or an edit that sends the fleet back,

@@ -7,9 +7,10 @@ import ./helm
 import ./pieces { Piece, fleet_size }
 import ./queues
 import ./racing_rules {
-  begins_in_the_clear, quiet_only_lifts, begins_within_limit, begins_within_limits, goes_in_turn,
-  is_fair_move, is_undisturbed, is_within_limits, keeps_crowd_limits, keeps_quiet, must_keep_quiet,
-  rests_only_as_needed, sends_the_fleet_back, stops_at_the_most, waits_only_for_cause,
+  begins_in_the_clear, begins_within_limit, begins_within_limits, goes_in_turn, is_fair_move,
+  is_undisturbed, is_within_limits, keeps_crowd_limits, keeps_quiet, must_keep_quiet,
+  quiet_only_lifts, rests_only_as_needed, sends_the_fleet_back, stops_at_the_most,
+  waits_only_for_cause,
 }
 
 // A panic here would stop the music partway through a race.
