@@ -11,6 +11,7 @@ spreads, and neighboring phrases overlap in changing ways. The page synthesizes 
   gathers a pileup, and a low one makes a thin stretch.
 - **Heard alone** and **Most repetitions**, under the phrase, make a clear stretch or a short stay.
   The chart shows them under a buoy's tag, as "alone" and "×4". The Narrows is a preset with both.
+- **Key change**, beside Laps, lifts or sinks the piece each time round.
 - **A red zigzag** joins two phrases that could be heard together and would be harsh. Choose either
   to bring its zigzags forward, and see the notes that are to blame.
 - One piece is kept in your browser, and is the same in every tab. You can send it as a link, or
@@ -40,7 +41,7 @@ Each buoy has two settings. Both are off at first, and in a link or a kept piece
   may not play there yet sails on or waits, and keeps its count. One that has reached a lowered
   number plays no more on that visit, and a resting boat never does, whatever the number becomes.
 
-The ticket left these open.
+The ticket left these open, and they've since been settled as they were built.
 
 - A resting boat isn't part of the crowd that sways the others.
 - A boat that's waiting when its number is lowered rests on the next pulse, and sails from there.
@@ -51,6 +52,28 @@ The ticket left these open.
   than was meant, which could put boats to rest.
 - A boat that's kept quiet by several buoys is shown as keeping quiet for the first to be heard.
 
+## A new key for each lap
+
+**Key change** is from −7 to +7 semitones. It's 0 in the presets, and in a link or a kept piece from
+before it.
+
+- A boat plays its first lap as written, its second moved by that much, and its third by twice that.
+  It goes by its own lap, and keeps its own octave on top. No note is folded back.
+- Only pitches move. The same boats strike on the same pulses, and hold their notes as long.
+- The grid, the text under it and the sound of a note that's drawn are all as written.
+- With one lap, the setting keeps its number and does nothing.
+- **The fleet takes it where it is.** Each boat finishes its repetition in the key that it began in.
+
+The ticket left these open.
+
+- **Harshness is checked in the keys that are heard.** Boats on either side of the start are a key
+  change apart, so that can add a zigzag or take one away. Two phrases that can meet both within a
+  lap and across the start are checked and listed both ways, and have one zigzag if either is harsh.
+- A note that's to blame across the start is named as it's written, and then as it's moved against
+  the other phrase, as in "C (as C#) against C".
+- The numbers are listed from +7 down to −7, so that the up arrow lifts the key. Each one that the
+  arrow keys choose is a step to undo.
+
 ## What the brief left open
 
 - **A crowd limit caps how many boats play at a buoy.** The rest wait outside its ring in silence,
@@ -60,9 +83,9 @@ The ticket left these open.
   struck or held. The worst way is the one with the greatest share. Less than a quarter is "tangy",
   and no clash is "sweet". A phrase is checked against itself too, unless its limit is 1. The check
   leaves out the notes' echo.
-- **The marks are for the piece as written.** After an edit, an old phrase, two boats at a buoy
-  whose limit has just become 1, or a boat that now has to keep quiet, may be heard unchecked for
-  the rest of one repetition.
+- **The marks are for the piece as written.** After an edit, an old phrase or key, two boats at a
+  buoy whose limit has just become 1, or a boat that now has to keep quiet, may be heard unchecked
+  for the rest of one repetition.
 - **For the lead, a boat counts as at the buoy that it's bound for,** and a moored one as at the
   first. So with a lead of 1, the leader can be playing C while the last boat is still sailing to B.
 - **A race ends** after one to three laps. Its luck comes from the piece's "wind", so a piece always
