@@ -1,6 +1,7 @@
 import codec
 import sha256
 import test_tabs { open_tab }
+import ./helpers { course }
 import ./presets { Preset }
 
 fn hex(spaced: Str) -> List<u8> {
@@ -49,4 +50,30 @@ test "an old link saves the file that it always has" with test_tabs {
   tab = open_tab("/#a.6.A_______~b.6.B_______~1.116.5.1.1")
   tab.click("Save MIDI")
   expect fingerprint(tab.downloads()[0].body) == "d7a04dc58d49da91"
+}
+
+// These were taken before there was a key change.
+test "The Narrows saves the file that it always has, unless a second lap changes key" {
+  narrows = Preset.narrows.piece()
+  expect fingerprint(write(Piece { ..narrows, key_change: each(0, 3) })) == "84737bb7045cefef"
+  expect fingerprint(write(Piece { ..narrows, laps: 2 })) == "77c685acc4218d11"
+}
+
+// The keys that a boat strikes, in the order of their first notes.
+fn keys_saved(piece: Piece, crew: Crew) -> List<u8> {
+  track = record(piece)[Int(crew)]
+  var keys = List<u8>()
+  for at in 0..track.events.size - 2 {
+    (status, key) = (track.events[at], track.events[at + 1])
+    is_note = status == (note_on | track.channel) and track.events[at + 2] == velocity
+    if is_note and not keys.has(key) { keys.push(key) }
+  }
+
+  keys
+}
+
+test "the highest and the lowest notes of a third lap are saved, and not folded back" {
+  piece = Piece { ..course(["C4 C6", ". ."]), laps: 3 }
+  expect keys_saved(Piece { ..piece, key_change: 7 }, :dunlin) == [72, 96, 79, 103, 86, 110]
+  expect keys_saved(Piece { ..piece, key_change: -7 }, :gannet) == [36, 60, 29, 53, 22, 46]
 }

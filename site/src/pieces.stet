@@ -7,6 +7,7 @@ pub const min_buoys = 2
 pub const max_buoys = 10
 pub const max_lead = 4
 pub const max_laps = 3
+pub const max_key_change = 7
 pub const max_patience = 8
 pub const max_repetitions = 16
 pub const min_tempo = 60
@@ -22,6 +23,9 @@ pub type Repetitions = Int where 1 <= it <= max_repetitions
 // The most buoys by which the leader may be ahead of the last boat.
 pub type Lead = Int where 1 <= it <= max_lead
 pub type Laps = Int where 1 <= it <= max_laps
+
+// The semitones by which each lap is played above the one before.
+pub type KeyChange = Int where -max_key_change <= it <= max_key_change
 
 // How many times an average boat plays a phrase, if nothing hurries it or holds it.
 pub type Patience = Int where 1 <= it <= max_patience
@@ -66,6 +70,7 @@ pub data Piece {
   buoys: List<Buoy>,
   lead: Lead = 1,
   laps: Laps = 1,
+  key_change: KeyChange = 0,
   patience: Patience = 3,
   tempo: Tempo = 120,
   wind: Wind = 0,
@@ -86,6 +91,9 @@ pub fn Piece.finish(self) -> Size { @buoys.size * @laps }
 pub fn Piece.index_at(self, mark: Size) -> Size { mark % @buoys.size }
 
 pub fn Piece.buoy_at(self, mark: Size) -> read Buoy { @buoys[@index_at(mark)] }
+
+// The semitones by which a phrase is moved at this mark.
+pub fn Piece.shift_at(self, mark: Size) -> Int { @key_change * (mark / @buoys.size) }
 
 pub fn Piece.index_of(self, flag: Flag) -> Size? { @buoys.find_where(buoy => buoy.flag == flag) }
 

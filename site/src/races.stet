@@ -297,5 +297,5 @@ fn Race.admit(edit self, i: Size) {
 }
 
 fn Race.fresh_repetition(self, mark: Size) -> Repetition {
-  Repetition { phrase: @piece.buoy_at(mark).phrase, step: 0 }
+  Repetition { phrase: @piece.buoy_at(mark).phrase, shift: @piece.shift_at(mark), step: 0 }
 }

@@ -1,7 +1,7 @@
 import ./helpers { Sketch, course, harbor_with_solo }
 import ./notation
 import ./phrases { Phrase }
-import ./pieces { Buoy, CrowdLimit, Flag, Laps, Lead, Patience, Repetitions, Wind }
+import ./pieces { Buoy, CrowdLimit, Flag, KeyChange, Laps, Lead, Patience, Repetitions, Wind }
 import ./presets { Preset }
 
 fn three_buoys(limit: Int = 12) -> Piece {
@@ -41,6 +41,7 @@ type Change =
   | most_repetitions(Flag, Repetitions?)
   | lead(Lead)
   | laps(Laps)
+  | key_change(KeyChange)
   | patience(Patience)
   | wind(Wind)
 
@@ -53,6 +54,7 @@ fn Change.applied_to(self, take piece: Piece) -> Piece {
     :most_repetitions(flag, most) => piece.buoys[Int(flag) % count].most_repetitions = most
     :lead(lead) => piece.lead = min(lead, count - 1)
     :laps(laps) => piece.laps = laps
+    :key_change(semitones) => piece.key_change = semitones
     :patience(patience) => piece.patience = patience
     :wind(wind) => piece.wind = wind
   }
@@ -132,9 +134,10 @@ test "a boat finishes the old phrase before it takes up an edited one" {
   expect race.amend(edited)
   for _ in 0..2 { race.advance() }
   expect race.boats[0].activity
-    == :playing(Repetition { phrase: notation.parse("C4 D4 E4"), step: 2 })
+    == :playing(Repetition { phrase: notation.parse("C4 D4 E4"), shift: 0, step: 2 })
   race.advance()
-  expect race.boats[0].activity == :playing(Repetition { phrase: notation.parse("A4 ."), step: 0 })
+  expect race.boats[0].activity
+    == :playing(Repetition { phrase: notation.parse("A4 ."), shift: 0, step: 0 })
 }
 
 test "a lowered limit thins the crowd within one repetition" {

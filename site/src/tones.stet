@@ -3,7 +3,7 @@ import ./boats { Boat }
 import ./fleet { Crew }
 import ./races { Race }
 
-// A note as a boat plays it. `key` is a MIDI number in that boat's own octave.
+// A note as a boat plays it. `key` is a MIDI number in that boat's own key and octave.
 pub data Tone { crew: Crew, key: Int, pulses: Size }
 
 // The notes that begin on the race's present pulse.
@@ -18,7 +18,8 @@ pub fn struck(race: Race) -> List<Tone> {
     :playing(repetition) = boat.activity else continue
     note = repetition.phrase.note_struck_at(repetition.step) else continue
     crew = Crew.all[i]
-    tones.push(Tone { crew, key: note.pitch + 12 * crew.octave, pulses: note.length })
+    key = note.pitch + repetition.shift + 12 * crew.octave
+    tones.push(Tone { crew, key, pulses: note.length })
   }
 
   tones
@@ -32,7 +33,8 @@ spec fn is_heard(boat: Boat, tones: [Tone]) -> Bool {
   :playing(it) = boat.activity else return tones.is_empty()
   :strike(pitch) = it.phrase.steps[it.step] else return tones.is_empty()
   [tone] = tones else return false
-  tone.key == pitch + 12 * tone.crew.octave and it.phrase.is_held_for(it.step, tone.pulses)
+  tone.key == pitch + it.shift + 12 * tone.crew.octave
+    and it.phrase.is_held_for(it.step, tone.pulses)
 }
 
 pub fn frequency(key: Int) -> F64 { 440.0 * (F64(key - 69) / 12.0).exp2() }
