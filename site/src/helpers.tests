@@ -1,7 +1,7 @@
 import ./notation
 import ./phrases { Phrase }
 import ./pieces {
-  Buoy, CrowdLimit, Flag, Laps, Lead, Patience, Piece, Repetitions, Wind, max_buoys,
+  Buoy, CrowdLimit, Flag, KeyChange, Laps, Lead, Patience, Piece, Repetitions, Wind, max_buoys,
 }
 import ./presets { Preset }
 
@@ -39,6 +39,7 @@ pub data Sketch {
   has_settings: Bool,
   lead: Lead,
   laps: Laps,
+  key_change: KeyChange,
   patience: Patience,
   wind: Wind,
 }
@@ -55,5 +56,5 @@ pub fn Sketch.piece(self) -> Piece {
     most_repetitions: if @has_settings { parts[i].most_repetitions } else { none },
   })
 
-  Piece { buoys, lead: min(@lead, parts.size - 1), laps: @laps, patience: @patience, wind: @wind }
+  Piece { buoys, lead: min(@lead, parts.size - 1), laps: @laps, key_change: @key_change, patience: @patience, wind: @wind }
 }

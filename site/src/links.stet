@@ -2,16 +2,20 @@
 //
 // Each buoy gives its flag, its limit and its steps, with a capital letter for each pitch. Then
 // come its settings, if they're on, as in "b.7.EHJ.alone.x4". The conditions come last and end in a
-// single digit, so a link that's cut short can't be read.
+// single digit, so a link that's cut short can't be read. That's why a key change goes before them,
+// as in "key-5.1.116.5.3.1", unless it's 0.
 import ./phrases { Length, Phrase, Step }
-import ./pieces { Buoy, CrowdLimit, Flag, Laps, Lead, Patience, Piece, Repetitions, Tempo, Wind }
+import ./pieces {
+  Buoy, CrowdLimit, Flag, KeyChange, Laps, Lead, Patience, Piece, Repetitions, Tempo, Wind,
+}
 import ./pitches { Pitch, lowest }
 
 const pitch_codes = "ABCDEFGHIJKLMNOPQRSTUVWXY"
 
 pub fn write(piece: Piece) -> Text {
+  key_change = if piece.key_change == 0 { "" } else { "key{piece.key_change}." }
   conditions = "{piece.wind}.{piece.tempo}.{piece.patience}.{piece.laps}.{piece.lead}"
-  "{piece.buoys.map(write_buoy).join("~")}~{conditions}"
+  "{piece.buoys.map(write_buoy).join("~")}~{key_change}{conditions}"
 }
 
 fn write_buoy(buoy: Buoy) -> Text {
@@ -35,13 +39,15 @@ pub fn parse(text: Str) -> Piece? {
   for part in course.split('~') { buoys.push(try parse_buoy(part)) }
 
   var numbers = List<Int>()
-  for part in conditions.split('.') { numbers.push(try part.to_int()) }
-  [wind, tempo, patience, laps, lead] = numbers else return none
+  with_key_change = conditions.strip_prefix("key") else "0.{conditions}"
+  for part in with_key_change.split('.') { numbers.push(try part.to_int()) }
+  [key_change, wind, tempo, patience, laps, lead] = numbers else return none
   if not pieces.is_course(buoys) or lead >= buoys.size { return none }
   Piece {
     buoys,
     lead: try Lead.of(lead),
     laps: try Laps.of(laps),
+    key_change: try KeyChange.of(key_change),
     patience: try Patience.of(patience),
     tempo: try Tempo.of(tempo),
     wind: try Wind.of(wind),
