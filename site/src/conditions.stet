@@ -1,11 +1,17 @@
 // The settings that apply to the whole fleet.
 import icons { Icon }
-import ./pieces { max_laps, max_lead, max_patience, max_tempo, min_tempo, winds }
+import ./pieces {
+  KeyChange, max_key_change, max_laps, max_lead, max_patience, max_tempo, min_tempo, winds,
+}
 import ./studio
 
 fn change_wind() {
   wind = (studio.piece.wind + 1 + Random.below(winds - 1)) % winds
   studio.change(it => it.wind = wind)
+}
+
+fn signed(number: Int) -> Text {
+  if number > 0 { "+{number}" } else if number < 0 { "−{-number}" } else { "0" }
 }
 
 pub view Conditions() {
@@ -40,6 +46,7 @@ pub view Conditions() {
       chosen={piece.laps}
       on.choose={studio.change(it => it.laps = value)}
     />
+    <KeyChoice chosen={piece.key_change} has_one_lap={piece.laps == 1}/>
     <Slider
       label="Patience"
       reading="about {piece.patience.with_noun("repetition", "repetitions")}"
@@ -75,6 +82,28 @@ view Choice(label: Str, noun: Str, most: Int, chosen: Int, on.choose: Int) {
       }
     </div>
   </div>
+}
+
+view KeyChoice(chosen: KeyChange, has_one_lap: Bool) {
+  <label class="key-change">
+    <span>
+      "Key change"
+      <small id="key-hint" class="muted">
+        if has_one_lap { "This needs a second lap." } else { "Semitones, each time round." }
+      </small>
+    </span>
+    <select
+      aria-label="Key change"
+      aria-describedby="key-hint"
+      value={chosen}
+      on.change={studio.change(it => it.key_change = value)}
+    >
+      // These count down, so that the up arrow lifts the key.
+      for semitones in reverse -max_key_change..=max_key_change {
+        <option value="{semitones}">{signed(semitones)}</option>
+      }
+    </select>
+  </label>
 }
 
 view Slider(label: Str, reading: Str, least: Int, most: Int, amount: Int, on.slide: Int) {

@@ -32,13 +32,14 @@ test "a second tab takes up an edit as a step of its own, which neither tab lose
   expect limits(first) == "4 7 1 1 2 5 12 4" and limits(second) == "4 7 1 1 2 5 12 4"
 }
 
-test "a piece that was kept before buoys had settings opens with both off" {
+test "a piece that was kept before buoys had settings opens with both off, and no key change" {
   tab = open_tab("/")
   first = `{"flag":"a","phrase":{"steps":[{"strike":60},"rest",{"strike":67},"hold"]},"limit":3}`
   second = `{"flag":"b","phrase":{"steps":[{"strike":64},{"strike":67},{"strike":69}]},"limit":7}`
   conditions = `"lead":1,"laps":1,"patience":5,"tempo":116,"wind":1`
   tab.store(:local, "piece", "\{\"buoys\":[{first},{second}],{conditions}\}")
   tab.reload()
+  expect tab.value("Key change") == "0"
   tab.click("Copy link")
   expect tab.copied()?.cut('#').1 == "a.3.A_H-~b.7.EHJ~1.116.5.1.1"
 }
@@ -47,8 +48,12 @@ test "a saved piece that breaks the rules isn't played" {
   tab = open_tab("/")
   tab.press_in("Crowd limit at A", "up")
   text = tab.stored(:local, "piece") else panic("nothing was saved")
-  (good, bad) =
-    each((`"limit":7`, `"limit":0`), (`"flag":"b"`, `"flag":"a"`), (`"lead":2`, `"lead":9`))
+  (good, bad) = each(
+    (`"limit":7`, `"limit":0`),
+    (`"flag":"b"`, `"flag":"a"`),
+    (`"lead":2`, `"lead":9`),
+    (`"key_change":0`, `"key_change":8`),
+  )
   tab.store(:local, "piece", text.replace(good, bad))
   tab.reload()
   expect limits(tab) == "3 7 12 1 2 5 12 4"
