@@ -12,16 +12,19 @@ pub data Friction { clashes: Size = 0, pulses: Size = 0 } where clashes <= pulse
 
 // Semitones, tritones and major sevenths clash. Boats play in several octaves, so those are
 // ignored.
-pub fn is_clash(a: Pitch, b: Pitch) -> Bool { (a - b).floor_mod(12) is 1 | 6 | 11 }
+pub fn is_clash(a: Int, b: Int) -> Bool { (a - b).floor_mod(12) is 1 | 6 | 11 }
 
-// Lines the phrases up in the worst way, which is the one with the greatest share of clashes.
-pub fn Friction.between(a: Phrase, b: Phrase) -> Friction {
+// Lines the phrases up in the worst way, which is the one with the greatest share of clashes. `a`
+// is played `shift` semitones above where it's written.
+pub fn Friction.between(a: Phrase, b: Phrase, shift: Int = 0) -> Friction {
   // However the loops start, the steps that meet are those whose distance apart leaves one certain
   // remainder by the lengths' common divisor. So each remainder is one way of lining them up.
   var lineups = List.filled(common_divisor(a.length(), b.length()), Friction {})
   theirs = b.sounding()
   for i, ours in a.sounding() {
-    for j, other in theirs { lineups[(i - j).floor_mod(lineups.size)].hear(ours, other) }
+    for j, other in theirs {
+      lineups[(i - j).floor_mod(lineups.size)].hear(ours, other, shift)
+    }
   }
 
   var worst = lineups[0]
@@ -32,10 +35,10 @@ pub fn Friction.between(a: Phrase, b: Phrase) -> Friction {
   worst
 }
 
-fn Friction.hear(edit self, a: Pitch?, b: Pitch?) {
+fn Friction.hear(edit self, a: Pitch?, b: Pitch?, shift: Int) {
   if a is none and b is none { return }
   @pulses += 1
-  if is_clash(a else return, b else return) { @clashes += 1 }
+  if is_clash((a else return) + shift, b else return) { @clashes += 1 }
 }
 
 fn common_divisor(a: Length, b: Length) -> Size {
@@ -57,17 +60,24 @@ pub fn Friction.verdict(self) -> Verdict {
   if @percent() >= harsh_percent { :harsh } else { :tangy }
 }
 
-// The letters that clash between two phrases, such as "E against F", each pair once.
-pub fn culprits(a: Phrase, b: Phrase) -> List<Text> {
+// The letters that clash between two phrases, such as "E against F", each pair once. Each phrase
+// is moved by its own shift.
+pub fn culprits(a: Phrase, b: Phrase, a_shift: Int = 0, b_shift: Int = 0) -> List<Text> {
   var found = List<Text>()
   others = b.notes()
   for note in a.notes() {
-    for other in others.filter(it => is_clash(note.pitch, it.pitch)) {
-      (ours, theirs) = (pitches.letter(note.pitch), pitches.letter(other.pitch))
+    for other in others.filter(it => is_clash(note.pitch + a_shift, it.pitch + b_shift)) {
+      (ours, theirs) = (spelled(note.pitch, a_shift), spelled(other.pitch, b_shift))
       pair = "{ours} against {theirs}"
       if not found.has(pair) and not found.has("{theirs} against {ours}") { found.push(pair) }
     }
   }
 
   found
+}
+
+// The written letter comes first, since that's the one to look for in the grid.
+fn spelled(pitch: Pitch, shift: Int) -> Text {
+  written = pitches.letter(pitch)
+  if shift == 0 { written } else { "{written} (as {pitches.letter(pitch + shift)})" }
 }

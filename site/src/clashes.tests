@@ -1,4 +1,5 @@
 import ./notation { parse }
+import ./pieces { KeyChange }
 
 fn friction(a: Str, b: Str) -> Friction { Friction.between(parse(a), parse(b)) }
 
@@ -44,29 +45,39 @@ test "each pair of letters is blamed once" {
   expect culprits(parse("E4 F4"), parse("E4 F4")) == ["E against F"]
 }
 
+test "a note that's moved is blamed as it's written, and as it's heard" {
+  expect culprits(parse("C4 E4"), parse("C4 ."), a_shift: -1) == ["C (as B) against C"]
+  expect culprits(parse("C4 ."), parse("C4 E4"), b_shift: 2) == ["C against E (as F#)"]
+}
+
 // What's heard when both loops are played out, with the second this many pulses along.
 data Hearing { clashes: Int, with_a_note: Int, all: Int }
 
-fn play_out(a: Phrase, b: Phrase, delay: Int) -> Hearing {
+fn play_out(a: Phrase, b: Phrase, delay: Int, shift: Int) -> Hearing {
   (ours, theirs) = (a.sounding(), b.sounding())
   var heard = Hearing { clashes: 0, with_a_note: 0, all: ours.size * theirs.size }
   for pulse in 0..heard.all {
     (our_note, their_note) = (ours[pulse % ours.size], theirs[(pulse + delay) % theirs.size])
     if our_note is not none or their_note is not none { heard.with_a_note += 1 }
-    apart = (our_note else continue) - (their_note else continue)
-    if [1, 6, 11, 13, 18, 23].has(apart.abs()) { heard.clashes += 1 }
+    apart = (our_note else continue) + shift - (their_note else continue)
+    if [1, 6, 11, 13, 18, 23, 25, 30].has(apart.abs()) { heard.clashes += 1 }
   }
 
   heard
 }
 
-fn from_every_start(a: Phrase, b: Phrase) -> List<Hearing> {
-  List.filled_by(b.length(), delay => play_out(a, b, delay))
+fn from_every_start(a: Phrase, b: Phrase, shift: Int = 0) -> List<Hearing> {
+  List.filled_by(b.length(), delay => play_out(a, b, delay, shift))
 }
 
-test "matches playing both loops out, from every start" (a: Phrase, b: Phrase) {
-  found = Friction.between(a, b)
-  clashing = from_every_start(a, b).filter(it => it.clashes > 0)
+test "matches playing both loops out, from every start" (
+  a: Phrase,
+  b: Phrase,
+  key_change: KeyChange,
+) {
+  shift = each(0, key_change)
+  found = Friction.between(a, b, shift: shift)
+  clashing = from_every_start(a, b, shift: shift).filter(it => it.clashes > 0)
   expect (found.clashes == 0) == clashing.is_empty()
   if clashing.is_empty() { return }
   expect clashing.all(it => it.clashes * found.pulses <= found.clashes * it.with_a_note)

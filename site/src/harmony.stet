@@ -6,14 +6,20 @@ import ./pitches { Pitch }
 import ./studio
 
 live all_pairings = pairings.find(studio.piece)
-pub live harsh = @all_pairings.filter(it => it.friction.verdict() is :harsh)
+live all_harsh = @all_pairings.filter(it => it.friction.verdict() is :harsh)
+
+// Two buoys have one mark, even if they're harsh both within a lap and across the start.
+pub live harsh = @all_harsh.filter(it => {
+  it == @all_harsh.first_where(other => other.first == it.first and other.second == it.second)
+})
 
 // Whether this pitch, in the chosen phrase, is to blame for a harsh pairing.
 pub fn is_culprit(pitch: Pitch) -> Bool {
-  @harsh.any(it => {
-    partner = studio.piece.buoys[it.partner_of(studio.chosen_index)]
-    it.has(studio.chosen_index)
-      and partner.phrase.notes().any(note => clashes.is_clash(pitch, note.pitch))
+  @all_harsh.any(it => {
+    if not it.has(studio.chosen_index) { return false }
+    other = it.partner_of(studio.chosen_index)
+    moved = pitch + it.shift_of(studio.chosen_index) - it.shift_of(other)
+    studio.piece.buoys[other].phrase.notes().any(note => clashes.is_clash(moved, note.pitch))
   })
 }
 
@@ -45,14 +51,16 @@ pub view Neighbors() {
   <div>
     <h3>"Could be heard with"</h3>
     <ul class="neighbors">
-      for it in @own key (it.first, it.second) { <Neighbor pairing={it}/> }
+      for it in @own key (it.first, it.second, it.shift) { <Neighbor pairing={it}/> }
     </ul>
     if @own.is_empty() { <p class="muted">"Nothing"</p> }
   </div>
 }
 
 view Neighbor(pairing: Pairing) {
-  partner = studio.piece.buoys.get(pairing.partner_of(studio.chosen_index)) else return
+  other = pairing.partner_of(studio.chosen_index)
+  partner = studio.piece.buoys.get(other) else return
+  place = if pairing.shift == 0 { "" } else { " across the start" }
   verdict = pairing.friction.verdict()
 
   <li>
@@ -61,11 +69,18 @@ view Neighbor(pairing: Pairing) {
     </b>
     <span class={verdict.name}>" {verdict.name} "</span>
     if verdict is not :sweet {
-      culprits = clashes.culprits(studio.chosen.phrase, partner.phrase)
+      culprits = clashes.culprits(
+        studio.chosen.phrase,
+        partner.phrase,
+        a_shift: pairing.shift_of(studio.chosen_index),
+        b_shift: pairing.shift_of(other),
+      )
       named = if culprits.size > 2 { "Several notes" } else { culprits.join(" and ") }
       <small class="muted">
-        "{named}, on up to {pairing.friction.percent()}% of the pulses with a note"
+        "{named}{place}, on up to {pairing.friction.percent()}% of the pulses with a note"
       </small>
+    } else if pairing.shift != 0 {
+      <small class="muted">"Across the start"</small>
     }
   </li>
 }

@@ -113,3 +113,39 @@ test "the chosen buoy's marks stand out, over the others" {
   tab.click("Edit phrase E")
   expect tab.count(css(".discord.chosen")) == 0
 }
+
+// A has C and B has G. With +1, a boat on its second lap plays C# at A while one is still at B.
+test "a key change can make two phrases harsh across the start, if there's a second lap" {
+  tab = open_tab("/#a.6.A-~b.6.H-~1.116.5.3.1")
+  expect tab.texts(css(".neighbors li")) == ["Itself sweet", "B sweet"]
+  tab.type("Key change", "+1")
+  expect tab.texts(css(".harsh-pairings button")) == ["A and B"] and tab.count(css(".discord")) == 1
+  expect tab.texts(css(".culprit")) == ["C"]
+  expect tab.texts(css(".neighbors li")) == [
+    "Itself sweet",
+    "B sweet",
+    "B harsh C (as C#) against G across the start, on up to 100% of the pulses with a note",
+  ]
+  tab.click("A and B")
+  expect tab.texts(css(".culprit")) == ["G"]
+  expect tab.texts(css(".neighbors li"))[1].starts_with("A harsh G against C (as C#) across")
+  tab.type("Key change", "−1")
+  expect tab.texts(css(".neighbors li")) == ["A sweet", "A sweet Across the start", "Itself sweet"]
+  tab.type("Key change", "+1")
+  tab.click("1 lap")
+  expect tab.is_visible("No harsh pairings") and tab.count(css(".culprit")) == 0
+}
+
+test "a key change can take the mark from two phrases that meet only across the start" {
+  tab = open_tab("/#a.6.A-~b.6.__~c.6.B-~0.120.3.2.1")
+  expect tab.texts(css(".harsh-pairings button")) == ["A and C"]
+  tab.type("Key change", "+1")
+  expect tab.is_visible("No harsh pairings") and tab.count(css(".discord")) == 0
+}
+
+// Against F, E clashes as it's written, and D once it's moved up to E. G never does.
+test "two phrases that are harsh both ways round have one mark, and the notes of both are blamed" {
+  tab = open_tab("/#a.1.CEH~b.1.F-~key2.0.120.3.2.1")
+  expect tab.texts(css(".harsh-pairings button")) == ["A and B"] and tab.count(css(".discord")) == 1
+  expect tab.texts(css(".neighbors .harsh")).size == 2 and tab.texts(css(".culprit")) == ["D", "E"]
+}

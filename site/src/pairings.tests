@@ -30,22 +30,31 @@ test "a phrase that's heard alone meets only itself, and parts those on either s
   expect names(piece) == "BB CD"
 }
 
+test "two phrases that meet both ways round are paired twice, if the key changes between laps" {
+  piece = Piece { ..course(["C4 .", "D4 ."], limit: 1), laps: 2, key_change: 3 }
+  expect find(piece).map(it => (it.shift, it.friction.verdict())) == [(0, :sweet), (3, :harsh)]
+  expect names(Piece { ..piece, key_change: 0 }) == "AB"
+    and names(Piece { ..piece, laps: 1 }) == "AB"
+}
+
 test "two phrases are paired just if the lead can cover them with no buoy heard alone" (
   sketch: Sketch,
 ) {
   piece = sketch.piece()
   count = piece.buoys.size
-  var expected = Set<(Int, Int)>()
+  var expected = Set<(Int, Int, Int)>()
   for behind in 0..count * piece.laps {
     for ahead in behind..min(behind + piece.lead + 1, count * piece.laps) {
       if piece.buoys[ahead % count].is_heard_alone { break }
       (a, b) = (behind % count, ahead % count)
-      if a != b { expected.add((min(a, b), max(a, b))) }
+      if a < b { expected.add((a, b, 0)) }
+      if a > b { expected.add((b, a, piece.key_change)) }
     }
   }
 
   found = find(piece).filter(it => it.first != it.second)
-  expect found.size == expected.size and found.all(it => expected.has((it.first, it.second)))
+  expect found.size == expected.size
+    and found.all(it => expected.has((it.first, it.second, it.shift)))
 }
 
 test "every clash that's heard in a race was marked beforehand" (sketch: Sketch) {
@@ -61,7 +70,7 @@ test "every clash that's heard in a race was marked beforehand" (sketch: Sketch)
     heard = race.boats.filter_map(boat => {
       :playing(it) = boat.activity else return none
       index = piece.index_at(boat.mark)
-      some((index, try sounds[index][it.step]))
+      some((index, (try sounds[index][it.step]) + it.shift))
     })
 
     for (a, x) in heard {

@@ -6,8 +6,8 @@ pub type Pitch = Int where lowest <= it <= highest
 
 const letters: List<Text> = ["C", "C#", "D", "Eb", "E", "F", "F#", "G", "Ab", "A", "Bb", "B"]
 
-// The name without its octave, such as "F#".
-pub fn letter(pitch: Pitch) -> Text { letters[pitch % 12] }
+// The name without its octave, such as "F#". A key change can take a pitch outside the grid.
+pub fn letter(pitch: Int) -> Text { letters[pitch.floor_mod(12)] }
 
 pub fn name(pitch: Pitch) -> Text { "{letter(pitch)}{pitch / 12 - 1}" }
 
