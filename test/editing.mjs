@@ -20,6 +20,7 @@ const edits = {
   "Tempo": tab => tab.type("Tempo", 100),
   "the wind": tab => tab.click("Change the wind"),
   "the lead": tab => tab.click("2 buoys"),
+  "Key change": tab => tab.type("Key change", 3),
   "Heard alone": tab => tab.click("Heard alone"),
   "Most repetitions": tab => tab.type("Most repetitions", 2),
   "Undo": tab => tab.click("Undo"),

@@ -3,6 +3,8 @@ import assert from "node:assert/strict"
 
 export const pulseLength = tempo => 30 / tempo
 
+export const hertzOf = key => 440 * 2 ** ((key - 69) / 12)
+
 export function assertBetween(least, value, most, what) {
   assert.ok(least <= value && value <= most, `${what} is ${value}, and not ${least} to ${most}`)
 }

@@ -3,7 +3,7 @@
 import assert from "node:assert/strict"
 import { after, test } from "node:test"
 import { openBrowser } from "./chromium.mjs"
-import { assertBetween, gaps, pulseLength, wholePulses } from "./measures.mjs"
+import { assertBetween, gaps, hertzOf, pulseLength, wholePulses } from "./measures.mjs"
 import { readScore } from "./score.mjs"
 
 // Phrases of 3, 5 and 7 steps with room for every boat, at 173 beats a minute.
@@ -18,8 +18,6 @@ const silence = 0.002
 const timeLimit = { timeout: 180_000 }
 const browser = await openBrowser(process.env.SITE)
 after(browser.close)
-
-const hertzOf = key => 440 * 2 ** ((key - 69) / 12)
 
 async function setSail(link, { hasKnock }) {
   const tab = await browser.openTab(link)
