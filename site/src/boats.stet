@@ -1,9 +1,10 @@
 // Where one boat is, and what it's doing on the present pulse.
 import ./phrases { Phrase }
+import ./pieces { Shift }
 
-// A boat has its own copy of the phrase, and of the semitones by which its lap moves that. So an edit
-// can't cut a repetition short, or change its key.
-pub data Repetition { phrase: Phrase, shift: Int, step: Size } where step < phrase.steps.size
+// A boat has its own copy of the phrase, and of the semitones by which its lap moves that. So an
+// edit can't cut a repetition short, or change its key.
+pub data Repetition { phrase: Phrase, shift: Shift, step: Size } where step < phrase.steps.size
 
 pub type Activity =
   | moored(pulses_left: Size)

@@ -56,5 +56,12 @@ pub fn Sketch.piece(self) -> Piece {
     most_repetitions: if @has_settings { parts[i].most_repetitions } else { none },
   })
 
-  Piece { buoys, lead: min(@lead, parts.size - 1), laps: @laps, key_change: @key_change, patience: @patience, wind: @wind }
+  Piece {
+    buoys,
+    lead: min(@lead, parts.size - 1),
+    laps: @laps,
+    key_change: @key_change,
+    patience: @patience,
+    wind: @wind,
+  }
 }

@@ -8,6 +8,7 @@ pub const max_buoys = 10
 pub const max_lead = 4
 pub const max_laps = 3
 pub const max_key_change = 7
+const max_shift = max_key_change * (max_laps - 1)
 pub const max_patience = 8
 pub const max_repetitions = 16
 pub const min_tempo = 60
@@ -26,6 +27,9 @@ pub type Laps = Int where 1 <= it <= max_laps
 
 // The semitones by which each lap is played above the one before.
 pub type KeyChange = Int where -max_key_change <= it <= max_key_change
+
+// The semitones by which a lap is played above what's written.
+pub type Shift = Int where -max_shift <= it <= max_shift
 
 // How many times an average boat plays a phrase, if nothing hurries it or holds it.
 pub type Patience = Int where 1 <= it <= max_patience
@@ -92,8 +96,11 @@ pub fn Piece.index_at(self, mark: Size) -> Size { mark % @buoys.size }
 
 pub fn Piece.buoy_at(self, mark: Size) -> read Buoy { @buoys[@index_at(mark)] }
 
-// The semitones by which a phrase is moved at this mark.
-pub fn Piece.shift_at(self, mark: Size) -> Int { @key_change * (mark / @buoys.size) }
+pub fn Piece.shift_at(self, mark: Size) -> Shift {
+  require mark < @finish()
+
+  @key_change * (mark / @buoys.size)
+}
 
 pub fn Piece.index_of(self, flag: Flag) -> Size? { @buoys.find_where(buoy => buoy.flag == flag) }
 

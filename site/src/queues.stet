@@ -22,6 +22,8 @@ pub spec fn is_fairly_handled(before: Boat, boat: Boat, boats: [Boat], piece: Pi
     and not must_keep_quiet(boat.mark, boats, piece)
     and it.step == 0
     and it.phrase == piece.buoy_at(boat.mark).phrase
+    and boat.mark < piece.finish()
+    and it.shift == piece.shift_at(boat.mark)
     and crowd(boats, boat.mark) + queue_before(boats, boat.mark, since)
       <= piece.buoy_at(boat.mark).limit
 }

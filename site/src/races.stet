@@ -297,5 +297,7 @@ fn Race.admit(edit self, i: Size) {
 }
 
 fn Race.fresh_repetition(self, mark: Size) -> Repetition {
+  require mark < @piece.finish()
+
   Repetition { phrase: @piece.buoy_at(mark).phrase, shift: @piece.shift_at(mark), step: 0 }
 }

@@ -20,22 +20,29 @@ pub spec fn keeps_count(before: Boat, after: Boat) -> Bool {
   after.repeats == before.repeats + (if ends_a_repetition(before) { 1 } else { 0 })
 }
 
-// A boat that's partway through a phrase, of whatever length, moves on by exactly one step.
+// A boat that's partway through a phrase, of whatever length, moves on by exactly one step, in
+// the same key.
 pub spec fn keeps_the_pulse(before: Boat, after: Boat) -> Bool {
   :playing(played) = before.activity else return true
   if played.step == played.phrase.steps.size - 1 { return true }
   :playing(playing) = after.activity else return false
-  playing.phrase == played.phrase and playing.step == played.step + 1
+  playing.phrase == played.phrase
+    and playing.shift == played.shift
+    and playing.step == played.step + 1
 }
 
-// Any other boat that plays is on the first step of its own buoy's phrase.
+// Any other boat that plays is on the first step of its own buoy's phrase, moved by one key change
+// for each lap that it has finished.
 pub spec fn starts_at_the_top(before: Boat, after: Boat, piece: Piece) -> Bool {
   :playing(playing) = after.activity else return true
   if before.activity is :playing(played) and played.step < played.phrase.steps.size - 1 {
     return true
   }
 
-  playing.step == 0 and playing.phrase == piece.buoys[after.mark % piece.buoys.size].phrase
+  laps_finished = after.mark / piece.buoys.size
+  playing.step == 0
+    and playing.phrase == piece.buoys[after.mark % piece.buoys.size].phrase
+    and playing.shift == laps_finished * piece.key_change
 }
 
 pub spec fn is_fair_move(before: Boat, after: Boat, piece: Piece) -> Bool {

@@ -10,6 +10,9 @@ pub data Tone { crew: Crew, key: Int, pulses: Size }
 pub fn struck(race: Race) -> List<Tone> {
   claim every i, boat in race.boats { is_heard(boat, part_of(i, result)) }
 
+  // However far the laps move a note, MIDI has a number for it.
+  claim every tone in result { 0 <= tone.key <= 127 }
+
   var tones = List<Tone>()
   for i, boat in race.boats {
     invariant every j in 0..i { is_heard(race.boats[j], part_of(j, tones)) }
@@ -27,8 +30,8 @@ pub fn struck(race: Race) -> List<Tone> {
 
 spec fn part_of(boat: Int, tones: [Tone]) -> [Tone] { tones.filter(tone => Int(tone.crew) == boat) }
 
-// A boat sounds the note on its own step of its own repetition, whatever its buoy holds by now. On
-// any other step, and whenever it isn't playing, it strikes nothing.
+// A boat sounds the note on its own step of its own repetition, in that repetition's key, whatever
+// the piece has by now. On any other step, and whenever it isn't playing, it strikes nothing.
 spec fn is_heard(boat: Boat, tones: [Tone]) -> Bool {
   :playing(it) = boat.activity else return tones.is_empty()
   :strike(pitch) = it.phrase.steps[it.step] else return tones.is_empty()
