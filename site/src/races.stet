@@ -12,6 +12,7 @@ import ./racing_rules {
   quiet_only_lifts, rests_only_as_needed, sends_the_fleet_back, stops_at_the_most,
   waits_only_for_cause,
 }
+import ./twins
 
 // A panic here would stop the music partway through a race.
 must only panic explicitly
@@ -99,6 +100,9 @@ pub fn Race.advance(edit self) {
   claim (old self).is_over()
     or headway.most_pulses_left(@boats) < headway.most_pulses_left(old @boats)
 
+  // This lets `only_pitches_move` compare two races.
+  claim @boats == after_admitting(after_moving(old self, fleet_size), fleet_size).boats
+
   spec before = @boats
   @move_all()
   spec moved = @boats
@@ -126,6 +130,7 @@ pub fn Race.amend(edit self, take piece: Piece) -> Bool {
 }
 
 fn Race.move_all(edit self) {
+  claim self == after_moving(old self, fleet_size)
   claim every i in 0..fleet_size { is_fair_move((old @boats)[i], @boats[i], @piece) }
   claim every i in 0..fleet_size { queues.joins_at_the_back((old @boats)[i], @boats[i], @pulse) }
   claim keeps_crowd_limits(old @boats, @boats, @piece) and begins_within_limits(@boats, @piece)
@@ -139,6 +144,7 @@ fn Race.move_all(edit self) {
 
   spec before = @boats
   for i in 0..fleet_size {
+    invariant self == after_moving(old self, i)
     invariant every j in 0..i { headway.presses_on(before[j], @boats[j], before) }
     invariant every j in 0..i { rests_only_as_needed(before[j], @boats[j], before, @piece) }
     invariant every j in i..fleet_size { before[j] == @boats[j] }
@@ -260,6 +266,7 @@ pub fn Race.room_at(self, mark: Size) -> Int {
 }
 
 fn Race.admit_all(edit self) {
+  claim self == after_admitting(old self, fleet_size)
   claim every i in 0..fleet_size {
     queues.is_fairly_handled((old @boats)[i], @boats[i], @boats, @piece)
   }
@@ -268,6 +275,7 @@ fn Race.admit_all(edit self) {
 
   spec before = @boats
   for i in 0..fleet_size {
+    invariant self == after_admitting(old self, i)
     invariant every j in i..fleet_size { @boats[j] == before[j] }
     invariant every j in 0..i {
       queues.is_fairly_handled(before[j], @boats[j], @boats, @piece)
@@ -300,4 +308,147 @@ fn Race.fresh_repetition(self, mark: Size) -> Repetition {
   require mark < @piece.finish()
 
   Repetition { phrase: @piece.buoy_at(mark).phrase, shift: @piece.shift_at(mark), step: 0 }
+}
+
+// A key change moves only pitches. Two races that differ only in key still do after any pulse, so
+// the same boats are on the same steps of the same phrases. Nothing from here on runs.
+pub fn only_pitches_move(edit race: Race, edit twin: Race) -> ProofOnly<Bool> {
+  proved require differ_only_in_key(race, twin)
+
+  claim result
+
+  proof moves_agree(race, twin, fleet_size)
+  proof admissions_agree(after_moving(race, fleet_size), after_moving(twin, fleet_size), fleet_size)
+  race.advance()
+  twin.advance()
+  proof_only(differ_only_in_key(race, twin))
+}
+
+spec fn differ_only_in_key(race: Race, twin: Race) -> Bool {
+  race.pulse == twin.pulse
+    and race.piece == Piece { ..twin.piece, key_change: race.piece.key_change }
+    and twins.are_twins(race.boats, twin.boats)
+}
+
+// The race once this many boats have had their turn in the first half of a pulse.
+spec fn after_moving(race: Race, count: Size) -> Race {
+  require count <= fleet_size
+
+  if count == 0 { race } else { with_move(after_moving(race, count - 1), count - 1) }
+}
+
+spec fn after_admitting(race: Race, count: Size) -> Race {
+  require count <= fleet_size
+
+  if count == 0 { race } else { with_admission(after_admitting(race, count - 1), count - 1) }
+}
+
+// A claim can't call a method that edits, so it calls these two.
+fn with_move(take race: Race, i: Size) -> Race {
+  require i < fleet_size
+
+  // A proof can't follow a call that may panic, as `move` does if a count has no room to grow.
+  boat = race.boats[i]
+  is_counting = boat.activity is :playing(it) and it.is_on_last_step()
+  if is_counting and Size.of(boat.repeats + 1) is none { return race }
+  race.move(i)
+  race
+}
+
+fn with_admission(take race: Race, i: Size) -> Race {
+  require i < fleet_size
+
+  race.admit(i)
+  race
+}
+
+proof fn moves_agree(race: Race, twin: Race, count: Size) {
+  require count <= fleet_size and differ_only_in_key(race, twin)
+
+  claim differ_only_in_key(after_moving(race, count), after_moving(twin, count))
+
+  if count == 0 { return }
+  moves_agree(race, twin, count - 1)
+  one_move_agrees(after_moving(race, count - 1), after_moving(twin, count - 1), count - 1)
+}
+
+proof fn admissions_agree(race: Race, twin: Race, count: Size) {
+  require count <= fleet_size and differ_only_in_key(race, twin)
+
+  claim differ_only_in_key(after_admitting(race, count), after_admitting(twin, count))
+
+  if count == 0 { return }
+  admissions_agree(race, twin, count - 1)
+  one_admission_agrees(
+    after_admitting(race, count - 1),
+    after_admitting(twin, count - 1),
+    count - 1,
+  )
+}
+
+proof fn one_move_agrees(race: Race, twin: Race, i: Size) {
+  require i < fleet_size and differ_only_in_key(race, twin)
+
+  claim differ_only_in_key(with_move(race, i), with_move(twin, i))
+
+  ways_agree(race, twin, i)
+  spec (ours, theirs) = (with_move(race, i), with_move(twin, i))
+  match race.boats[i].activity {
+    :playing(_) => {
+      if Size.of(race.boats[i].repeats + 1) is some(repeats) {
+        choices_agree(race, twin, i, repeats)
+      }
+
+      prove twins.is_same_but_for_key(ours.boats[i], theirs.boats[i])
+    }
+    :resting => prove ours.boats[i] == theirs.boats[i]
+    else => prove ours.boats[i] == theirs.boats[i]
+  }
+}
+
+proof fn choices_agree(race: Race, twin: Race, i: Size, repeats: Size) {
+  require i < fleet_size
+    and differ_only_in_key(race, twin)
+    and race.boats[i].activity is :playing(_)
+  require repeats == race.boats[i].repeats + 1
+
+  claim twins.is_same_but_for_key(race.after_repetition(i), twin.after_repetition(i))
+
+  ways_agree(race, twin, i)
+  twins.counts_agree(race.boats, twin.boats, race.boats[i].mark, 0)
+  outlooks_agree(race, twin, i, repeats, race.luck_of(i).gust)
+}
+
+proof fn outlooks_agree(race: Race, twin: Race, i: Size, repeats: Size, gust: helm.Gust) {
+  require i < fleet_size
+    and differ_only_in_key(race, twin)
+    and race.boats[i].activity is :playing(_)
+
+  claim race.outlook(i, repeats, gust) == twin.outlook(i, repeats, gust)
+
+  twins.counts_agree(race.boats, twin.boats, race.boats[i].mark, 0)
+  twins.counts_agree(race.boats, twin.boats, race.boats[i].mark + 1, 0)
+  prove race.boats.map(it => it.mark) == twin.boats.map(it => it.mark)
+}
+
+proof fn one_admission_agrees(race: Race, twin: Race, i: Size) {
+  require i < fleet_size and differ_only_in_key(race, twin)
+
+  claim differ_only_in_key(with_admission(race, i), with_admission(twin, i))
+
+  :waiting(since) = race.boats[i].activity else return
+  ways_agree(race, twin, i)
+  twins.counts_agree(race.boats, twin.boats, race.boats[i].mark, since)
+}
+
+proof fn ways_agree(race: Race, twin: Race, i: Size) {
+  require i < fleet_size and differ_only_in_key(race, twin)
+
+  spec mark = race.boats[i].mark
+  claim race.is_held(mark) == twin.is_held(mark) and race.luck_of(i) == twin.luck_of(i)
+  claim (race.quiet_for(mark) is none) == (twin.quiet_for(mark) is none)
+
+  prove race.boats.any(boat => boat.mark == mark) and twin.boats.any(boat => boat.mark == mark)
+  prove must_keep_quiet(mark, race.boats, race.piece)
+    == must_keep_quiet(mark, twin.boats, twin.piece)
 }
