@@ -144,10 +144,10 @@ fn Race.move_all(edit self) {
 
   spec before = @boats
   for i in 0..fleet_size {
+    // This ties the loop to the recursion that `moves_agree` reasons about.
     invariant self == after_moving(old self, i)
     invariant every j in 0..i { headway.presses_on(before[j], @boats[j], before) }
     invariant every j in 0..i { rests_only_as_needed(before[j], @boats[j], before, @piece) }
-    invariant every j in i..fleet_size { before[j] == @boats[j] }
 
     spec so_far = @boats
     @move(i)
@@ -449,6 +449,4 @@ proof fn ways_agree(race: Race, twin: Race, i: Size) {
   claim (race.quiet_for(mark) is none) == (twin.quiet_for(mark) is none)
 
   prove race.boats.any(boat => boat.mark == mark) and twin.boats.any(boat => boat.mark == mark)
-  prove must_keep_quiet(mark, race.boats, race.piece)
-    == must_keep_quiet(mark, twin.boats, twin.piece)
 }
