@@ -52,7 +52,13 @@ test "an old link saves the file that it always has" with test_tabs {
   expect fingerprint(tab.downloads()[0].body) == "d7a04dc58d49da91"
 }
 
-// These were taken before there was a key change.
+// This and the next were taken before there was a key change.
+test "an old link for three laps saves the file that it always has" with test_tabs {
+  tab = open_tab("/#a.6.A-~b.6.H-~1.116.5.3.1")
+  tab.click("Save MIDI")
+  expect fingerprint(tab.downloads()[0].body) == "cf92926b1bd26027"
+}
+
 test "The Narrows saves the file that it always has, unless a second lap changes key" {
   narrows = Preset.narrows.piece()
   expect fingerprint(write(Piece { ..narrows, key_change: each(0, 3) })) == "84737bb7045cefef"
