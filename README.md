@@ -113,8 +113,12 @@ These are **proved**, for every piece and every pulse.
   edit. That rule never holds the last boat back.
 - On each pulse, every boat that's partway through a phrase moves on by exactly one step, whatever
   the phrase's length.
-- Each boat strikes just the note on its step, in its own octave and for as many pulses as it's
-  held. That comes from the phrase that it began, even if the buoy's has been edited since.
+- Each boat strikes just the note on its step, in its own key and octave, and for as many pulses as
+  it's held. That comes from the phrase that it began, even if the buoy's has been edited since.
+- A boat begins each repetition moved by one key change for every lap that it has finished, and
+  stays in that key to the end of it, even across an edit. Every note has a MIDI number.
+- A key change moves only pitches. If two races differ only in key, then after any pulse the same
+  boats are on the same steps of the same phrases.
 - No crowd grows past its buoy's limit. While one is over a limit that was just lowered, nobody in
   it begins another repetition.
 - While a phrase that's heard alone is playing, no other is, unless one of the two boats is
@@ -126,9 +130,10 @@ These are **proved**, for every piece and every pulse.
   It never plays there again, and sails on the first pulse that begins with the lead allowing it.
 - Every race ends, with every boat having gone round every lap, however often it's edited on the
   way. It takes every edit but those listed above.
-- If two boats are playing, their buoys' phrases are checked against each other for harshness,
-  unless an edit has left one finishing a repetition where it has to keep quiet. If they're at the
-  same buoy, and it isn't over its limit, its phrase is checked against itself.
+- If two boats are playing, their buoys' phrases are checked against each other for harshness, as
+  far apart in key as their laps are, unless an edit has left one finishing a repetition where it
+  has to keep quiet. If they're at the same buoy, and it isn't over its limit, its phrase is checked
+  against itself.
 
 The proofs **stop** here.
 
@@ -142,22 +147,23 @@ These are **only tested**.
   its lead. The proofs would allow a race in which boats ignored all of those.
 - How harsh a pair is, which is compared with playing both loops out, and that pairs which can't
   meet aren't listed.
-- A piece with both settings off plays as it did before them. The first four presets and an old link
-  are compared with the MIDI files that they saved then.
+- A piece with both settings off, or with a key change of 0, plays as it did before them. The
+  presets and two old links are compared with the MIDI files that they saved then.
 - The race has the piece that's on the screen, and starts again if it can't take an edit. Every page
   test checks that after each event.
 - The sound. test/sound.mjs records the built page through Chromium's Web Audio, on a clock of its
   own. Every note of a whole race starts within a millisecond of the one pulse, each boat comes out
   on time and in tune, and a pileup doesn't clip. The pulse holds through edits and late timers, a
   held note follows the tempo, and a pause silences it. After a stall of about an eighth of a second
-  or more, the pulse may start afresh, for all boats together. No test has a real sound card, or
-  judges how the instruments sound.
+  or more, the pulse may start afresh, for all boats together. test/keys.mjs checks that the
+  highest and lowest notes of a third lap are in tune. No test has a real sound card, or judges how
+  the instruments sound.
 - The pulse holds through every edit that the fleet takes where it is, however long the piece.
-  test/editing.mjs, dragging.mjs and settings.mjs count the steps that the page runs, so their
-  verdict is the same on any machine. An edit may take hardly any more in a race three times as
-  long, and at a modest phone's pace neither a drag nor a setting moves a knock. The browser's own
-  work, such as layout and painting, isn't counted. A jump, or an edit that sends the fleet back,
-  may work out the whole race at once, so in a long piece the music takes a moment to resume.
+  test/editing.mjs, dragging.mjs, settings.mjs and keys.mjs count the steps that the page runs, so
+  their verdict is the same on any machine. An edit may take hardly any more in a race three times
+  as long, and at a modest phone's pace no drag, setting or key change moves a knock. The browser's
+  own work, such as layout and painting, isn't counted. A jump, or an edit that sends the fleet
+  back, may work out the whole race at once, so in a long piece the music takes a moment to resume.
 - Once the stream has caught up, it shows exactly the race that's heard. Its lag changes no note.
 - All that the page draws, and editing, jumps, undo, saving, links and MIDI.
 
@@ -172,7 +178,7 @@ listen to it, which are JavaScript because a page test can't reach the sound or 
 | | |
 |-|-|
 | A piece | pitches, phrases, notation, strokes, pieces, presets |
-| The race | **racing_rules** says what a pulse may do, and **races** is proved to keep to it. **helm** is what a boat wants. queues and headway prove that waiting is fair and that a race ends. Also boats, fleet and logbooks |
+| The race | **racing_rules** says what a pulse may do, and **races** is proved to keep to it. **helm** is what a boat wants. queues and headway prove that waiting is fair and that a race ends, and twins compares fleets in different keys. Also boats, fleet and logbooks |
 | Harshness | clashes, pairings |
 | Sound and files | tones, synth, speaker, midi, links |
 | State | **studio** has the piece, and **player** has the race |
@@ -180,5 +186,5 @@ listen to it, which are JavaScript because a page test can't reach the sound or 
 
 The page uses Stet's look, icons, menus, dialog, toasts, tooltips, shortcuts, sortable and undo. It
 leaves out data_table, since its two short lists have nothing to sort or filter, and zoomable and
-panes, since the whole chart always fits and a drag on it sets a limit. Most repetitions is a plain
-select and not a combobox, since there's nothing to search for among sixteen numbers.
+panes, since the whole chart always fits and a drag on it sets a limit. Most repetitions and Key change
+are plain selects and not comboboxes, since there's nothing to search for among so few numbers.
