@@ -83,9 +83,9 @@ The ticket left these open.
   struck or held. The worst way is the one with the greatest share. Less than a quarter is "tangy",
   and no clash is "sweet". A phrase is checked against itself too, unless its limit is 1. The check
   leaves out the notes' echo.
-- **The marks are for the piece as written.** After an edit, an old phrase or key, two boats at a
-  buoy whose limit has just become 1, or a boat that now has to keep quiet, may be heard unchecked
-  for the rest of one repetition.
+- **The marks are for the piece as it now stands.** After an edit, an old phrase or key, two boats
+  at a buoy whose limit has just become 1, or a boat that now has to keep quiet, may be heard
+  unchecked for the rest of one repetition.
 - **For the lead, a boat counts as at the buoy that it's bound for,** and a moored one as at the
   first. So with a lead of 1, the leader can be playing C while the last boat is still sailing to B.
 - **A race ends** after one to three laps. Its luck comes from the piece's "wind", so a piece always
