@@ -1,3 +1,4 @@
+import browser
 import widgets/shortcuts
 import widgets/toasts
 import widgets/tooltips
@@ -35,8 +36,22 @@ fn press(event: KeyEvent) {
   }
 }
 
+// A press can shorten the editor. If that took away any of the page that's in view, the browser
+// would scroll, and move what was pressed out from under the pointer.
+var least_height = 0.0
+
+task keep_what_is_in_view {
+  loop {
+    await Window.wait_for(["scroll"])
+    foot = window.scroll_y + window.inner_height
+
+    // A phone can bounce past the end, which mustn't lengthen the page.
+    @least_height = min(foot, F64(document.document_element.scroll_height))
+  }
+}
+
 view Page() {
-  <div class="page dark" on.keydown={press(event)}>
+  <div class="page dark" style.min-height="{@least_height}px" on.keydown={press(event)}>
     <header class="masthead">
       <hgroup>
         <h1>"A Regatta of Phrases"</h1>

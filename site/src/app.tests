@@ -103,3 +103,28 @@ test "a drag belongs to the finger that began it, whatever another finger does t
   tab.click("Undo")
   expect piece_shown(tab) == before
 }
+
+// C could be heard with five phrases, and H with three, so choosing H shortens the editor.
+test "at the foot of the page, a buoy stays under the pointer that presses it" {
+  set_time_limit(120s)
+  tab = open_tab("/")
+  tab.resize(1280, 1000)
+  tab.click("Buoy C")
+  tab.scroll_by(css("html"), 0.0, 2000.0)
+  wait(1s)
+  (before, editor) = (tab.bounding_box("Buoy H"), tab.bounding_box(css(".editor")))
+  tab.hover("Buoy H")
+  tab.pointer_down()
+  expect tab.bounding_box(css(".editor")).height < editor.height
+  expect tab.bounding_box("Buoy H") == before
+  tab.pointer_up()
+  expect tab.bounding_box("Buoy H") == before
+
+  // The room that was kept goes once it's out of view, and scrolling down makes no more.
+  height = tab.bounding_box(css("html")).height
+  for distance in [-2000.0, 2000.0, 2000.0] {
+    tab.scroll_by(css("html"), 0.0, distance)
+    wait(1s)
+    expect tab.bounding_box(css("html")).height < height - 10.0
+  }
+}
