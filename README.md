@@ -107,38 +107,43 @@ The ticket left these open.
 
 These are **proved**, for every piece and every pulse.
 
-- Boats visit phrases in order, and leave only from the last step of a repetition that they began at
-  its first, or from a rest. No boat rests at a buoy before it has finished a repetition there.
-- The leader is never more than the chosen number of buoys ahead of the last boat, even across an
-  edit. That rule never holds the last boat back.
-- On each pulse, every boat that's partway through a phrase moves on by exactly one step, whatever
-  the phrase's length.
-- Each boat strikes just the note on its step, in its own key and octave, and for as many pulses as
-  it's held. That comes from the phrase that it began, even if the buoy's has been edited since.
-- A boat begins each repetition moved by one key change for every lap that it has finished, and
-  stays in that key to the end of it, even across an edit. Every note has a MIDI number.
-- A key change moves only pitches. If two races differ only in key, then after any pulse the same
-  boats are on the same steps of the same phrases.
-- No crowd grows past its buoy's limit. While one is over a limit that was just lowered, nobody in
-  it begins another repetition.
-- While a phrase that's heard alone is playing, no other is, unless one of the two boats is
-  finishing a repetition from before an edit. No boat begins one where it has to keep quiet.
-- A boat waits only at a buoy that's full, or to keep quiet, and never goes in while one that came
-  earlier is left outside.
-- No boat begins more repetitions on a visit than its buoy allows, even across a wait.
-- A boat rests only once it has reached that number, and only if the lead held it or it was waiting.
-  It never plays there again, and sails on the first pulse that begins with the lead allowing it.
-- Every race ends, with every boat having gone round every lap, however often it's edited on the
-  way. It takes every edit but those listed above.
-- If two boats are playing, their buoys' phrases are checked against each other for harshness, as
-  far apart in key as their laps are, unless an edit has left one finishing a repetition where it
-  has to keep quiet. If they're at the same buoy, and it isn't over its limit, its phrase is checked
-  against itself.
+- **Order.** Boats visit the buoys in order, and play at least one whole repetition at each. None
+  leaves partway through a repetition.
+- **The lead.** The leader is never more than the chosen number of buoys ahead of the last boat,
+  even across an edit. A boat counts as at the buoy that it's bound for. The lead never holds the
+  last boat back.
+- **One pulse.** On each pulse, every boat that's partway through a phrase moves on by exactly one
+  step, whatever the phrase's length.
+- **The notes.** A boat strikes just the notes of its phrase, in its own key and octave, and holds
+  each as long as it's written. Every note is within MIDI's range.
+- **Keys.** A boat begins each repetition moved by one key change for every lap that it has
+  finished. It keeps that phrase and key to the end of the repetition, even across an edit.
+- **A key change moves only pitches.** Two fleets that are in step stay in step, if their pieces
+  differ only in key change. That they line up alike at the start is only tested.
+- **Crowds.** No crowd grows past its buoy's limit, and no boat begins a repetition in one that's
+  over it.
+- **Heard alone.** While such a phrase is playing, no other is. A boat keeps quiet there while any
+  is behind it, and beyond it until all have sailed on from it.
+- **Waiting.** A boat waits only for room at its buoy, or to keep quiet. It never goes in ahead of
+  one that came earlier.
+- **Most repetitions.** No boat begins more on a visit than its buoy allows, even across a wait.
+- **Resting.** A boat rests only once it has played its buoy's most repetitions, and only if the
+  lead held it or it was waiting. It plays no more on that visit, and sails within a pulse of the
+  lead allowing it.
+- **The finish.** Every race ends, with every boat having gone round every lap, however often it's
+  edited, unless an edit sends the fleet back to the start. Only the changes to buoys, lead and laps
+  that are listed under "An edit takes effect during a race" do that.
+- **Harshness.** Any two phrases that are playing at once are among the pairs that are checked, as
+  far apart in key as the boats' laps make them. So is a phrase against itself, if two boats are
+  playing it.
 
 The proofs **stop** here.
 
-- They're about a race and its list of notes, and not the page or the sound. A pause, a jump or a
-  return to the start does cut short what's heard.
+- After an edit, each boat first finishes the repetition that it's in. Until then, a crowd may be
+  over its limit, a phrase that's heard alone may have company, and what's heard may not have been
+  checked for harshness.
+- They're about a race and its list of notes, and not the page, its clock or the sound. A pause, a
+  jump or a return to the start does cut short what's heard.
 - That a race ends says nothing useful about how soon.
 
 These are **only tested**.
