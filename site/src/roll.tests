@@ -1,0 +1,47 @@
+import test_tabs { BrowserTab, css, open_tab, wait }
+import ./gestures { Spot, cell, open_phone, point, scroll_foot_to, trace_path }
+import ./listener { Listener }
+import ./speaker { Speaker }
+
+with test_tabs, Speaker = Listener {}
+
+fn click_with_slip(tab: BrowserTab, spot: Spot) {
+  point(tab, spot)
+  tab.pointer_down()
+  point(tab, spot.plus(1.0, 0.0))
+  tab.pointer_up()
+}
+
+fn harsh(tab: BrowserTab) -> Text { tab.texts(css(".harsh-pairings")).join("") }
+
+// Under 1,000 pixels the grid is below "Harsh together", which these notes can give another line.
+test "a click that slips sideways writes and erases the note that was pressed" {
+  set_time_limit(120s)
+  (tab, typed) = (open_tab("/"), open_tab("/", browser: "typist"))
+  tab.resize(each(390, 800, 960, 1400), 1000)
+  scroll_foot_to(tab, css(".grid"), 1000.0)
+  clicks = [
+    (2, 73, "C4 C#5 G4 . C5 . G4 ."),
+    (4, 66, "C4 C#5 G4 F#4 C5 . G4 ."),
+    (4, 66, "C4 C#5 G4 . C5 . G4 ."),
+  ]
+
+  for (step, pitch, notes) in clicks {
+    before = harsh(tab)
+    click_with_slip(tab, cell(tab, step, pitch))
+    typed.type("Notes", notes)
+    expect tab.value("Notes") == notes
+    expect harsh(tab) == harsh(typed) and harsh(tab) != before
+  }
+}
+
+test "a finger that's dragged straight sideways stretches the note that it pressed" {
+  set_time_limit(120s)
+  tab = open_phone()
+  scroll_foot_to(tab, css(".grid"), 844.0)
+  trace_path(tab, [cell(tab, 2, 73)])
+  trace_path(tab, [cell(tab, 4, 66), cell(tab, 5, 66)])
+  expect tab.value("Notes") == "C4 C#5 G4 F#4 - . G4 ."
+  tab.click("Undo")
+  expect tab.value("Notes") == "C4 C#5 G4 . C5 . G4 ."
+}
