@@ -1,7 +1,10 @@
+import random
 import test_tabs { BrowserTab, css, open_tab, wait }
 import ./gestures { Spot, cell, open_phone, point, scroll_foot_to, trace_path }
 import ./listener { Listener }
+import ./notation
 import ./speaker { Speaker }
+import ./strokes { Cell, Stroke }
 
 with test_tabs, Speaker = Listener {}
 
@@ -44,4 +47,30 @@ test "a finger that's dragged straight sideways stretches the note that it press
   expect tab.value("Notes") == "C4 C#5 G4 F#4 - . G4 ."
   tab.click("Undo")
   expect tab.value("Notes") == "C4 C#5 G4 . C5 . G4 ."
+}
+
+// A note may move the grid by itself, and a turn of the wheel always does. A run takes seconds, so
+// the strokes are drawn from seeds.
+test "a stroke goes by where the hand moves, however the page moves under it" {
+  set_time_limit(120s)
+  width = each(320, 500, 640, 800, 990, 1300)
+  var luck = random.new(width)
+  tab = open_tab("/")
+  tab.resize(width, 800)
+  tab.set_frame_rate(4)
+  for _ in 0..6 {
+    scroll_foot_to(tab, css(".grid"), 700.0)
+    pressed = Cell { step: luck.below(7), pitch: 62 + luck.below(21) }
+    reached = Cell { step: pressed.step + luck.below(2), pitch: pressed.pitch + luck.below(3) - 1 }
+    var stroke = Stroke(notation.parse(tab.value("Notes")), pressed)
+    stroke.drag_to(reached)
+
+    end = cell(tab, reached.step + 1, reached.pitch)
+    point(tab, cell(tab, pressed.step + 1, pressed.pitch))
+    tab.pointer_down()
+    if luck.below(2) == 0 { scroll_foot_to(tab, css(".grid"), 740.0) }
+    point(tab, end.plus(1.0, 0.0))
+    tab.pointer_up()
+    expect tab.value("Notes") == notation.write(stroke.phrase())
+  }
 }
