@@ -103,6 +103,13 @@ The ticket left these open.
 - **A pause may drop one pulse's notes,** and a held note isn't struck again after a pause or a
   jump.
 
+## Presses, scrolls and the window
+
+A press changes only what it was aimed at.
+
+- **A press in the grid writes or erases the note that was pressed.** A drag goes by how far the
+  pointer has moved since, even if the page moves under it, so only a move up or down retunes.
+
 ## The rules
 
 These are **proved**, for every piece and every pulse.

@@ -10,9 +10,13 @@ import ./studio
 
 const rows = highest - lowest + 1
 
-fn cell_at(event: PointerEvent, phrase: Phrase) -> Cell {
-  column = (event.x / event.width * F64(phrase.length())).floor()
-  row = (event.y / event.height * F64(rows)).floor()
+// A stroke can move the grid, by changing the harsh pairings above it. So this goes by where the
+// grid was at the stroke's start, and how far the pointer has moved since.
+fn cell_at(event: PointerEvent, start: PointerEvent, phrase: Phrase) -> Cell {
+  x = start.x + (event.client_x - start.client_x)
+  y = start.y + (event.client_y - start.client_y)
+  column = (x / start.width * F64(phrase.length())).floor()
+  row = (y / start.height * F64(rows)).floor()
   Cell {
     step: column.to_int_clamped(0, phrase.length() - 1),
     pitch: highest - row.to_int_clamped(0, rows - 1),
@@ -21,10 +25,10 @@ fn cell_at(event: PointerEvent, phrase: Phrase) -> Cell {
 
 pub view Roll(buoy: Buoy) {
   var stroke: Stroke? = none
-  var pointer = 0
+  var start = PointerEvent {}
 
   // A stroke belongs to the finger that began it.
-  fn is_bystander(event: PointerEvent) -> Bool { @stroke is not none and event.id != @pointer }
+  fn is_bystander(event: PointerEvent) -> Bool { @stroke is not none and event.id != @start.id }
 
   fn show(next: Stroke) {
     if not next.is_erasing and @stroke?.note.pitch != next.note.pitch {
@@ -38,14 +42,14 @@ pub view Roll(buoy: Buoy) {
   fn press(event: PointerEvent) {
     if event.button != 0 or is_bystander(event) { return }
     studio.commit()
-    @pointer = event.id
-    show(Stroke(buoy.phrase, cell_at(event, buoy.phrase)))
+    @start = event
+    show(Stroke(buoy.phrase, cell_at(event, @start, buoy.phrase)))
   }
 
   fn drag(event: PointerEvent) {
     if is_bystander(event) { return }
     var next = copy @stroke else return
-    next.drag_to(cell_at(event, next.phrase()))
+    next.drag_to(cell_at(event, @start, next.phrase()))
     show(next)
   }
 
