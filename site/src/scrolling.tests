@@ -1,0 +1,90 @@
+import test_tabs { BrowserTab, css, wait }
+import ./gestures { Spot, cell, open_phone, scroll_foot_to, trace_path }
+import ./listener { Listener }
+import ./readings { limits }
+import ./speaker { Speaker }
+
+with test_tabs, Speaker = Listener {}
+
+const stream = "Place in the piece"
+
+// Brings a control just into view, and gives the spot that's this far along it.
+fn along(tab: BrowserTab, control: Str, share: F64) -> Spot {
+  scroll_foot_to(tab, control, 830.0)
+  box = tab.bounding_box(control)
+  Spot { x: box.x + share * box.width, y: box.y + box.height / 2.0 }
+}
+
+fn scrolled(tab: BrowserTab) -> F64 { -tab.bounding_box(css("html")).y }
+
+// Tempo is so near the foot that the page stops short of the whole swipe.
+fn scroll_from(tab: BrowserTab, spot: Spot) {
+  before = scrolled(tab)
+  trace_path(tab, [spot, spot.plus(0.0, -150.0)])
+  expect scrolled(tab) > before + 40.0
+}
+
+fn scroll_from_all_four(tab: BrowserTab) {
+  for control in ["Tempo", "Patience", stream] { scroll_from(tab, along(tab, control, 0.9)) }
+  scroll_foot_to(tab, css(".grid"), 700.0)
+  scroll_from(tab, cell(tab, 2, 78))
+}
+
+fn clock(tab: BrowserTab) -> Text { tab.texts(css(".clock")).join("") }
+
+fn readings(tab: BrowserTab) -> Text { tab.texts(css(".reading")).join(", ") }
+
+test "a scroll from a slider, the stream or the grid changes nothing, and sounds no note" {
+  set_time_limit(120s)
+  tab = open_phone()
+  scroll_from_all_four(tab)
+  expect readings(tab) == "about 5 repetitions, 116 beats a minute"
+  expect ["Tempo", "Patience", stream].map(it => tab.value(it)) == ["116", "5", "0"]
+  expect clock(tab) == "0:00 / 2:11" and tab.value("Notes") == "C4 . G4 . C5 . G4 ."
+  expect tab.is_disabled("Undo") and Speaker.sample.calls.is_empty()
+}
+
+test "a race plays on through those scrolls, from where it was" {
+  set_time_limit(120s)
+  tab = open_phone()
+  tab.tap("Set sail")
+  scroll_from_all_four(tab)
+  wait(1s)
+  expect tab.is_visible("Pause") and tab.value(stream) == "{Speaker.pulse.calls.size}"
+  expect readings(tab) == "about 5 repetitions, 116 beats a minute" and tab.is_disabled("Undo")
+}
+
+test "a tap and a sideways drag set a slider, and each is one step to undo" {
+  set_time_limit(120s)
+  (slider, first, tapped, dragged) =
+    each(("Tempo", "116", "170", "82"), ("Patience", "5", "7", "2"))
+  tab = open_phone()
+  trace_path(tab, [along(tab, slider, 0.9)])
+  expect tab.value(slider) == tapped
+  trace_path(tab, [along(tab, slider, 0.9), along(tab, slider, 0.2)])
+  expect tab.value(slider) == dragged
+  for earlier in [tapped, first] {
+    tab.click("Undo")
+    expect tab.value(slider) == earlier
+  }
+
+  expect tab.is_disabled("Undo")
+}
+
+test "a finger still jumps along the stream, writes a note and raises a limit" {
+  set_time_limit(120s)
+  tab = open_phone()
+  trace_path(tab, [along(tab, stream, 0.9)])
+  expect clock(tab) == "1:58 / 2:11"
+  trace_path(tab, [along(tab, stream, 0.5), along(tab, stream, 0.2)])
+  expect clock(tab) == "0:26 / 2:11"
+
+  scroll_foot_to(tab, css(".grid"), 700.0)
+  trace_path(tab, [cell(tab, 2, 72)])
+  expect tab.value("Notes") == "C4 C5 G4 . C5 . G4 ."
+  expect Speaker.sample.calls.map(call => call.args.tone.key) == [72]
+
+  buoy = along(tab, "Buoy D", 0.5)
+  trace_path(tab, [buoy, buoy.plus(0.0, -45.0)])
+  expect limits(tab) == "3 7 12 6 2 5 12 4"
+}
