@@ -1,8 +1,12 @@
+import random
 import test_tabs { BrowserTab, css, wait }
-import ./gestures { Spot, cell, open_phone, scroll_foot_to, trace_path }
-import ./listener { Listener }
+import ./gestures { Spot, cell, open_phone, scroll_foot_to, slide, touch, trace_path }
+import ./listener { Listener, keys_heard }
+import ./presets { Preset }
+import ./races { Race }
 import ./readings { limits }
 import ./speaker { Speaker }
+import ./tones
 
 with test_tabs, Speaker = Listener {}
 
@@ -87,4 +91,55 @@ test "a finger still jumps along the stream, writes a note and raises a limit" {
   buoy = along(tab, "Buoy D", 0.5)
   trace_path(tab, [buoy, buoy.plus(0.0, -45.0)])
   expect limits(tab) == "3 7 12 6 2 5 12 4"
+}
+
+// Scrolls from somewhere on each match, and calls `check` after each. A real finger may rest and
+// waver before it sets off, and may go at a slant.
+fn scroll_from_each(tab: BrowserTab, controls: Str, seed: Int, check: fn()) {
+  var luck = random.new(seed)
+  for i in 0..tab.count(controls) {
+    tab.scroll_by(css("html"), 0.0, tab.bounding_boxes(controls)[i].y - 250.0)
+    wait(300ms)
+    box = tab.bounding_boxes(controls)[i]
+    start = Spot { x: box.x + box.width * luck.float(), y: box.y + box.height * luck.float() }
+    inward = if start.x < 195.0 { 1.0 } else { -1.0 }
+    rise = if start.y < 422.0 { 120.0 } else { -120.0 }
+    touch(tab, start)
+    wait(100ms * luck.below(5))
+    slide(tab, start.plus(inward * F64(luck.below(8)), 0.0))
+    slide(tab, start.plus(inward * F64(luck.below(50)), rise))
+    tab.finger_up()
+    check()
+  }
+}
+
+// A buoy and a phrase's grip are left out, since a finger drags those up and down. After the finish
+// any edit lines the fleet up, so even one that's taken back would show.
+test "no scroll changes what the page shows or keeps, whichever control it starts on" {
+  set_time_limit(120s)
+  controls = each("input", "select, .grid", "header button", ":is(.controls, .segmented) button")
+  tab = open_phone()
+  tab.press_in(stream, "end")
+  before = tab.screen()
+  scroll_from_each(tab, css(controls), 1, () => {
+    expect tab.screen() == before and tab.stored(:local, "piece") is none
+    expect Speaker.sample.calls.is_empty()
+  })
+}
+
+test "no scroll changes a note of the race that's playing" {
+  set_time_limit(120s)
+  tab = open_phone()
+  tab.tap("Set sail")
+  hushes = Speaker.hush.calls.size
+  var untouched = Race(Preset.harbor.piece())
+  scroll_from_each(tab, css("[type=range], .grid"), each(0..3), () => {
+    for keys in keys_heard()[untouched.pulse..] {
+      untouched.advance()
+      expect keys == tones.struck(untouched).map(tone => tone.key)
+    }
+
+    expect Speaker.pulse.calls.all(call => call.args.length == untouched.piece.pulse_length())
+    expect tab.value(stream) == "{untouched.pulse}" and Speaker.hush.calls.size == hushes
+  })
 }
