@@ -105,10 +105,14 @@ The ticket left these open.
 
 ## Presses, scrolls and the window
 
-A press changes only what it was aimed at.
+A press changes only what it was aimed at, and a scroll changes nothing.
 
 - **A press in the grid writes or erases the note that was pressed.** A drag goes by how far the
   pointer has moved since, even if the page moves under it, so only a move up or down retunes.
+- **A swipe that scrolls** leaves the piece, the place in it and Undo alone, and sounds no note. So
+  does a touch that only stops the page coasting. On a slider, the stream or the grid, a finger
+  therefore acts once it lifts, or has gone 16 pixels sideways. A buoy or a phrase's grip is dragged
+  and doesn't scroll, and nor does the grid on a device whose main pointer is a mouse.
 
 ## The rules
 
@@ -194,6 +198,7 @@ listen to it, which are JavaScript because a page test can't reach the sound or 
 | Harshness | clashes, pairings |
 | Sound and files | tones, synth, speaker, midi, links |
 | State | **studio** has the piece, and **player** has the race |
+| Touch | touches tells a press from a scroll, and range is a slider that waits to know |
 | Drawing | seas and streams have the geometry, and the rest are views, starting from app |
 
 The page uses Stet's look, icons, menus, dialog, toasts, tooltips, shortcuts, sortable and undo. It

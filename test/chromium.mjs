@@ -64,12 +64,13 @@ export async function openBrowser(site, { countsSteps = false } = {}) {
   const { send, messages, ended } = launch(profile, countsSteps)
 
   // Each tab has its own storage. `link` is a piece, as site/src/links.stet writes it.
-  async function openTab(link) {
+  async function openTab(link, { hasTouch = false } = {}) {
     const context = await send("Target.createBrowserContext")
     await send("Browser.setDownloadBehavior", { behavior: "deny", ...context })
     const target = await send("Target.createTarget", { url: "about:blank", ...context })
     const { sessionId } = await send("Target.attachToTarget", { flatten: true, ...target })
     await send("Page.enable", {}, sessionId)
+    if (hasTouch) await send("Emulation.setTouchEmulationEnabled", { enabled: true }, sessionId)
     await send("Page.addScriptToEvaluateOnNewDocument", { source: recorder }, sessionId)
     if (countsSteps) {
       await send("Profiler.enable", {}, sessionId)
@@ -103,6 +104,7 @@ export async function openBrowser(site, { countsSteps = false } = {}) {
       pressTopLeft: selector => call("pressTopLeft", selector),
       pullUp: pixels => call("pullUp", pixels),
       letGo: () => call("letGo"),
+      tap: (selector, options = {}) => call("tap", selector, options),
       type: (label, text) => call("type", label, text),
       wait: (seconds, options = {}) => call("wait", seconds, options),
       stayBusy: seconds => call("wait", seconds, { hasTimers: false }),

@@ -154,6 +154,18 @@
 
     letGo() { point("pointerup", 0) },
 
+    // These are the events that Chromium sends. A slider goes to its least value as the finger lands.
+    tap(selector, { isCoasting = false }) {
+      const element = document.querySelector(selector)
+      const { x, y } = element.getBoundingClientRect()
+      const finger = { bubbles: true, pointerType: "touch", clientX: x + 2, clientY: y + 2 }
+      element.dispatchEvent(new PointerEvent("pointerdown", finger))
+      element.dispatchEvent(new TouchEvent("touchstart", { bubbles: true, cancelable: !isCoasting }))
+      if (element.matches("input")) this.type(element.ariaLabel, element.min)
+      element.dispatchEvent(new PointerEvent("pointerup", finger))
+      element.dispatchEvent(new TouchEvent("touchend", { bubbles: true }))
+    },
+
     type(label, text) {
       const field = document.querySelector(`:is(input, select)[aria-label="${label}"]`)
       field.value = text

@@ -3,6 +3,7 @@ import icons { Icon }
 import ./pieces {
   KeyChange, max_key_change, max_laps, max_lead, max_patience, max_tempo, min_tempo, winds,
 }
+import ./range { Range }
 import ./studio
 
 fn change_wind() {
@@ -109,15 +110,14 @@ view KeyChoice(chosen: KeyChange, has_one_lap: Bool) {
 view Slider(label: Str, reading: Str, least: Int, most: Int, amount: Int, on.slide: Int) {
   <label>
     <span class="row">{label} <span class="reading muted end">{reading}</span></span>
-    <input
-      type="range"
+    <Range
       aria-label={label}
       aria-valuetext={reading}
       min={least}
       max={most}
-      value={amount}
-      on.input={on.slide(value)}
-      on.change={studio.commit()}
+      amount={amount}
+      on.slide={on.slide(value)}
+      on.let_go={studio.commit()}
     />
   </label>
 }

@@ -7,6 +7,7 @@ import ./pitches { highest, lowest }
 import ./player
 import ./strokes { Cell, Stroke }
 import ./studio
+import ./touches
 
 const rows = highest - lowest + 1
 
@@ -23,14 +24,24 @@ fn cell_at(event: PointerEvent, start: PointerEvent, phrase: Phrase) -> Cell {
   }
 }
 
+// This is where roll.css lets a finger scroll past the grid.
+fn may_be_a_scroll(press: PointerEvent) -> Bool {
+  touches.can_scroll(press) and Window.matches_media("(pointer: coarse)")
+}
+
 pub view Roll(buoy: Buoy) {
+  var start: PointerEvent? = none
+
+  // A press has no stroke until it's known not to be a scroll.
   var stroke: Stroke? = none
-  var start = PointerEvent {}
 
   // A stroke belongs to the finger that began it.
-  fn is_bystander(event: PointerEvent) -> Bool { @stroke is not none and event.id != @start.id }
+  fn is_bystander(event: PointerEvent) -> Bool { @start is some(it) and event.id != it.id }
 
-  fn show(next: Stroke) {
+  fn draw_to(event: PointerEvent, pressed: PointerEvent) {
+    if @stroke is none { studio.commit() }
+    var next = copy @stroke else Stroke(buoy.phrase, cell_at(pressed, pressed, buoy.phrase))
+    next.drag_to(cell_at(event, pressed, next.phrase()))
     if not next.is_erasing and @stroke?.note.pitch != next.note.pitch {
       player.audition(next.note.pitch)
     }
@@ -41,20 +52,28 @@ pub view Roll(buoy: Buoy) {
 
   fn press(event: PointerEvent) {
     if event.button != 0 or is_bystander(event) { return }
-    studio.commit()
     @start = event
-    show(Stroke(buoy.phrase, cell_at(event, @start, buoy.phrase)))
+    @stroke = none
+    if not may_be_a_scroll(event) { draw_to(event, event) }
   }
 
   fn drag(event: PointerEvent) {
+    pressed = @start else return
     if is_bystander(event) { return }
-    var next = copy @stroke else return
-    next.drag_to(cell_at(event, @start, next.phrase()))
-    show(next)
+    if @stroke is not none or touches.has_gone_sideways(event, pressed) { draw_to(event, pressed) }
   }
 
   fn let_go(event: PointerEvent) {
-    if not is_bystander(event) and @stroke.take() is not none { studio.commit() }
+    if is_bystander(event) { return }
+    pressed = @start.take() else return
+    if @stroke is none { draw_to(event, pressed) }
+    @stroke = none
+    studio.commit()
+  }
+
+  fn give_up() {
+    @start = none
+    if @stroke.take() is not none { studio.cancel() }
   }
 
   <div class="roll" style.color={buoy.flag.color}>
@@ -67,7 +86,8 @@ pub view Roll(buoy: Buoy) {
       on.pointerdown={press(event)}
       on.pointermove={drag(event)}
       on.pointerup={let_go(event)}
-      on.pointercancel={if @stroke.take() is not none { studio.cancel() }}
+      on.pointercancel={give_up()}
+      on.touchstart={if @stroke is none and touches.stops_a_scroll(event.handle) { give_up() }}
     >
       <Playheads buoy={buoy}/>
       for note in buoy.phrase.notes() key note.start {

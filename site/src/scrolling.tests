@@ -46,6 +46,11 @@ test "a scroll from a slider, the stream or the grid changes nothing, and sounds
   expect ["Tempo", "Patience", stream].map(it => tab.value(it)) == ["116", "5", "0"]
   expect clock(tab) == "0:00 / 2:11" and tab.value("Notes") == "C4 . G4 . C5 . G4 ."
   expect tab.is_disabled("Undo") and Speaker.sample.calls.is_empty()
+
+  // The slider still takes a key afterward.
+  tab.press_in("Tempo", "right")
+  tab.reload()
+  expect tab.value("Tempo") == "117"
 }
 
 test "a race plays on through those scrolls, from where it was" {
@@ -56,6 +61,17 @@ test "a race plays on through those scrolls, from where it was" {
   wait(1s)
   expect tab.is_visible("Pause") and tab.value(stream) == "{Speaker.pulse.calls.size}"
   expect readings(tab) == "about 5 repetitions, 116 beats a minute" and tab.is_disabled("Undo")
+}
+
+test "a second finger that lands on a slider during a scroll leaves it alone" {
+  set_time_limit(120s)
+  tab = open_phone()
+  margin = along(tab, "Tempo", 0.0).plus(-20.0, -300.0)
+  touch(tab, margin)
+  slide(tab, margin.plus(0.0, -40.0))
+  tab.finger_down("Tempo", 300.0, 8.0, finger: 2)
+  for finger in [2, 1] { tab.finger_up(finger: finger) }
+  expect tab.value("Tempo") == "116" and tab.is_disabled("Undo")
 }
 
 test "a tap and a sideways drag set a slider, and each is one step to undo" {

@@ -1,5 +1,6 @@
 // The shape of the whole piece, which is also the control for moving about in it.
 import ./player
+import ./range { Range }
 import ./streams
 
 live outlines = player.stream.bands.map(band => band.outline())
@@ -25,14 +26,14 @@ pub view Timeline() {
       <rect class="heard" y="-6.5" width={@now} height="13"/>
       <path class="playhead" d="M{@now} -6.5v13"/>
     </svg>
-    <input
-      type="range"
+    <Range
+      class="place"
       aria-label="Place in the piece"
       aria-valuetext={clock(player.race.pulse)}
       min="0"
       max={@pulses}
-      value={@pulse}
-      on.input={player.seek(value)}
+      amount={@pulse}
+      on.slide={player.seek(value)}
     />
   </div>
 }
