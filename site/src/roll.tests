@@ -8,10 +8,10 @@ import ./strokes { Cell, Stroke }
 
 with test_tabs, Speaker = Listener {}
 
-fn click_with_slip(tab: BrowserTab, spot: Spot) {
-  point(tab, spot)
+fn drag_mouse(tab: BrowserTab, from: Spot, to: Spot) {
+  point(tab, from)
   tab.pointer_down()
-  point(tab, spot.plus(1.0, 0.0))
+  point(tab, to)
   tab.pointer_up()
 }
 
@@ -31,7 +31,8 @@ test "a click that slips sideways writes and erases the note that was pressed" {
 
   for (step, pitch, notes) in clicks {
     before = harsh(tab)
-    click_with_slip(tab, cell(tab, step, pitch))
+    spot = cell(tab, step, pitch)
+    drag_mouse(tab, spot, spot.plus(1.0, 0.0))
     typed.type("Notes", notes)
     expect tab.value("Notes") == notes
     expect harsh(tab) == harsh(typed) and harsh(tab) != before
@@ -72,5 +73,22 @@ test "a stroke goes by where the hand moves, however the page moves under it" {
     point(tab, end.plus(1.0, 0.0))
     tab.pointer_up()
     expect tab.value("Notes") == notation.write(stroke.phrase())
+  }
+}
+
+test "a press in any corner of a cell keeps to it, whichever way the hand slips" {
+  set_time_limit(120s)
+  is_finger = each(false, true)
+  tab = if is_finger { open_phone() } else { open_tab("/") }
+  slip = if is_finger { 6.0 } else { 2.0 }
+  for (x, y) in [(1.0, 1.0), (1.0, -1.0), (-1.0, 1.0), (-1.0, -1.0)] {
+    for notes in ["C4 . G4 F#4 C5 . G4 .", "C4 . G4 . C5 . G4 ."] {
+      scroll_foot_to(tab, css(".grid"), 700.0)
+      grid = tab.bounding_box(css(".grid"))
+      corner = cell(tab, 4, 66).plus(x * (grid.width / 16.0 - 1.0), y * (grid.height / 50.0 - 1.0))
+      path = [corner, corner.plus(x * slip, y * slip)]
+      if is_finger { trace_path(tab, path) } else { drag_mouse(tab, path[0], path[1]) }
+      expect tab.value("Notes") == notes
+    }
   }
 }
