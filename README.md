@@ -108,7 +108,8 @@ The ticket left these open.
 A press changes only what it was aimed at, and a scroll changes nothing.
 
 - **A press in the grid writes or erases the note that was pressed.** A drag goes by how far the
-  pointer has moved since, even if the page moves under it, so only a move up or down retunes.
+  pointer has moved since, even if the page moves under it, so only a move up or down retunes. A slip
+  of up to 3 pixels, or 7 by touch, isn't a move.
 - **A swipe that scrolls** leaves the piece, the place in it and Undo alone, and sounds no note. So
   does a touch that only stops the page coasting. On a slider, the stream or the grid, a finger
   therefore acts once it lifts, or has gone 16 pixels sideways. A buoy or a phrase's grip is dragged

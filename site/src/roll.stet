@@ -11,11 +11,17 @@ import ./touches
 
 const rows = highest - lowest + 1
 
+// A hand that means to hold still slips a little, which mustn't take it over the edge of a cell.
+fn beyond_slip(pixels: F64, start: PointerEvent) -> F64 {
+  slip = if start.touch { 7.0 } else { 3.0 }
+  if pixels.abs() <= slip { 0.0 } else { pixels }
+}
+
 // A stroke can move the grid, by changing the harsh pairings above it. So this goes by where the
 // grid was at the stroke's start, and how far the pointer has moved since.
 fn cell_at(event: PointerEvent, start: PointerEvent, phrase: Phrase) -> Cell {
-  x = start.x + (event.client_x - start.client_x)
-  y = start.y + (event.client_y - start.client_y)
+  x = start.x + beyond_slip(event.client_x - start.client_x, start)
+  y = start.y + beyond_slip(event.client_y - start.client_y, start)
   column = (x / start.width * F64(phrase.length())).floor()
   row = (y / start.height * F64(rows)).floor()
   Cell {
