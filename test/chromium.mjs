@@ -110,6 +110,7 @@ export async function openBrowser(site, { countsSteps = false } = {}) {
       stayBusy: seconds => call("wait", seconds, { hasTimers: false }),
       countSteps,
       read: (selector, attribute) => call("read", selector, attribute),
+      allowSound: isAllowed => call("allowSound", isAllowed),
       interrupt: seconds => call("interrupt", seconds),
       download: async () => Buffer.from(await call("download")),
       async finish() {

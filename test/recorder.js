@@ -42,6 +42,10 @@
 
   let tape
 
+  // While a browser allows no sound, it leaves the page waiting for it to resume.
+  let isSoundAllowed = true
+  const waitingForSound = []
+
   // As in a strict browser, it's suspended until the page asks for it to resume.
   window.AudioContext = class extends OfflineAudioContext {
     isInterrupted = false
@@ -56,7 +60,11 @@
 
     get state() { return this.isInterrupted ? "interrupted" : this.#state }
 
-    async resume() { this.#state = await "running" }
+    async resume() {
+      if (!isSoundAllowed) return new Promise(resolve => waitingForSound.push(resolve))
+      this.#state = await "running"
+      for (const resolve of waitingForSound.splice(0)) resolve()
+    }
 
     async renderTick() {
       // Half a sample less, since a time is rounded up to a whole block of samples.
@@ -137,6 +145,8 @@
       await this.wait(seconds)
       tape.isInterrupted = false
     },
+
+    allowSound(isAllowed) { isSoundAllowed = isAllowed },
 
     click(label) {
       const isMeant = it => it.innerText.trim() == label || it.ariaLabel == label

@@ -3,6 +3,7 @@
 import assert from "node:assert/strict"
 import { after, test } from "node:test"
 import { openBrowser } from "./chromium.mjs"
+import { assertBetween, hertzOf } from "./measures.mjs"
 
 const timeLimit = { timeout: 180_000 }
 const browser = await openBrowser(process.env.SITE)
@@ -16,5 +17,28 @@ for (const control of [".grid", `[aria-label="Tempo"]`]) {
       await tab.wait(0.1)
       assert.equal(await tab.read(`[aria-label="Undo"]`, "disabled") == null, !isCoasting)
     }
+  })
+}
+
+// A browser allows no sound until a finger has lifted, so the first drag on a page can't be heard.
+const waysToStartSound = {
+  "the next note": tab => tab.type("Notes", ". .").then(() => tab.tap(".grid")),
+  "the race": tab => tab.type("Notes", ". .").then(() => tab.click("Set sail")),
+}
+
+for (const [way, startSound] of Object.entries(waysToStartSound)) {
+  test(`a note that couldn't sound as it was drawn isn't heard with ${way}`, timeLimit, async () => {
+    const [alone, afterMissed] = await Promise.all([false, true].map(async hasMissedNote => {
+      const tab = await browser.openTab("a.12.__~b.12.__~1.120.4.1.1", { hasTouch: true })
+      await tab.allowSound(false)
+      if (hasMissedNote) await tab.tap(".grid")
+      await tab.wait(1)
+      await tab.allowSound(true)
+      await startSound(tab)
+      await tab.wait(1)
+      return (await tab.finish()).strength(hertzOf(84), 0, 0.2)
+    }))
+
+    assertBetween(alone - 0.001, afterMissed, alone + 0.001, "the strength of C6")
   })
 }
