@@ -114,6 +114,8 @@ A press changes only what it was aimed at, and a scroll changes nothing.
   does a touch that only stops the page coasting. On a slider, the stream or the grid, a finger
   therefore acts once it lifts, or has gone 16 pixels sideways. A buoy or a phrase's grip is dragged
   and doesn't scroll, and nor does the grid on a device whose main pointer is a mouse.
+- **A note that's drawn sounds then or not at all.** A browser allows no sound until a finger has
+  first lifted, so a drag that's the first touch on the page is silent.
 
 ## The rules
 

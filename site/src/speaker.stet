@@ -63,13 +63,23 @@ pub Loudspeaker is Speaker {
     play(struck, length, has_knock)
   }
 
-  fn sample(self, tone: Tone) {
-    it = ready_rig() else return
-    start = it.context.current_time + 0.02
-    synth.strike(it.channel, tone, start).release(start + 0.3)
-  }
+  fn sample(self, tone: Tone) { play_sample(tone) }
 
   fn hush(self) { fade_out() }
+}
+
+// A browser may hold the sound back until a later press, so a note that's waiting gives way to
+// whatever is played next.
+action play_sample(tone: Tone) {
+  restart if running
+
+  it = ready_rig() else return
+  if it.context.state is not :running {
+    await it.context.resume() catch _ { return }
+  }
+
+  start = it.context.current_time + 0.02
+  synth.strike(it.channel, tone, start).release(start + 0.3)
 }
 
 fn play(struck: [Tone], length: Duration, has_knock: Bool) {
@@ -107,6 +117,7 @@ fn Rig.release_all(edit self) {
 }
 
 fn fade_out() {
+  play_sample.stop()
   edit it = @rig else return
   it.release_all()
   it.channel.gain.set_target_at_time(0, it.context.current_time, 0.03)

@@ -1,5 +1,6 @@
 // Tells a finger that's using a control from one that's scrolling the page. They land alike, so a
-// control waits until the finger lifts or goes sideways. If it scrolls, a pointercancel comes first.
+// control waits until the finger lifts or goes sideways. If it scrolls, a pointercancel comes
+// first.
 import browser
 
 // A browser makes up its mind once a finger has gone 15 pixels, or sooner.
