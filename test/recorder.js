@@ -107,6 +107,20 @@
     stop.call(this, time)
   }
 
+  // The page hears that a source has ended between ticks too, so it's stopped only then.
+  const endings = new Map()
+
+  ConstantSourceNode.prototype.stop = function (time) { endings.set(this, time) }
+
+  function runDueEndings() {
+    for (const [source, time] of [...endings]) {
+      if (time > tape.currentTime) continue
+      endings.delete(source)
+      stop.call(source)
+      source.dispatchEvent(new Event("ended"))
+    }
+  }
+
   // A change of wind is the same each time.
   let luck = 1
   crypto.getRandomValues = bytes => {
@@ -128,13 +142,14 @@
   }
 
   window.recorder = {
-    // The sound goes on even while the page gets no timers or no frames.
-    async wait(seconds, { hasTimers = true, hasFrames = false } = {}) {
+    // The sound goes on even while the page gets no timers, no frames or no events from the audio.
+    async wait(seconds, { hasTimers = true, hasFrames = false, hasEndings = hasTimers } = {}) {
       for (let left = seconds * 1000; left > 0; left -= tickMs) {
         if (tape?.state == "running") await tape.renderTick()
         nowMs += tickMs
         if (hasTimers) runDueTimers()
         if (hasFrames) runFrame()
+        if (hasEndings) runDueEndings()
         await scheduler.postTask(() => {})
       }
     },

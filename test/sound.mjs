@@ -85,7 +85,12 @@ test("the knock and the notes keep one pulse through edits and a busy page", tim
 })
 
 // Sound is scheduled an eighth of a second ahead, so the page needs a turn only that often.
-for (const [turns, options] of [["timers", {}], ["frames", { hasTimers: false, hasFrames: true }]]) {
+const kindsOfTurn = {
+  timers: { hasEndings: false },
+  frames: { hasTimers: false, hasFrames: true },
+}
+
+for (const [turns, options] of Object.entries(kindsOfTurn)) {
   test(`the pulse holds on ${turns} alone, through any run of short stalls`, timeLimit, async () => {
     const tab = await setSail(pileup, { hasKnock: true })
     await tab.wait(1)
