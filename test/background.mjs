@@ -30,3 +30,26 @@ test("behind another tab, a piece plays on through a long silence", timeLimit, a
   assertBetween(0, recording.peak(20, 60), 1e-9, "the level while B plays")
   assertBetween(64.3, recording.nextAbove(0.002, 20), 64.5, "when C comes in")
 })
+
+const pieces = {
+  "a slow piece that begins in silence": "a.12.________________.alone.x2~b.12.ACE.x1~1.60.8.1.1",
+  "a fast one with a silence on each lap": "a.12.AEH.x1~b.12.________________.alone.x4~1.180.8.2.1",
+  "one that's never silent": "a.12.AEH~b.12.CH-J_~c.12.MJHE-CA~1.173.2.1.2",
+}
+
+for (const [title, link] of Object.entries(pieces)) {
+  test(`${title} is the same with no timers or frames as it is in front`, timeLimit, async () => {
+    const [front, hidden] = await Promise.all([{ hasFrames: true }, throttled].map(async options => {
+      const tab = await setSail(link)
+      await tab.wait(0.1)
+      await tab.wait(60, options)
+      const place = await tab.read(`[aria-label="Place in the piece"]`, "aria-valuetext")
+      const { waves } = await tab.finish()
+      return { place, notes: waves.map(wave => [wave.hertz, wave.time.toFixed(3)]) }
+    }))
+
+    assert.ok(front.notes.length >= 24)
+    assert.equal(hidden.place, front.place)
+    assert.deepEqual(hidden.notes, front.notes)
+  })
+}
