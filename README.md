@@ -117,6 +117,14 @@ A press changes only what it was aimed at, and a scroll changes nothing.
 - **A note that's drawn sounds then or not at all.** A browser allows no sound until a finger has
   first lifted, so a drag that's the first touch on the page is silent.
 
+## Playing to the finish
+
+- **A piece plays behind another tab just as it does in front,** however long its silences, and
+  they're truly silent. The pulse goes by the audio clock when the browser holds back its timers.
+- **A browser may freeze a hidden page outright,** to save power or memory, and is likeliest to on a
+  phone or while the page is silent. The race then stops where it is, and goes on from there when
+  its tab is shown. If the browser discards the page, the piece is kept, but not the place in it.
+
 ## The rules
 
 These are **proved**, for every piece and every pulse.

@@ -64,14 +64,14 @@ export async function openBrowser(site, { countsSteps = false } = {}) {
   const { send, messages, ended } = launch(profile, countsSteps)
 
   // Each tab has its own storage. `link` is a piece, as site/src/links.stet writes it.
-  async function openTab(link, { hasTouch = false } = {}) {
+  async function load(link, script, { hasTouch = false } = {}) {
     const context = await send("Target.createBrowserContext")
     await send("Browser.setDownloadBehavior", { behavior: "deny", ...context })
     const target = await send("Target.createTarget", { url: "about:blank", ...context })
     const { sessionId } = await send("Target.attachToTarget", { flatten: true, ...target })
     await send("Page.enable", {}, sessionId)
     if (hasTouch) await send("Emulation.setTouchEmulationEnabled", { enabled: true }, sessionId)
-    await send("Page.addScriptToEvaluateOnNewDocument", { source: recorder }, sessionId)
+    await send("Page.addScriptToEvaluateOnNewDocument", { source: script }, sessionId)
     if (countsSteps) {
       await send("Profiler.enable", {}, sessionId)
       await send("Profiler.startPreciseCoverage", { callCount: true, detailed: true }, sessionId)
@@ -82,11 +82,28 @@ export async function openBrowser(site, { countsSteps = false } = {}) {
     await send("Page.navigate", { url }, sessionId)
     await loaded
 
-    async function call(name, ...values) {
-      const expression = `recorder.${name}(...${JSON.stringify(values)})`
-      const options = { expression, awaitPromise: true, returnByValue: true }
+    async function evaluate(expression) {
+      const options = { expression, awaitPromise: true, returnByValue: true, userGesture: true }
       return (await send("Runtime.evaluate", options, sessionId)).result.value
     }
+
+    return { context, sessionId, evaluate }
+  }
+
+  // This has the browser's own clock and sound, and `script` runs before the page's.
+  async function openRealTab(link, script) {
+    const { context, evaluate } = await load(link, script)
+    async function goToAnotherTab() {
+      const other = await send("Target.createTarget", { url: "about:blank", ...context })
+      await send("Target.activateTarget", other)
+    }
+
+    return { evaluate, goToAnotherTab }
+  }
+
+  async function openTab(link, device) {
+    const { context, sessionId, evaluate } = await load(link, recorder, device)
+    const call = (name, ...values) => evaluate(`recorder.${name}(...${JSON.stringify(values)})`)
 
     // How many functions, branches and turns of a loop the page's script has run since the last
     // count. That's a measure of its work that doesn't depend on the machine.
@@ -127,5 +144,5 @@ export async function openBrowser(site, { countsSteps = false } = {}) {
     await rm(profile, { recursive: true, maxRetries: 10 })
   }
 
-  return { openTab, close }
+  return { openTab, openRealTab, close }
 }

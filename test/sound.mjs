@@ -88,6 +88,7 @@ test("the knock and the notes keep one pulse through edits and a busy page", tim
 const kindsOfTurn = {
   timers: { hasEndings: false },
   frames: { hasTimers: false, hasFrames: true },
+  "the audio clock": { hasTimers: false, hasEndings: true },
 }
 
 for (const [turns, options] of Object.entries(kindsOfTurn)) {

@@ -107,12 +107,18 @@ task keep_time {
   @is_playing = false
 }
 
-// During a drag, a busy browser puts its timers off in favor of frames. A hidden tab has no frames.
+// During a drag, a busy browser puts its timers off in favor of frames. A hidden tab has no frames,
+// and hardly any timers once it has been silent for a while, but its audio clock runs on.
 fn reach(due: MonotonicTime) {
   await runs.race(
     () => await sleep(due - Clock.monotonic()),
-    () => {
-      while Clock.monotonic() < due { _ = await Window.next_frame() }
-    },
+    () => await runs.race(
+      () => {
+        while Clock.monotonic() < due { _ = await Window.next_frame() }
+      },
+      () => {
+        while Clock.monotonic() < due { await speaker.hold_silence(due - Clock.monotonic()) }
+      },
+    ),
   )
 }

@@ -124,3 +124,13 @@ fn fade_out() {
   it.channel = open_channel(it.stage)
   it.next_pulse = 0.0
 }
+
+// Lets about this long pass on the audio clock, if there is one.
+pub fn hold_silence(time: Duration) {
+  context = @rig?.context else return await sleep(time)
+  silence = ConstantSourceNode(context, offset: 0)
+  silence.connect(context.destination)
+  silence.start()
+  silence.stop(context.current_time + time.float_seconds())
+  _ = await silence.next_ended()
+}
