@@ -116,6 +116,9 @@ A press changes only what it was aimed at, and a scroll changes nothing.
   and doesn't scroll, and nor does the grid on a device whose main pointer is a mouse.
 - **A note that's drawn sounds then or not at all.** A browser allows no sound until a finger has
   first lifted, so a drag that's the first touch on the page is silent.
+- **After a change of size,** the page is in view, and no longer than a fresh one with the same buoy
+  chosen. Otherwise it keeps any room that's in view, so that a buoy stays under the pointer when
+  choosing it shortens the page.
 
 ## Playing to the finish
 

@@ -41,8 +41,19 @@ fn press(event: KeyEvent) {
 var least_height = 0.0
 
 task keep_what_is_in_view {
+  var size = Window.size()
   loop {
-    await Window.wait_for(["scroll"])
+    await Window.wait_for(["scroll", "resize"])
+
+    // The room that was kept is no use at another size, so the page is first laid out without it.
+    // By the next frame, the chart has heard of the new size too.
+    while Window.size() != size {
+      size = Window.size()
+      @least_height = 0.0
+      _ = await Window.next_frame()
+      await next_draw()
+    }
+
     foot = window.scroll_y + window.inner_height
 
     // A phone can bounce past the end, which mustn't lengthen the page.
