@@ -1,0 +1,65 @@
+import test_tabs { BrowserTab, css, open_tab, wait }
+import ./listener { Listener }
+import ./readings { limits }
+import ./speaker { Speaker }
+
+with test_tabs, Speaker = Listener {}
+
+const stream = "Place in the piece"
+
+// Morning Harbor has 509 pulses, of 259 ms each.
+fn sailing_from(pulse: Int) -> BrowserTab {
+  tab = open_tab("/")
+  tab.set_frame_rate(1)
+  tab.type(stream, "{pulse}")
+  tab.click("Sail on")
+  tab
+}
+
+fn expect_lined_up_in_silence(tab: BrowserTab) {
+  pulses = Speaker.pulse.calls.size
+  wait(2s)
+  expect tab.is_visible("Set sail") and tab.value(stream) == "0"
+  expect Speaker.pulse.calls.size == pulses and tab.count(css(".toast")) == 0
+}
+
+test "the music stops at the finish while a buoy or the tempo is being dragged" {
+  set_time_limit(120s)
+  tab = sailing_from(497)
+  control = each("Buoy A", "Tempo")
+  tab.point_at(control, 10.0, 10.0)
+  tab.pointer_down()
+  for turn in 0..40 {
+    reach = if turn % 2 == 0 { 9.0 } else { 18.0 }
+    tab.point_at(control, 150.0 + reach, 10.0 - reach)
+    wait(150ms)
+  }
+
+  tempo = tab.value("Tempo")
+  tab.pointer_up()
+  expect_lined_up_in_silence(tab)
+  expect Speaker.pulse.calls.size == 12
+  tab.reload()
+  expect if control == "Tempo" {
+    tab.value("Tempo") == tempo and tempo != "116"
+  } else {
+    limits(tab) == "5 7 12 1 2 5 12 4"
+  }
+}
+
+test "an up arrow within a pulse of the finish is kept, and only lines the fleet up" {
+  tab = sailing_from(507)
+  wait(300ms)
+  expect tab.value(stream) == "509"
+  tab.press_in("Crowd limit at A", "up")
+  expect_lined_up_in_silence(tab)
+  expect limits(tab) == "4 7 12 1 2 5 12 4"
+}
+
+test "a buoy that's added halfway sends the fleet back, which says so and plays on" {
+  tab = sailing_from(254)
+  tab.click("Add a buoy")
+  expect tab.value(stream) == "0" and tab.has_text(css(".toast"), "went back to the start")
+  wait(1.1s)
+  expect tab.is_visible("Pause") and tab.value(stream) == "4"
+}
