@@ -63,3 +63,35 @@ test "a buoy that's added halfway sends the fleet back, which says so and plays 
   wait(1.1s)
   expect tab.is_visible("Pause") and tab.value(stream) == "4"
 }
+
+type Edit = limit | notes | laps | new_buoy | undo | preset | in_another_tab
+
+fn make(change: Edit, tab: BrowserTab) {
+  match change {
+    :limit => tab.press_in("Crowd limit at A", "up")
+    :notes => tab.type("Notes", "d e")
+    :laps => tab.click("2 laps")
+    :new_buoy => tab.click("Add a buoy")
+    :undo => tab.click("Undo")
+    :preset => for it in ["Pieces", css("[role=menuitem] b", text: "Fog Bank"), "Open it"] {
+      tab.click(it)
+    }
+    :in_another_tab => open_tab("/").press_in("Crowd limit at A", "up")
+  }
+}
+
+test "however the finish is reached, no edit starts the music again, however soon it comes" {
+  set_time_limit(120s)
+  change = Edit.all[each(0..Edit.all.size)]
+  (is_by_a_jump, delay) = each((true, 0ms), (false, 0ms), (false, 200ms))
+  tab = sailing_from(506)
+  tab.press_in("Tempo", "right")
+  if is_by_a_jump { tab.press_in(stream, "end") }
+  while tab.value(stream) != "509" { wait(20ms) }
+  wait(delay)
+  before = tab.stored(:local, "piece")
+  make(change, tab)
+  expect_lined_up_in_silence(tab)
+  tab.reload()
+  expect tab.stored(:local, "piece") != before
+}

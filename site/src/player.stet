@@ -26,6 +26,9 @@ pub var has_knock = true
 // What's played is what's on the screen. Every page test checks this after each of its events.
 tested claim @race.piece == studio.piece
 
+// A race that's over isn't being played, so nothing that lines the fleet up can set it going.
+tested claim not (@is_playing and @race.is_over())
+
 pub fn set_knock(is_on: Bool) { @has_knock = is_on }
 
 pub fn toggle() {
