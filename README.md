@@ -122,6 +122,11 @@ A press changes only what it was aimed at, and a scroll changes nothing.
 
 ## Playing to the finish
 
+A race that's been started plays to its finish unless it's stopped, and then stays stopped.
+
+- **The music stops as the last boat comes home,** or at a jump to the very end. However soon an edit
+  follows, it's kept, and only lines the fleet up. One that sends the fleet back during a race plays
+  on, with its notice.
 - **A piece plays behind another tab just as it does in front,** however long its silences, and
   they're truly silent. The pulse goes by the audio clock when the browser holds back its timers.
 - **A browser may freeze a hidden page outright,** to save power or memory, and is likeliest to on a

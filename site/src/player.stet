@@ -83,6 +83,7 @@ pub fn seek(pulse: Size) {
   if @logbook.pulse_at(place) < @race.pulse { rewind() } else { Speaker.hush() }
   target = @logbook.pulse_at(place)
   while @race.pulse < target and not @race.is_over() { @race.advance() }
+  if @race.is_over() { @is_playing = false }
 }
 
 // Sounds a note that's being written, unless that would disturb the race.
@@ -96,9 +97,10 @@ task keep_time {
   run while @is_playing
 
   var due = Clock.monotonic()
-  while not @race.is_over() {
+  loop {
     @race.advance()
     Speaker.pulse(tones.struck(@race), @race.piece.pulse_length(), @has_knock)
+    if @race.is_over() { break }
 
     // After a stall that's heard, the music picks up where it was, and doesn't rush to catch up.
     now = Clock.monotonic()
