@@ -23,6 +23,7 @@ It's written in Stet, whose pages are experimental, and has been tried only in C
     stet run --watch       # serves the page
     stet test --scripts    # needs Node 22.15 or later, and Chromium
     stet prove
+    stet build && SITE=site/tmp/site slow/background.mjs    # takes 80 seconds
 
 ## Clear stretches
 
@@ -64,7 +65,7 @@ before it.
 - With one lap, the setting keeps its number and does nothing.
 - **The fleet takes it where it is.** Each boat finishes its repetition in the key that it began in.
 
-The ticket left these open.
+The ticket left these open, and they've since been settled as they were built.
 
 - **Harshness is checked in the keys that are heard.** Boats on either side of the start are a key
   change apart, so that can add a zigzag or take one away. Two phrases that can meet both within a
@@ -200,6 +201,11 @@ These are **only tested**.
   own work, such as layout and painting, isn't counted. A jump, or an edit that sends the fleet
   back, may work out the whole race at once, so in a long piece the music takes a moment to resume.
 - Once the stream has caught up, it shows exactly the race that's heard. Its lag changes no note.
+- All that's under "Presses, scrolls and the window", by mouse and emulated touch. No test has a real
+  phone or a pen.
+- All that's under "Playing to the finish", but for a frozen page. Every page test checks that a race
+  that's over isn't playing. test/background.mjs compares pieces with no timers or frames with the
+  same ones in front, and slow/background.mjs plays one behind a real tab.
 - All that the page draws, and editing, jumps, undo, saving, links and MIDI.
 
 One thing is **checked at run time**: that a piece is well formed, with 2 to 10 buoys and every
@@ -208,7 +214,8 @@ number in range, as it's edited, or read from a link or from storage.
 ## The code
 
 The page is in site/src, where a file's tests and styles are beside it. test/ has the scripts that
-listen to it, which are JavaScript because a page test can't reach the sound or count steps.
+listen to it, which are JavaScript because a page test can't reach the sound or count steps. slow/
+has one that runs in real time.
 
 | | |
 |-|-|

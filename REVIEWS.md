@@ -1,5 +1,8 @@
 # Reviews
 
+The four bugs below have been fixed, and so has the scroll that moved a slider. The owner has
+settled the other points as they were built.
+
 ## 2027-01-08, of a9c5d41
 
 I used the built page in headless Chromium, with its real clock and Web Audio, by mouse, keyboard

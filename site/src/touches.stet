@@ -1,6 +1,5 @@
 // Tells a finger that's using a control from one that's scrolling the page. They land alike, so a
-// control waits until the finger lifts or goes sideways. If it scrolls, a pointercancel comes
-// first.
+// control waits until the finger lifts or goes sideways. A scroll sends a pointercancel first.
 import browser
 
 // A browser makes up its mind once a finger has gone 15 pixels, or sooner.
