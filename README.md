@@ -231,3 +231,5 @@ The page uses Stet's look, icons, menus, dialog, toasts, tooltips, shortcuts, so
 leaves out data_table, since its two short lists have nothing to sort or filter, and zoomable and
 panes, since the whole chart always fits and a drag on it sets a limit. Most repetitions and Key change
 are plain selects and not comboboxes, since there's nothing to search for among so few numbers.
+It also leaves out range_slider, which has two thumbs, and gestures, which is for a surface that
+takes every touch, where the grid and the sliders have to let a finger scroll.
