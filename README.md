@@ -104,6 +104,13 @@ The ticket left these open, and they've since been settled as they were built.
 - **A pause may drop one pulse's notes,** and a held note isn't struck again after a pause or a
   jump.
 
+## Limits on keeping a piece
+
+- A browser that's killed may lose the latest edits.
+- A kept piece that can't be read gives way to Morning Harbor without a word.
+- Two links that are opened at the same moment may both show one piece.
+- Typed notes reach another window only once they're entered or their field is left.
+
 ## Presses, scrolls and the window
 
 A press changes only what it was aimed at, and a scroll changes nothing.
