@@ -1,11 +1,9 @@
-import test_tabs { BrowserTab, css, open_tab, wait }
+import test_tabs { css, open_tab, wait }
 import ./listener { Listener }
-import ./readings { let_stream_catch_up }
+import ./readings { let_stream_catch_up, outline, stream, times }
 import ./speaker { Speaker }
 
 with test_tabs, Speaker = Listener {}
-
-fn clock(tab: BrowserTab) -> Text { tab.texts(css(".clock")).join("") }
 
 test "the lead and the laps decide which phrases could be heard together" {
   tab = open_tab("/")
@@ -18,17 +16,17 @@ test "the lead and the laps decide which phrases could be heard together" {
 
 test "a longer lead lets the race go on, and one that it's already past recalls it" {
   tab = open_tab("/")
-  tab.type("Place in the piece", "240")
+  tab.type(stream, "240")
   tab.click("3 buoys")
-  expect clock(tab).starts_with("1:02") and tab.count(css(".toast")) == 0
+  expect times(tab).starts_with("1:02") and tab.count(css(".toast")) == 0
   tab.click("1 buoy")
-  expect clock(tab).starts_with("0:00") and tab.has_text(css(".toast"), "back to the start")
+  expect times(tab).starts_with("0:00") and tab.has_text(css(".toast"), "back to the start")
 }
 
 test "the tempo sets the pulse" {
   tab = open_tab("/")
   tab.type("Tempo", "60")
-  expect clock(tab) == "0:00 / 4:14"
+  expect times(tab) == "0:00 / 4:14"
   tab.click("Set sail")
   wait(1.9s)
   expect Speaker.pulse.calls.map(call => call.args.length) == [500ms, 500ms, 500ms, 500ms]
@@ -38,9 +36,9 @@ test "less patience shortens the piece, and a new wind changes its shape" {
   tab = open_tab("/")
   tab.type("Patience", "1")
   let_stream_catch_up()
-  expect tab.is_visible("about 1 repetition") and clock(tab) < "0:00 / 1:30"
-  shape = tab.attribute(css(".band:nth-child(3)"), "d")
+  expect tab.is_visible("about 1 repetition") and times(tab) < "0:00 / 1:30"
+  shape = outline(tab, 3)
   tab.click("Change the wind")
   let_stream_catch_up()
-  expect tab.attribute(css(".band:nth-child(3)"), "d") != shape
+  expect outline(tab, 3) != shape
 }

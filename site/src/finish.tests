@@ -1,11 +1,9 @@
 import test_tabs { BrowserTab, css, open_tab, wait }
 import ./listener { Listener }
-import ./readings { limits }
+import ./readings { limits, stream }
 import ./speaker { Speaker }
 
 with test_tabs, Speaker = Listener {}
-
-const stream = "Place in the piece"
 
 // Morning Harbor has 509 pulses, of 259 ms each.
 fn sailing_from(pulse: Int) -> BrowserTab {

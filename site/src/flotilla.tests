@@ -1,4 +1,5 @@
 import test_tabs { BoundingBox, BrowserTab, css, open_tab, wait }
+import ./readings { stream }
 
 with test_tabs
 
@@ -19,7 +20,7 @@ fn beyond_ring(tab: BrowserTab, boat: Str) -> F64 {
 test "a boat plays inside its buoy's ring, waits just outside it, and is moored far off" {
   tab = open_tab("/")
   tab.set_frame_rate(10)
-  tab.type("Place in the piece", "21")
+  tab.type(stream, "21")
   wait(5s)
   expect beyond_ring(tab, "tern") < 0.0
   expect 0.0 < beyond_ring(tab, "gannet") < 30.0
@@ -29,7 +30,7 @@ test "a boat plays inside its buoy's ring, waits just outside it, and is moored 
 fn open_at(link: Str, pulse: Int) -> BrowserTab {
   tab = open_tab("/#{link}")
   tab.set_frame_rate(5)
-  tab.type("Place in the piece", "{pulse}")
+  tab.type(stream, "{pulse}")
   wait(6s)
   tab
 }

@@ -5,7 +5,7 @@ import ./listener { Listener }
 import ./midi
 import ./pieces { Piece }
 import ./presets { Preset }
-import ./readings { let_stream_catch_up }
+import ./readings { doings, let_stream_catch_up, outline, stream, times, total_pulses }
 import ./speaker { Speaker }
 
 with test_tabs, Speaker = Listener {}
@@ -62,10 +62,7 @@ test "each lap is heard and saved in its own key, and Gannet is two octaves belo
   expect saved_midi(tab) == midi.write(Piece { ..piece, key_change })
 }
 
-fn jump_into_third_lap(tab: BrowserTab) {
-  pulses = tab.attribute("Place in the piece", "max")?.to_int() else panic("it has no length")
-  tab.type("Place in the piece", "{pulses * 3 / 4}")
-}
+fn jump_into_third_lap(tab: BrowserTab) { tab.type(stream, "{total_pulses(tab) * 3 / 4}") }
 
 test "a jump into the third lap is in its key, and one back to the start is as written" {
   set_time_limit(120s)
@@ -76,7 +73,7 @@ test "a jump into the third lap is in its key, and one back to the start is as w
   expect without_repeats(struck_by(:tern)) == [64, 71]
   expect without_repeats(struck_by(:gannet)) == [40, 47]
   since = Speaker.pulse.calls.size
-  tab.type("Place in the piece", "1")
+  tab.type(stream, "1")
   tab.click("Sail on")
   wait(1s)
   expect without_repeats(struck_by(:tern, since: since)) == [60]
@@ -108,20 +105,18 @@ test "with one lap it keeps its number, does nothing and says so" {
   expect tab.value("Key change") == "3" and tab.is_visible("This needs a second lap.")
 }
 
-fn stream(tab: BrowserTab) -> List<Text?> {
-  List.filled_by(7, i => tab.attribute(css(".band:nth-child({i + 1})"), "d"))
-}
+fn seven_outlines(tab: BrowserTab) -> List<Text> { List.filled_by(7, i => outline(tab, i + 1)) }
 
 test "The Narrows has the same stream with +3, and Tern's second solo is lifted but not rewritten" {
   set_time_limit(120s)
   tab = open_link(links.write(Piece { ..Preset.narrows.piece(), laps: 2 }))
-  before = stream(tab)
+  before = seven_outlines(tab)
   choose(tab, "+3")
-  expect tab.texts(css(".clock")) == ["0:00 / 3:24"] and stream(tab) == before
+  expect times(tab) == "0:00 / 3:24" and seven_outlines(tab) == before
   tab.click("Edit phrase D")
-  tab.type("Place in the piece", "400")
+  tab.type(stream, "400")
   tab.click("Sail on")
-  expect becomes_true(2m, () => tab.texts(css(".roster small"))[0].starts_with("Playing D"))
+  expect becomes_true(2m, () => doings(tab)[0].starts_with("Playing D"))
   wait(2s)
   expect struck_by(:tern).reversed()[..4].reversed() == [84, 82, 80, 77]
   expect tab.value("Notes") == "A5 - G5 F5 D5 - ." and tab.texts(css(".note")).join("") == "AGFD"
@@ -144,9 +139,9 @@ test "in a race, a boat finishes its repetition in the old key, and the fleet st
   tab.click("Set sail")
   while not struck_by(:tern).has(62) { wait(200ms) }
   (since, hushes) = (Speaker.pulse.calls.size, Speaker.hush.calls.size)
-  fleet = tab.texts(css(".roster small"))
+  fleet = doings(tab)
   tab.type("Key change", "+7")
-  expect tab.texts(css(".roster small")) == fleet
+  expect doings(tab) == fleet
   expect becomes_true(5m, () => tab.is_visible("Sail again"))
   rest = struck_by(:tern, since: since)
   expect rest[..3] == [69, 74, 69] and rest.size > 3

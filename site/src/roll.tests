@@ -1,5 +1,5 @@
 import random
-import test_tabs { BrowserTab, css, open_tab, wait }
+import test_tabs { BrowserTab, css, open_tab }
 import ./gestures { Spot, cell, open_phone, point, scroll_foot_to, trace_path }
 import ./listener { Listener }
 import ./notation

@@ -4,13 +4,11 @@ import ./gestures { Spot, cell, open_phone, scroll_foot_to, slide, touch, trace_
 import ./listener { Listener, keys_heard }
 import ./presets { Preset }
 import ./races { Race }
-import ./readings { limits }
+import ./readings { limits, stream, times }
 import ./speaker { Speaker }
 import ./tones
 
 with test_tabs, Speaker = Listener {}
-
-const stream = "Place in the piece"
 
 // Brings a control just into view, and gives the spot that's this far along it.
 fn along(tab: BrowserTab, control: Str, share: F64) -> Spot {
@@ -34,8 +32,6 @@ fn scroll_from_all_four(tab: BrowserTab) {
   scroll_from(tab, cell(tab, 2, 78))
 }
 
-fn clock(tab: BrowserTab) -> Text { tab.texts(css(".clock")).join("") }
-
 fn readings(tab: BrowserTab) -> Text { tab.texts(css(".reading")).join(", ") }
 
 test "a scroll from a slider, the stream or the grid changes nothing, and sounds no note" {
@@ -44,7 +40,7 @@ test "a scroll from a slider, the stream or the grid changes nothing, and sounds
   scroll_from_all_four(tab)
   expect readings(tab) == "about 5 repetitions, 116 beats a minute"
   expect ["Tempo", "Patience", stream].map(it => tab.value(it)) == ["116", "5", "0"]
-  expect clock(tab) == "0:00 / 2:11" and tab.value("Notes") == "C4 . G4 . C5 . G4 ."
+  expect times(tab) == "0:00 / 2:11" and tab.value("Notes") == "C4 . G4 . C5 . G4 ."
   expect tab.is_disabled("Undo") and Speaker.sample.calls.is_empty()
 
   // The slider still takes a key afterward.
@@ -95,9 +91,9 @@ test "a finger still jumps along the stream, writes a note and raises a limit" {
   set_time_limit(120s)
   tab = open_phone()
   trace_path(tab, [along(tab, stream, 0.9)])
-  expect clock(tab) == "1:58 / 2:11"
+  expect times(tab) == "1:58 / 2:11"
   trace_path(tab, [along(tab, stream, 0.5), along(tab, stream, 0.2)])
-  expect clock(tab) == "0:26 / 2:11"
+  expect times(tab) == "0:26 / 2:11"
 
   scroll_foot_to(tab, css(".grid"), 700.0)
   trace_path(tab, [cell(tab, 2, 72)])

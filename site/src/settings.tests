@@ -2,7 +2,7 @@ import test_tabs { BrowserTab, css, open_tab, wait }
 import ./helpers { harbor_with_solo }
 import ./listener { Listener, keys_heard }
 import ./midi
-import ./readings { let_stream_catch_up }
+import ./readings { columns, doings, let_stream_catch_up, stream, times }
 import ./speaker { Speaker }
 
 with test_tabs, Speaker = Listener {}
@@ -56,20 +56,6 @@ test "a finger or the keys can set them, and the keys come down from the top" {
   expect settings_of(tab, "A") == (false, "")
 }
 
-// The x of each column of the stream in which a band has any thickness, with that thickness.
-fn columns_of(tab: BrowserTab, band: Int) -> List<(Text, F64)> {
-  outline = tab.attribute(css(".band:nth-child({band})"), "d") else panic("there's no such band")
-  points = outline.replace("Z", "").split('L').list()
-  var columns = List<(Text, F64)>()
-  for i in 1..points.size / 2 {
-    [top, bottom] = [points[i], points[points.size - i]].filter_map(it => it.cut(' ').1?.to_float())
-      else panic("that's no point")
-    if bottom > top { columns.push((points[i].cut(' ').0, bottom - top)) }
-  }
-
-  columns
-}
-
 // D is `A5 G5 E5 D5 - . .`, which each boat plays in its own octave.
 test "a solo that's heard alone is one thin band in the stream, and is what's heard and saved" {
   set_time_limit(120s)
@@ -79,21 +65,23 @@ test "a solo that's heard alone is one thin band in the stream, and is what's he
   let_stream_catch_up()
 
   // Its 84 pulses fill 13 columns of six, and share one at each end.
-  thin = columns_of(tab, 4).filter(it => it.1 == 1.0).map(it => it.0)
+  thin = columns(tab, 4).filter(it => it.boats == 1.0).map(it => it.x)
   expect thin.size == 13
-  for band in [1, 2, 3, 5, 6, 7, 8] { expect columns_of(tab, band).all(it => not thin.has(it.0)) }
+  for band in [1, 2, 3, 5, 6, 7, 8] {
+    expect columns(tab, band).all(it => it.boats <= 0.0 or not thin.has(it.x))
+  }
 
   tab.click("Save MIDI")
   expect tab.downloads()[0].body == midi.write(harbor_with_solo())
-  tab.type("Place in the piece", "150")
+  tab.type(stream, "150")
   tab.click("Sail on")
   wait(40s)
   letters = keys_heard().map(keys => keys.map(key => "{key % 12}").join("+") + " ").join("")
   expect letters.contains("9 7 4 2    ".repeat(12))
 }
 
-fn doings(tab: BrowserTab, start: Str) -> Int {
-  tab.texts(css(".roster small")).count(it => it.starts_with(start))
+fn count_doing(tab: BrowserTab, start: Str) -> Int {
+  doings(tab).count(it => it.starts_with(start))
 }
 
 const pulse: Duration = 30s / 116
@@ -108,15 +96,16 @@ fn sail(tab: BrowserTab, pulses: Int) {
 fn open_at_1_02() -> BrowserTab {
   tab = open_tab("/")
   tab.set_frame_rate(1)
-  tab.type("Place in the piece", "240")
-  expect tab.texts(css(".clock"))[0].starts_with("1:02")
+  tab.type(stream, "240")
+  expect times(tab).starts_with("1:02")
   tab
 }
 
 test "the list says who is early for a phrase that's heard alone, and who is beyond it" {
   tab = open_tab("/#a.12.ACEFHJLM~b.12.EHJ.alone~0.120.3.1.1")
-  tab.type("Place in the piece", "60")
-  expect doings(tab, "Early, and keeping quiet for B") > 0 and doings(tab, "Playing B") == 0
+  tab.type(stream, "60")
+  expect count_doing(tab, "Early, and keeping quiet for B") > 0
+    and count_doing(tab, "Playing B") == 0
 }
 
 test "boats rest at F while D is still playing, and others go in" {
@@ -124,11 +113,11 @@ test "boats rest at F while D is still playing, and others go in" {
   tab.click("Edit phrase F")
   tab.type("Most repetitions", "4")
   let_stream_catch_up()
-  tab.type("Place in the piece", "290")
-  expect doings(tab, "Resting at F, held by the lead") >= 5
-  expect doings(tab, "Playing F") > 0 and doings(tab, "Playing D") == 1
-  tab.press_in("Place in the piece", "end")
-  expect doings(tab, "Home") == 12
+  tab.type(stream, "290")
+  expect count_doing(tab, "Resting at F, held by the lead") >= 5
+  expect count_doing(tab, "Playing F") > 0 and count_doing(tab, "Playing D") == 1
+  tab.press_in(stream, "end")
+  expect count_doing(tab, "Home") == 12
 }
 
 test "the fleet falls quiet for D where it is, and goes in again on the pulse after Undo" {
@@ -137,15 +126,19 @@ test "the fleet falls quiet for D where it is, and goes in again on the pulse af
   tab.click("Edit phrase D")
   tab.click("Heard alone")
   sail(tab, 8)
-  expect tab.attribute("Place in the piece", "aria-valuetext") == "1:04"
-  expect doings(tab, "Playing") == 1 and doings(tab, "Playing D") == 1
+  expect tab.attribute(stream, "aria-valuetext") == "1:04"
+  expect count_doing(tab, "Playing") == 1 and count_doing(tab, "Playing D") == 1
   (at_e, at_f) =
-    (doings(tab, "At E, keeping quiet for D"), doings(tab, "At F, keeping quiet for D"))
-  expect at_e >= 2 and at_f >= 5 and doings(tab, "Waiting") == doings(tab, "Waiting for room at D")
+    (count_doing(tab, "At E, keeping quiet for D"), count_doing(tab, "At F, keeping quiet for D"))
+  expect at_e >= 2
+    and at_f >= 5
+    and count_doing(tab, "Waiting") == count_doing(tab, "Waiting for room at D")
   tab.click("Undo")
-  expect doings(tab, "Waiting for the next pulse") == at_e + at_f
+  expect count_doing(tab, "Waiting for the next pulse") == at_e + at_f
   sail(tab, 1)
-  expect doings(tab, "Playing E") == 2 and doings(tab, "Playing F") == 5 and doings(tab, "At") == 0
+  expect count_doing(tab, "Playing E") == 2
+    and count_doing(tab, "Playing F") == 5
+    and count_doing(tab, "At") == 0
 }
 
 test "a waiting boat that has reached a lowered number is shown as done, and then as resting" {
@@ -156,23 +149,23 @@ test "a waiting boat that has reached a lowered number is shown as done, and the
   sail(tab, 8)
   tab.click("Edit phrase F")
   tab.type("Most repetitions", "1")
-  expect doings(tab, "Done at F, about to rest") == 4
+  expect count_doing(tab, "Done at F, about to rest") == 4
   sail(tab, 1)
-  expect doings(tab, "Resting at F") == 4 and doings(tab, "Done") == 0
+  expect count_doing(tab, "Resting at F") == 4 and count_doing(tab, "Done") == 0
 }
 
 test "boats that have been put to rest stay silent, and sail once the last has left D" {
   set_time_limit(120s)
   tab = open_at_1_02()
   tab.click("Edit phrase F")
-  playing = tab.texts(css(".roster small")).map(it => it.starts_with("Playing F"))
+  playing = doings(tab).map(it => it.starts_with("Playing F"))
   expect playing.count(it => it) == 4
   tab.type("Most repetitions", "1")
   sail(tab, 5)
   tab.type("Most repetitions", "Off")
   tab.click("Sail on")
   wait(100ms)
-  while tab.texts(css(".roster small")).any(it => it.contains(" D")) {
+  while doings(tab).any(it => it.contains(" D")) {
     expect all_are(tab, playing, "Resting at F")
     wait(pulse)
   }
@@ -182,7 +175,7 @@ test "boats that have been put to rest stay silent, and sail once the last has l
 }
 
 fn all_are(tab: BrowserTab, are_meant: [Bool], start: Str) -> Bool {
-  shown = tab.texts(css(".roster small"))
+  shown = doings(tab)
   List.filled_by(shown.size, i => shown[i].starts_with(start) or not are_meant[i]).all(it => it)
 }
 

@@ -1,6 +1,6 @@
 import test_tabs { BrowserTab, css, open_tab }
 import ./presets { Preset }
-import ./readings { let_stream_catch_up, limits }
+import ./readings { let_stream_catch_up, limits, outline }
 
 with test_tabs
 
@@ -13,8 +13,7 @@ test "a friend who opens the link gets the same piece, and the same race" {
   link = mine.copied() else panic("nothing was copied")
   theirs = open_tab("/#{link.cut('#').1 else ""}", browser: "friend")
   expect theirs.value("Notes") == "D4 E4 - ." and theirs.address() == "/"
-  band = css(".band:nth-child(7)")
-  expect theirs.attribute(band, "d") == mine.attribute(band, "d")
+  expect outline(theirs, 7) == outline(mine, 7)
 }
 
 test "a link asks before it replaces a person's own piece" {

@@ -1,6 +1,6 @@
 import random
 import test_tabs { BrowserTab, css, open_tab }
-import ./readings { limits, thickest }
+import ./readings { limits, stream, thickest }
 
 with test_tabs
 
@@ -69,7 +69,7 @@ test "what's played matches what's shown even if it can't be saved" {
 test "a preset replaces the piece, and Undo brings that back" {
   tab = open_tab("/")
   tab.type("Notes", "d e")
-  tab.type("Place in the piece", "50")
+  tab.type(stream, "50")
   tab.click("Pieces")
   tab.click(css("[role=menuitem] b", text: "Fog Bank"))
   expect tab.is_visible("Open Fog Bank?")
