@@ -1,4 +1,5 @@
 import test_tabs { BrowserTab, css, open_tab, wait }
+import ./controls { open_piece }
 import ./links
 import ./listener { Listener }
 import ./presets { Preset }
@@ -30,8 +31,7 @@ test "the boats come in one at a time, hold still in a pause, and go back to the
 
 test "the race ends by itself, and can be sailed again" {
   set_time_limit(120s)
-  tab = open_tab("/")
-  tab.set_frame_rate(1)
+  tab = open_piece()
   tab.click("Set sail")
   wait(3m)
   expect playing(tab) == 0
@@ -68,8 +68,7 @@ test "a long list of neighbors leaves no band under the chart, and the harsh pai
 
 test "random use doesn't break the page" {
   set_time_limit(120s)
-  tab = open_tab("/")
-  tab.set_frame_rate(1)
+  tab = open_piece()
   tab.run_random_steps(150)
 }
 

@@ -1,6 +1,7 @@
 import test_tabs { css, open_tab, wait }
+import ./controls { jump }
 import ./listener { Listener }
-import ./readings { let_stream_catch_up, outline, stream, times }
+import ./readings { let_stream_catch_up, outline, times }
 import ./speaker { Speaker }
 
 with test_tabs, Speaker = Listener {}
@@ -16,7 +17,7 @@ test "the lead and the laps decide which phrases could be heard together" {
 
 test "a longer lead lets the race go on, and one that it's already past recalls it" {
   tab = open_tab("/")
-  tab.type(stream, "240")
+  jump(tab, 240)
   tab.click("3 buoys")
   expect times(tab).starts_with("1:02") and tab.count(css(".toast")) == 0
   tab.click("1 buoy")

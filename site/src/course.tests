@@ -1,6 +1,6 @@
 import test_tabs { BrowserTab, css, open_tab, wait }
+import ./controls { jump }
 import ./listener { Listener, keys_heard }
-import ./readings { stream }
 import ./speaker { Speaker }
 
 with test_tabs, Speaker = Listener {}
@@ -25,7 +25,7 @@ test "a new buoy follows the chosen one, and is ready to write" {
 test "buoys can be taken from under a racing fleet, down to the last two" {
   set_time_limit(120s)
   tab = open_tab("/")
-  tab.type(stream, "420")
+  jump(tab, 420)
   tab.click("Sail on")
   tab.click("Edit phrase H")
   for letter in "HGFEDC".chars { tab.click("Remove {letter}") }

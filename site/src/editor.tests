@@ -1,6 +1,6 @@
 import test_tabs { BrowserTab, css, open_tab, role, wait }
+import ./controls { jump }
 import ./listener { Listener, keys_heard }
-import ./readings { stream }
 import ./speaker { Speaker }
 
 with test_tabs, Speaker = Listener {}
@@ -91,7 +91,7 @@ test "typing stays with its own buoy when another is chosen" {
 // The first three boats begin on pulses 3, 8 and 13.
 test "the grid shows the step that each boat has reached" {
   tab = open_tab("/")
-  tab.type(stream, "14")
+  jump(tab, 14)
   grid = tab.bounding_box(css(".grid"))
   stripes = tab.bounding_boxes(css(".grid .playhead"))
   expect stripes.map(it => ((it.x - grid.x) * 8.0 / grid.width).round()) == [3.0, 6.0, 1.0]

@@ -1,18 +1,11 @@
+// How a race ends. Morning Harbor has 509 pulses, of 259 ms each.
 import test_tabs { BrowserTab, css, open_tab, wait }
+import ./controls { choose_preset, open_piece }
 import ./listener { Listener }
 import ./readings { limits, stream }
 import ./speaker { Speaker }
 
 with test_tabs, Speaker = Listener {}
-
-// Morning Harbor has 509 pulses, of 259 ms each.
-fn sailing_from(pulse: Int) -> BrowserTab {
-  tab = open_tab("/")
-  tab.set_frame_rate(1)
-  tab.type(stream, "{pulse}")
-  tab.click("Sail on")
-  tab
-}
 
 fn expect_lined_up_in_silence(tab: BrowserTab) {
   pulses = Speaker.pulse.calls.size
@@ -23,7 +16,8 @@ fn expect_lined_up_in_silence(tab: BrowserTab) {
 
 test "the music stops at the finish while a buoy or the tempo is being dragged" {
   set_time_limit(120s)
-  tab = sailing_from(497)
+  tab = open_piece(at: 497)
+  tab.click("Sail on")
   control = each("Buoy A", "Tempo")
   tab.point_at(control, 10.0, 10.0)
   tab.pointer_down()
@@ -46,7 +40,8 @@ test "the music stops at the finish while a buoy or the tempo is being dragged" 
 }
 
 test "an up arrow within a pulse of the finish is kept, and only lines the fleet up" {
-  tab = sailing_from(507)
+  tab = open_piece(at: 507)
+  tab.click("Sail on")
   wait(300ms)
   expect tab.value(stream) == "509"
   tab.press_in("Crowd limit at A", "up")
@@ -55,7 +50,8 @@ test "an up arrow within a pulse of the finish is kept, and only lines the fleet
 }
 
 test "a buoy that's added halfway sends the fleet back, which says so and plays on" {
-  tab = sailing_from(254)
+  tab = open_piece(at: 254)
+  tab.click("Sail on")
   tab.click("Add a buoy")
   expect tab.value(stream) == "0" and tab.has_text(css(".toast"), "went back to the start")
   wait(1.1s)
@@ -71,8 +67,9 @@ fn make(change: Edit, tab: BrowserTab) {
     :laps => tab.click("2 laps")
     :new_buoy => tab.click("Add a buoy")
     :undo => tab.click("Undo")
-    :preset => for it in ["Pieces", css("[role=menuitem] b", text: "Fog Bank"), "Open it"] {
-      tab.click(it)
+    :preset => {
+      choose_preset(tab, "Fog Bank")
+      tab.click("Open it")
     }
     :in_another_tab => open_tab("/").press_in("Crowd limit at A", "up")
   }
@@ -82,7 +79,8 @@ test "however the finish is reached, no edit starts the music again, however soo
   set_time_limit(120s)
   change = Edit.all[each(0..Edit.all.size)]
   (is_by_a_jump, delay) = each((true, 0ms), (false, 0ms), (false, 200ms))
-  tab = sailing_from(506)
+  tab = open_piece(at: 506)
+  tab.click("Sail on")
   tab.press_in("Tempo", "right")
   if is_by_a_jump { tab.press_in(stream, "end") }
   while tab.value(stream) != "509" { wait(20ms) }

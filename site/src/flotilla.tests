@@ -1,5 +1,5 @@
 import test_tabs { BoundingBox, BrowserTab, css, open_tab, wait }
-import ./readings { stream }
+import ./controls { jump, open_piece }
 
 with test_tabs
 
@@ -20,25 +20,23 @@ fn beyond_ring(tab: BrowserTab, boat: Str) -> F64 {
 test "a boat plays inside its buoy's ring, waits just outside it, and is moored far off" {
   tab = open_tab("/")
   tab.set_frame_rate(10)
-  tab.type(stream, "21")
+  jump(tab, 21)
   wait(5s)
   expect beyond_ring(tab, "tern") < 0.0
   expect 0.0 < beyond_ring(tab, "gannet") < 30.0
   expect beyond_ring(tab, "eider") > 100.0
 }
 
-fn open_at(link: Str, pulse: Int) -> BrowserTab {
-  tab = open_tab("/#{link}")
+fn let_boats_glide(tab: BrowserTab) {
   tab.set_frame_rate(5)
-  tab.type(stream, "{pulse}")
   wait(6s)
-  tab
 }
 
 // Tern is alone at B by then, whose ring is the one with a limit of 3.
 test "a boat that's resting, or keeping quiet, lies outside a ring that has room for it" {
   (setting, look) = each(("x1", "resting"), ("alone", "waiting"))
-  tab = open_at("a.1.ACEFHJLMACEFHJLM.x1~b.3.HJ.{setting}~0.120.3.1.1", 33)
+  tab = open_piece(link: "a.1.ACEFHJLMACEFHJLM.x1~b.3.HJ.{setting}~0.120.3.1.1", at: 33)
+  let_boats_glide(tab)
   expect tab.count(css("[data-boat=tern] .{look}")) == 1 and 0.0 < beyond_ring(tab, "tern") < 30.0
 }
 
@@ -53,7 +51,8 @@ test "no boat lies under a tag or a sign, or off the chart" {
     ("a.1.ACEFHJLM.alone.x1~b.12.HJ.x1~0.120.8.1.1", 95),
   )
 
-  tab = open_at(link, pulse)
+  tab = open_piece(link: link, at: pulse)
+  let_boats_glide(tab)
   tab.resize(width, height)
   wait(1s)
   chart = tab.bounding_box(css(".chart"))

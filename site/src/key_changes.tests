@@ -1,11 +1,12 @@
 import test_tabs { BrowserTab, becomes_true, css, open_tab, wait }
+import ./controls { copy_piece, jump, open_piece, saved_midi }
 import ./fleet { Crew }
 import ./links
 import ./listener { Listener }
 import ./midi
 import ./pieces { Piece }
 import ./presets { Preset }
-import ./readings { doings, let_stream_catch_up, outline, stream, times, total_pulses }
+import ./readings { doings, let_stream_catch_up, outline, times, total_pulses }
 import ./speaker { Speaker }
 
 with test_tabs, Speaker = Listener {}
@@ -13,20 +14,9 @@ with test_tabs, Speaker = Listener {}
 // A has `C4 -` and B has `G4 -`, for three laps.
 const fifths = "a.6.A-~b.6.H-~1.116.5.3.1"
 
-fn open_link(link: Str) -> BrowserTab {
-  tab = open_tab("/#{link}")
-  tab.set_frame_rate(1)
-  tab
-}
-
 fn choose(tab: BrowserTab, key_change: Str) {
   tab.type("Key change", key_change)
   let_stream_catch_up()
-}
-
-fn saved_midi(tab: BrowserTab) -> List<u8> {
-  tab.click("Save MIDI")
-  tab.downloads().last()?.body else panic("nothing was saved")
 }
 
 fn struck_by(crew: Crew, since: Size = 0) -> List<Int> {
@@ -52,7 +42,7 @@ test "each lap is heard and saved in its own key, and Gannet is two octaves belo
   set_time_limit(120s)
   (label, key_change, keys) =
     each(("+2", 2, [60, 67, 62, 69, 64, 71]), ("−5", -5, [60, 67, 55, 62, 50, 57]))
-  tab = open_link(fifths)
+  tab = open_piece(link: fifths)
   expect tab.value("Key change") == "0"
   choose(tab, label)
   sail_home(tab, "Set sail")
@@ -62,18 +52,18 @@ test "each lap is heard and saved in its own key, and Gannet is two octaves belo
   expect saved_midi(tab) == midi.write(Piece { ..piece, key_change })
 }
 
-fn jump_into_third_lap(tab: BrowserTab) { tab.type(stream, "{total_pulses(tab) * 3 / 4}") }
+fn jump_into_third_lap(tab: BrowserTab) { jump(tab, total_pulses(tab) * 3 / 4) }
 
 test "a jump into the third lap is in its key, and one back to the start is as written" {
   set_time_limit(120s)
-  tab = open_link(fifths)
+  tab = open_piece(link: fifths)
   choose(tab, "+2")
   jump_into_third_lap(tab)
   sail_home(tab, "Sail on")
   expect without_repeats(struck_by(:tern)) == [64, 71]
   expect without_repeats(struck_by(:gannet)) == [40, 47]
   since = Speaker.pulse.calls.size
-  tab.type(stream, "1")
+  jump(tab, 1)
   tab.click("Sail on")
   wait(1s)
   expect without_repeats(struck_by(:tern, since: since)) == [60]
@@ -81,21 +71,20 @@ test "a jump into the third lap is in its key, and one back to the start is as w
 
 test "a key change is a step to undo, is kept, and reaches other tabs and a link" {
   set_time_limit(120s)
-  (tab, other) = (open_link(fifths), open_tab("/"))
+  (tab, other) = (open_piece(link: fifths), open_tab("/"))
   choose(tab, "+2")
   choose(tab, "−5")
   expect other.value("Key change") == "-5"
   other.reload()
   expect other.value("Key change") == "-5"
-  tab.click("Copy link")
-  theirs = open_tab("/#{tab.copied()?.cut('#').1 else ""}", browser: "friend")
+  theirs = open_tab("/#{copy_piece(tab)}", browser: "friend")
   expect theirs.value("Key change") == "-5"
   tab.click("Undo")
   expect tab.value("Key change") == "2" and other.value("Key change") == "2"
 }
 
 test "with one lap it keeps its number, does nothing and says so" {
-  tab = open_link(links.write(Preset.narrows.piece()))
+  tab = open_piece(link: links.write(Preset.narrows.piece()))
   choose(tab, "+3")
   expect tab.is_visible("This needs a second lap.")
   expect saved_midi(tab) == midi.write(Preset.narrows.piece())
@@ -109,12 +98,12 @@ fn seven_outlines(tab: BrowserTab) -> List<Text> { List.filled_by(7, i => outlin
 
 test "The Narrows has the same stream with +3, and Tern's second solo is lifted but not rewritten" {
   set_time_limit(120s)
-  tab = open_link(links.write(Piece { ..Preset.narrows.piece(), laps: 2 }))
+  tab = open_piece(link: links.write(Piece { ..Preset.narrows.piece(), laps: 2 }))
   before = seven_outlines(tab)
   choose(tab, "+3")
   expect times(tab) == "0:00 / 3:24" and seven_outlines(tab) == before
   tab.click("Edit phrase D")
-  tab.type(stream, "400")
+  jump(tab, 400)
   tab.click("Sail on")
   expect becomes_true(2m, () => doings(tab)[0].starts_with("Playing D"))
   wait(2s)
@@ -124,7 +113,7 @@ test "The Narrows has the same stream with +3, and Tern's second solo is lifted 
 
 test "a note that's drawn sounds as written, whatever lap the fleet is on" {
   set_time_limit(120s)
-  tab = open_link(fifths)
+  tab = open_piece(link: fifths)
   choose(tab, "+7")
   jump_into_third_lap(tab)
   tab.point_at(css(".grid"), 2.0, 2.0)
@@ -135,7 +124,7 @@ test "a note that's drawn sounds as written, whatever lap the fleet is on" {
 
 test "in a race, a boat finishes its repetition in the old key, and the fleet stays where it is" {
   set_time_limit(120s)
-  tab = open_link("a.6.AHMH~b.6.__~key2.1.116.5.2.1")
+  tab = open_piece(link: "a.6.AHMH~b.6.__~key2.1.116.5.2.1")
   tab.click("Set sail")
   while not struck_by(:tern).has(62) { wait(200ms) }
   (since, hushes) = (Speaker.pulse.calls.size, Speaker.hush.calls.size)

@@ -1,4 +1,5 @@
 import test_tabs { BrowserTab, css, open_tab, wait }
+import ./controls { open_piece }
 import ./listener { Listener }
 import ./readings { limits, thickest }
 import ./speaker { Speaker }
@@ -47,8 +48,7 @@ test "a touch that's interrupted changes nothing" {
 }
 
 test "the keys set a limit, and the fleet obeys it without starting over" {
-  tab = open_tab("/")
-  tab.set_frame_rate(1)
+  tab = open_piece()
   tab.click("Set sail")
   wait(1s)
   for _ in 0..3 { tab.press_in("Crowd limit at A", "down") }

@@ -1,6 +1,7 @@
 import codec
 import sha256
 import test_tabs { open_tab }
+import ./controls { saved_midi }
 import ./helpers { course }
 import ./presets { Preset }
 
@@ -22,8 +23,7 @@ test "the file that's saved has the piece's tempo and notes" with test_tabs {
   tab = open_tab("/")
   tab.type("Notes", "d - . e")
   tab.type("Tempo", "120")
-  tab.click("Save MIDI")
-  file = tab.downloads()[0].body
+  file = saved_midi(tab)
   expect file.starts_with(concat([
     "MThd",
     hex("00000006 0001 000d 0060"),
@@ -48,15 +48,13 @@ test "the first four presets play note for note as they always have" {
 
 test "an old link saves the file that it always has" with test_tabs {
   tab = open_tab("/#a.6.A_______~b.6.B_______~1.116.5.1.1")
-  tab.click("Save MIDI")
-  expect fingerprint(tab.downloads()[0].body) == "d7a04dc58d49da91"
+  expect fingerprint(saved_midi(tab)) == "d7a04dc58d49da91"
 }
 
 // This and the next were taken before there was a key change.
 test "an old link for three laps saves the file that it always has" with test_tabs {
   tab = open_tab("/#a.6.A-~b.6.H-~1.116.5.3.1")
-  tab.click("Save MIDI")
-  expect fingerprint(tab.downloads()[0].body) == "cf92926b1bd26027"
+  expect fingerprint(saved_midi(tab)) == "cf92926b1bd26027"
 }
 
 test "The Narrows saves the file that it always has, unless a second lap changes key" {

@@ -1,5 +1,6 @@
 import test_tabs { css, open_tab }
-import ./readings { doings, stream }
+import ./controls { jump }
+import ./readings { doings }
 
 with test_tabs
 
@@ -7,7 +8,7 @@ with test_tabs
 // steps, and it has room for three.
 test "the roster says what each boat is doing" {
   tab = open_tab("/")
-  tab.type(stream, "21")
+  jump(tab, 21)
   expect doings(tab)[..6] == [
     "Playing A, repetition 3",
     "Playing A, repetition 2",
@@ -22,7 +23,7 @@ test "the roster says what each boat is doing" {
 
 test "the leaders are held while the last boats get through the solo" {
   tab = open_tab("/")
-  tab.type(stream, "290")
+  jump(tab, 290)
   expect tab.texts(css(".summary")) == ["8 playing, and the leader is 2 buoys ahead."]
   expect tab.count(css(".roster small", text: "Playing F, held for the last boat")) == 5
   expect tab.count(css(".grid .playhead")) == 0

@@ -1,4 +1,5 @@
 import test_tabs { BrowserTab, css, open_tab, wait }
+import ./controls { copy_piece, harbor_pulse, jump, open_piece, sail, saved_midi }
 import ./helpers { harbor_with_solo }
 import ./listener { Listener, keys_heard }
 import ./midi
@@ -35,8 +36,7 @@ test "the settings go with a link, and with a buoy that's moved" {
   set_time_limit(120s)
   mine = open_tab("/")
   make_solo_of_d(mine)
-  mine.click("Copy link")
-  tab = open_tab("/#{mine.copied()?.cut('#').1 else ""}", browser: "friend")
+  tab = open_tab("/#{copy_piece(mine)}", browser: "friend")
   tab.press_in(css(".course li:nth-child(4) > button:not(.phrase)"), "space")
   tab.press("left")
   tab.press("space")
@@ -59,8 +59,7 @@ test "a finger or the keys can set them, and the keys come down from the top" {
 // D is `A5 G5 E5 D5 - . .`, which each boat plays in its own octave.
 test "a solo that's heard alone is one thin band in the stream, and is what's heard and saved" {
   set_time_limit(120s)
-  tab = open_tab("/")
-  tab.set_frame_rate(1)
+  tab = open_piece()
   make_solo_of_d(tab)
   let_stream_catch_up()
 
@@ -71,9 +70,8 @@ test "a solo that's heard alone is one thin band in the stream, and is what's he
     expect columns(tab, band).all(it => it.boats <= 0.0 or not thin.has(it.x))
   }
 
-  tab.click("Save MIDI")
-  expect tab.downloads()[0].body == midi.write(harbor_with_solo())
-  tab.type(stream, "150")
+  expect saved_midi(tab) == midi.write(harbor_with_solo())
+  jump(tab, 150)
   tab.click("Sail on")
   wait(40s)
   letters = keys_heard().map(keys => keys.map(key => "{key % 12}").join("+") + " ").join("")
@@ -84,26 +82,9 @@ fn count_doing(tab: BrowserTab, start: Str) -> Int {
   doings(tab).count(it => it.starts_with(start))
 }
 
-const pulse: Duration = 30s / 116
-
-// The first pulse comes as the button is pressed.
-fn sail(tab: BrowserTab, pulses: Int) {
-  tab.click("Sail on")
-  wait(pulse * (pulses - 1) + 100ms)
-  tab.click("Pause")
-}
-
-fn open_at_1_02() -> BrowserTab {
-  tab = open_tab("/")
-  tab.set_frame_rate(1)
-  tab.type(stream, "240")
-  expect times(tab).starts_with("1:02")
-  tab
-}
-
 test "the list says who is early for a phrase that's heard alone, and who is beyond it" {
   tab = open_tab("/#a.12.ACEFHJLM~b.12.EHJ.alone~0.120.3.1.1")
-  tab.type(stream, "60")
+  jump(tab, 60)
   expect count_doing(tab, "Early, and keeping quiet for B") > 0
     and count_doing(tab, "Playing B") == 0
 }
@@ -113,7 +94,7 @@ test "boats rest at F while D is still playing, and others go in" {
   tab.click("Edit phrase F")
   tab.type("Most repetitions", "4")
   let_stream_catch_up()
-  tab.type(stream, "290")
+  jump(tab, 290)
   expect count_doing(tab, "Resting at F, held by the lead") >= 5
   expect count_doing(tab, "Playing F") > 0 and count_doing(tab, "Playing D") == 1
   tab.press_in(stream, "end")
@@ -122,7 +103,8 @@ test "boats rest at F while D is still playing, and others go in" {
 
 test "the fleet falls quiet for D where it is, and goes in again on the pulse after Undo" {
   set_time_limit(120s)
-  tab = open_at_1_02()
+  tab = open_piece(at: 240)
+  expect times(tab).starts_with("1:02")
   tab.click("Edit phrase D")
   tab.click("Heard alone")
   sail(tab, 8)
@@ -143,7 +125,7 @@ test "the fleet falls quiet for D where it is, and goes in again on the pulse af
 
 test "a waiting boat that has reached a lowered number is shown as done, and then as resting" {
   set_time_limit(120s)
-  tab = open_at_1_02()
+  tab = open_piece(at: 240)
   tab.click("Edit phrase D")
   tab.click("Heard alone")
   sail(tab, 8)
@@ -156,7 +138,7 @@ test "a waiting boat that has reached a lowered number is shown as done, and the
 
 test "boats that have been put to rest stay silent, and sail once the last has left D" {
   set_time_limit(120s)
-  tab = open_at_1_02()
+  tab = open_piece(at: 240)
   tab.click("Edit phrase F")
   playing = doings(tab).map(it => it.starts_with("Playing F"))
   expect playing.count(it => it) == 4
@@ -167,10 +149,10 @@ test "boats that have been put to rest stay silent, and sail once the last has l
   wait(100ms)
   while doings(tab).any(it => it.contains(" D")) {
     expect all_are(tab, playing, "Resting at F")
-    wait(pulse)
+    wait(harbor_pulse)
   }
 
-  wait(pulse)
+  wait(harbor_pulse)
   expect all_are(tab, playing, "Sailing to G")
 }
 

@@ -1,4 +1,5 @@
 import test_tabs { BrowserTab, css, open_tab }
+import ./controls { choose_preset, copy_piece }
 import ./presets { Preset }
 import ./readings { let_stream_catch_up, limits, outline }
 
@@ -9,9 +10,7 @@ test "a friend who opens the link gets the same piece, and the same race" {
   mine.type("Notes", "d e - .")
   mine.click("Change the wind")
   let_stream_catch_up()
-  mine.click("Copy link")
-  link = mine.copied() else panic("nothing was copied")
-  theirs = open_tab("/#{link.cut('#').1 else ""}", browser: "friend")
+  theirs = open_tab("/#{copy_piece(mine)}", browser: "friend")
   expect theirs.value("Notes") == "D4 E4 - ." and theirs.address() == "/"
   expect outline(theirs, 7) == outline(mine, 7)
 }
@@ -49,8 +48,7 @@ test "Undo brings a person's own piece back after a link, even if another tab ha
 test "a look at a preset doesn't cost a person their own piece at the next visit" {
   tab = open_tab("/")
   tab.type("Notes", "d e f")
-  tab.click("Pieces")
-  tab.click(css("[role=menuitem] b", text: "Fog Bank"))
+  choose_preset(tab, "Fog Bank")
   tab.reload()
   expect tab.value("Notes") == "D4 E4 F4"
 }
@@ -58,8 +56,7 @@ test "a look at a preset doesn't cost a person their own piece at the next visit
 // Every way to open another piece: each of the presets, and then a link.
 fn open_another(tab: BrowserTab, way: Int) {
   preset = Preset.all.get(way) else return tab.visit("/#a.3.A_H-~b.7.EHJ~1.116.5.1.1")
-  tab.click("Pieces")
-  tab.click(css("[role=menuitem] b", text: preset.title))
+  choose_preset(tab, preset.title)
 }
 
 test "nothing replaces a person's own piece until they've been warned, and have agreed" {

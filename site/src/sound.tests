@@ -1,4 +1,5 @@
 import test_tabs { open_tab, wait }
+import ./controls { open_piece }
 import ./listener { Listener, keys_heard }
 import ./speaker { Speaker }
 
@@ -12,8 +13,7 @@ test "the first two boats play the first phrase, five pulses and an octave apart
 }
 
 test "the pulse doesn't drift, and a pause silences it" {
-  tab = open_tab("/")
-  tab.set_frame_rate(1)
+  tab = open_piece()
   tab.click("Set sail")
   wait(29.9s)
   expect Speaker.pulse.calls.size == 116

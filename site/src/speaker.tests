@@ -1,10 +1,10 @@
-import test_tabs { open_tab, wait }
+import test_tabs { wait }
+import ./controls { open_piece }
 
 // This runs in Chromium, where a call that Web Audio refuses would panic.
 test "the real loudspeaker plays, pauses and plays again" with test_tabs {
   set_time_limit(120s)
-  tab = open_tab("/")
-  tab.set_frame_rate(1)
+  tab = open_piece()
   tab.click("Set sail")
   wait(12s)
   tab.click("Pause")

@@ -1,6 +1,7 @@
 import random
 import test_tabs { BrowserTab, css, open_tab }
-import ./readings { limits, stream, thickest }
+import ./controls { choose_preset, copy_piece, jump }
+import ./readings { limits, thickest }
 
 with test_tabs
 
@@ -40,8 +41,7 @@ test "a piece that was kept before buoys had settings opens with both off, and n
   tab.store(:local, "piece", "\{\"buoys\":[{first},{second}],{conditions}\}")
   tab.reload()
   expect tab.value("Key change") == "0"
-  tab.click("Copy link")
-  expect tab.copied()?.cut('#').1 == "a.3.A_H-~b.7.EHJ~1.116.5.1.1"
+  expect copy_piece(tab) == "a.3.A_H-~b.7.EHJ~1.116.5.1.1"
 }
 
 test "a saved piece that breaks the rules isn't played" {
@@ -69,9 +69,8 @@ test "what's played matches what's shown even if it can't be saved" {
 test "a preset replaces the piece, and Undo brings that back" {
   tab = open_tab("/")
   tab.type("Notes", "d e")
-  tab.type(stream, "50")
-  tab.click("Pieces")
-  tab.click(css("[role=menuitem] b", text: "Fog Bank"))
+  jump(tab, 50)
+  choose_preset(tab, "Fog Bank")
   expect tab.is_visible("Open Fog Bank?")
   tab.click("Open it")
   expect limits(tab) == "3 8 12 2 7 3" and tab.is_visible("Set sail")
@@ -81,8 +80,7 @@ test "a preset replaces the piece, and Undo brings that back" {
 
 test "one preset follows another without a question" {
   tab = open_tab("/")
-  tab.click("Pieces")
-  tab.click(css("[role=menuitem] b", text: "Fog Bank"))
+  choose_preset(tab, "Fog Bank")
   expect limits(tab) == "3 8 12 2 7 3" and tab.count(css(".confirm")) == 0
 }
 

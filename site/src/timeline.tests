@@ -1,4 +1,5 @@
 import test_tabs { BrowserTab, css, open_tab, wait }
+import ./controls { jump, open_piece }
 import ./helpers { course }
 import ./links
 import ./listener { Listener, keys_heard }
@@ -12,8 +13,7 @@ with test_tabs, Speaker = Listener {}
 
 test "the clock gives the length of what's then played" {
   set_time_limit(120s)
-  tab = open_tab("/")
-  tab.set_frame_rate(1)
+  tab = open_piece()
   expect times(tab) == "0:00 / 2:11"
   tab.click("Set sail")
   wait(130s)
@@ -23,13 +23,12 @@ test "the clock gives the length of what's then played" {
 }
 
 test "a jump either way plays just what sailing there does" {
-  tab = open_tab("/")
-  tab.set_frame_rate(1)
+  tab = open_piece()
   tab.click("Set sail")
   wait(30s)
   sailed = keys_heard()
   for place in [40, 100] {
-    tab.type(stream, "{place}")
+    jump(tab, place)
     so_far = keys_heard().size
     wait(3s)
     expect keys_heard()[so_far..so_far + 10] == sailed[place..place + 10]
@@ -44,14 +43,14 @@ test "each band is as thick as its buoy's crowd" {
 
 test "the playhead is as far across as the race has got" {
   tab = open_tab("/")
-  tab.type(stream, "127")  // A quarter of the piece's 509 pulses.
+  jump(tab, 127)  // A quarter of the piece's 509 pulses.
   across = tab.attribute(css(".heard"), "width")?.to_float() else panic("it has no width")
   expect across.round() == 250.0
 }
 
 test "an edit during a race redraws what's to come, and leaves what's been heard" {
   tab = open_tab("/")
-  tab.type(stream, "240")
+  jump(tab, 240)
   tab.press_in("Crowd limit at C", "home")
   tab.press_in("Crowd limit at G", "home")
   expect thickest(tab, 3) >= 10.0 and thickest(tab, 7) == 1.0
@@ -60,10 +59,10 @@ test "an edit during a race redraws what's to come, and leaves what's been heard
 // Pulse 270 is in the long stretch where D, E and F are played together.
 test "after an edit, a jump back goes to the stretch that was clicked, and not to the finish" {
   tab = open_tab("/")
-  tab.type(stream, "400")
+  jump(tab, 400)
   tab.type("Patience", "1")
   let_stream_catch_up()
-  tab.type(stream, "270")
+  jump(tab, 270)
   expect tab.is_visible("Sail on") and tab.has_text(css(".roster"), "Playing E")
 }
 
@@ -78,14 +77,14 @@ fn legs_sailed(tab: BrowserTab) -> Int {
 test "whatever the edit, a jump back finds the fleet as far round as the stream showed it" {
   set_time_limit(120s)
   tab = open_tab("/")
-  place = each("120", "330")
-  tab.type(stream, place)
+  place = each(120, 330)
+  jump(tab, place)
   shown = legs_sailed(tab)
-  tab.type(stream, "400")
+  jump(tab, 400)
   (field, text) = each(("Patience", "1"), ("Patience", "8"), ("Notes", "d e"), ("Tempo", "60"))
   tab.type(field, text)
   if each(true, false) { let_stream_catch_up() }
-  tab.type(stream, place)
+  jump(tab, place)
 
   // Several boats may leave on one pulse, and so pass that place without stopping on it.
   expect legs_sailed(tab) >= shown
@@ -96,12 +95,12 @@ test "whatever the edit, a jump back finds the fleet as far round as the stream 
 // With less patience the race is over before pulse 400, and with more it's far from there by then.
 test "a click ahead on a stream that hasn't caught up goes to the place that it shows" {
   tab = open_tab("/")
-  tab.type(stream, "400")
+  jump(tab, 400)
   shown = legs_sailed(tab)
-  tab.type(stream, "100")
+  jump(tab, 100)
   tab.type("Patience", each("1", "8"))
   expect times(tab) == "0:25 / 2:11"
-  tab.type(stream, "400")
+  jump(tab, 400)
   expect legs_sailed(tab) >= shown
   tab.press_in(stream, "left")
   expect legs_sailed(tab) <= shown
@@ -113,15 +112,9 @@ fn marathon() -> Piece {
   Piece { ..course(tunes.map(tune => tune[..]), limit: 1), laps: 3, patience: 8 }
 }
 
-fn open_marathon() -> BrowserTab {
-  tab = open_tab("/#{links.write(marathon())}")
-  tab.set_frame_rate(1)
-  tab
-}
-
 test "the total time catches up with an edit in a pause, and the race ends at just that time" {
   set_time_limit(120s)
-  tab = open_marathon()
+  tab = open_piece(link: links.write(marathon()))
   expect times(tab) == "0:00 / 97:40"
   tab.click("Set sail")
   wait(2.1s)
@@ -132,7 +125,7 @@ test "the total time catches up with an edit in a pause, and the race ends at ju
   length = total_pulses(tab)
 
   // Sailing all of it would be slow, so this skips to ten seconds before the time that's shown.
-  tab.type(stream, "{length - 40}")
+  jump(tab, length - 40)
   so_far = Speaker.pulse.calls.size
   tab.click("Sail on")
   wait(11s)
@@ -143,7 +136,7 @@ test "the total time catches up with an edit in a pause, and the race ends at ju
 // The piece takes a quarter of a second to work out, so no edit's forecast is done before the next.
 test "edits in quick succession are heard from the next pulse, and the stream ends up exact" {
   set_time_limit(120s)
-  tab = open_marathon()
+  tab = open_piece(link: links.write(marathon()))
   var piece = marathon(), race = Race(marathon())
   var expected = List<List<Int>>()
   tab.click("Set sail")
@@ -169,7 +162,7 @@ test "edits in quick succession are heard from the next pulse, and the stream en
 // The stream still shows every boat at A on pulse 30, though the first has left by pulse 20.
 test "a click ahead of the playhead goes back, if the fleet has passed the place that it shows" {
   set_time_limit(120s)
-  tab = open_marathon()
+  tab = open_piece(link: links.write(marathon()))
   tab.type("Patience", "1")
   tab.click("Set sail")
   for turn in 0..80 {
@@ -178,6 +171,6 @@ test "a click ahead of the playhead goes back, if the fleet has passed the place
   }
 
   expect legs_sailed(tab) > 0
-  tab.type(stream, "30")
+  jump(tab, 30)
   expect legs_sailed(tab) == 0 and tab.has_text(css(".roster"), "Playing A")
 }
