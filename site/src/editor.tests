@@ -1,26 +1,14 @@
-import test_tabs { BrowserTab, css, open_tab, role, wait }
+import test_tabs { css, open_tab, role, wait }
 import ./controls { jump }
+import ./hands { cell, drag_mouse, point }
 import ./listener { Listener, keys_heard }
 import ./speaker { Speaker }
 
 with test_tabs, Speaker = Listener {}
 
-// The first phrase has eight steps, and the grid has 25 rows with C6 at the top.
-fn point_at_cell(tab: BrowserTab, step: Int, pitch: Int) {
-  box = tab.bounding_box(css(".grid"))
-  tab.point_at(
-    css(".grid"),
-    box.width * (F64(step) + 0.5) / 8.0,
-    box.height * (F64(84 - pitch) + 0.5) / 25.0,
-  )
-}
-
 test "a note is drawn where it's dragged, is heard, and goes at a click" {
   tab = open_tab("/")
-  point_at_cell(tab, 1, 64)
-  tab.pointer_down()
-  point_at_cell(tab, 3, 65)
-  tab.pointer_up()
+  drag_mouse(tab, cell(tab, 2, 64), cell(tab, 4, 65))
   expect tab.value("Notes") == "C4 E4 - - C5 . G4 ."
   (grid, note) = (tab.bounding_box(css(".grid")), tab.bounding_box(css(".note", text: "E")))
   expect ((note.x - grid.x) * 8.0 / grid.width).round() == 1.0
@@ -28,7 +16,7 @@ test "a note is drawn where it's dragged, is heard, and goes at a click" {
   expect ((note.y - grid.y) * 25.0 / grid.height).round() == 20.0
   expect (tab.bounding_box(css(".keyboard div", text: "E4")).y - note.y).abs() < 1.0
 
-  point_at_cell(tab, 2, 64)
+  point(tab, cell(tab, 3, 64))
   tab.pointer_down()
   tab.pointer_up()
   expect tab.value("Notes") == "C4 . . . C5 . G4 ."

@@ -1,5 +1,6 @@
 import random
 import test_tabs { BrowserTab, css, open_blank_tab, open_tab, wait }
+import ./hands { scroll }
 import ./listener { Listener }
 import ./speaker { Speaker }
 
@@ -7,11 +8,6 @@ with test_tabs, Speaker = Listener {}
 
 fn resize(tab: BrowserTab, size: (Int, Int)) {
   tab.resize(size.0, size.1)
-  wait(300ms)
-}
-
-fn scroll(tab: BrowserTab, pixels: F64) {
-  tab.scroll_by(css("html"), 0.0, pixels)
   wait(300ms)
 }
 

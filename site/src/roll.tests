@@ -1,19 +1,12 @@
 import random
 import test_tabs { BrowserTab, css, open_tab }
-import ./gestures { Spot, cell, open_phone, point, scroll_foot_to, trace_path }
+import ./hands { cell, drag_mouse, open_phone, point, scroll_foot_to, trace_path }
 import ./listener { Listener }
 import ./notation
 import ./speaker { Speaker }
 import ./strokes { Cell, Stroke }
 
 with test_tabs, Speaker = Listener {}
-
-fn drag_mouse(tab: BrowserTab, from: Spot, to: Spot) {
-  point(tab, from)
-  tab.pointer_down()
-  point(tab, to)
-  tab.pointer_up()
-}
 
 fn harsh(tab: BrowserTab) -> Text { tab.texts(css(".harsh-pairings")).join("") }
 

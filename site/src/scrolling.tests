@@ -1,6 +1,6 @@
 import random
 import test_tabs { BrowserTab, css, wait }
-import ./gestures { Spot, cell, open_phone, scroll_foot_to, slide, touch, trace_path }
+import ./hands { Spot, along, cell, open_phone, scroll, scroll_foot_to, slide, touch, trace_path }
 import ./listener { Listener, keys_heard }
 import ./presets { Preset }
 import ./races { Race }
@@ -9,13 +9,6 @@ import ./speaker { Speaker }
 import ./tones
 
 with test_tabs, Speaker = Listener {}
-
-// Brings a control just into view, and gives the spot that's this far along it.
-fn along(tab: BrowserTab, control: Str, share: F64) -> Spot {
-  scroll_foot_to(tab, control, 830.0)
-  box = tab.bounding_box(control)
-  Spot { x: box.x + share * box.width, y: box.y + box.height / 2.0 }
-}
 
 fn scrolled(tab: BrowserTab) -> F64 { -tab.bounding_box(css("html")).y }
 
@@ -110,8 +103,7 @@ test "a finger still jumps along the stream, writes a note and raises a limit" {
 fn scroll_from_each(tab: BrowserTab, controls: Str, seed: Int, check: fn()) {
   var luck = random.new(seed)
   for i in 0..tab.count(controls) {
-    tab.scroll_by(css("html"), 0.0, tab.bounding_boxes(controls)[i].y - 250.0)
-    wait(300ms)
+    scroll(tab, tab.bounding_boxes(controls)[i].y - 250.0)
     box = tab.bounding_boxes(controls)[i]
     start = Spot { x: box.x + box.width * luck.float(), y: box.y + box.height * luck.float() }
     inward = if start.x < 195.0 { 1.0 } else { -1.0 }

@@ -16,11 +16,23 @@ pub fn open_phone() -> BrowserTab {
   tab
 }
 
+pub fn scroll(tab: BrowserTab, pixels: F64) {
+  tab.scroll_by(css("html"), 0.0, pixels)
+  wait(300ms)
+}
+
 // Scrolls until the target's lower edge is this far from the top of the window, if it can.
 pub fn scroll_foot_to(tab: BrowserTab, target: Str, y: F64) {
   box = tab.bounding_box(target)
   tab.scroll_by(css("html"), 0.0, box.y + box.height - y)
   wait(500ms)
+}
+
+// Brings a control just into view, and gives the spot that's this far along it.
+pub fn along(tab: BrowserTab, control: Str, share: F64) -> Spot {
+  scroll_foot_to(tab, control, 830.0)
+  box = tab.bounding_box(control)
+  Spot { x: box.x + share * box.width, y: box.y + box.height / 2.0 }
 }
 
 // The middle of a cell, where the grid now is. Steps count from 1, and C6 is the top of 25 rows.
@@ -41,6 +53,13 @@ fn on_page(tab: BrowserTab, spot: Spot) -> Spot {
 pub fn point(tab: BrowserTab, spot: Spot) {
   it = on_page(tab, spot)
   tab.point_at(css("html"), it.x, it.y)
+}
+
+pub fn drag_mouse(tab: BrowserTab, from: Spot, to: Spot) {
+  point(tab, from)
+  tab.pointer_down()
+  point(tab, to)
+  tab.pointer_up()
 }
 
 pub fn touch(tab: BrowserTab, spot: Spot) {
