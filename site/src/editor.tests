@@ -1,27 +1,8 @@
 import test_tabs { css, open_tab, role, wait }
-import ./controls { jump }
-import ./hands { cell, drag_mouse, point }
 import ./listener { Listener, keys_heard }
 import ./speaker { Speaker }
 
 with test_tabs, Speaker = Listener {}
-
-test "a note is drawn where it's dragged, is heard, and goes at a click" {
-  tab = open_tab("/")
-  drag_mouse(tab, cell(tab, 2, 64), cell(tab, 4, 65))
-  expect tab.value("Notes") == "C4 E4 - - C5 . G4 ."
-  (grid, note) = (tab.bounding_box(css(".grid")), tab.bounding_box(css(".note", text: "E")))
-  expect ((note.x - grid.x) * 8.0 / grid.width).round() == 1.0
-  expect (note.width * 8.0 / grid.width).round() == 3.0
-  expect ((note.y - grid.y) * 25.0 / grid.height).round() == 20.0
-  expect (tab.bounding_box(css(".keyboard div", text: "E4")).y - note.y).abs() < 1.0
-
-  point(tab, cell(tab, 3, 64))
-  tab.pointer_down()
-  tab.pointer_up()
-  expect tab.value("Notes") == "C4 . . . C5 . G4 ."
-  expect Speaker.sample.calls.map(call => call.args.tone.key) == [64]
-}
 
 test "a phrase that's typed is drawn and played" {
   tab = open_tab("/")
@@ -51,17 +32,6 @@ test "after a misspelling, the phrase that's played is the one that's drawn" {
   expect tab.texts(css(".note")) == ["D", "E"] and keys_heard() == [[], [], [62], [64], [62]]
 }
 
-test "a note whose touch is interrupted is neither kept nor played" {
-  tab = open_tab("/")
-  tab.finger_down(css(".grid"), 2.0, 2.0)
-  expect tab.value("Notes") == "C6 . G4 . C5 . G4 ."
-  tab.cancel_touch()
-  expect tab.value("Notes") == "C4 . G4 . C5 . G4 ."
-  tab.click("Set sail")
-  wait(1.1s)
-  expect keys_heard() == [[], [], [60], [], [67]]
-}
-
 test "typing stays with its own buoy when another is chosen" {
   tab = open_tab("/")
   tab.type("Notes", "d e")
@@ -74,15 +44,6 @@ test "typing stays with its own buoy when another is chosen" {
   expect tab.value("Notes") == ". . ."
   tab.click("Undo")
   expect tab.value("Notes") == "D4 E4 ."
-}
-
-// The first three boats begin on pulses 3, 8 and 13.
-test "the grid shows the step that each boat has reached" {
-  tab = open_tab("/")
-  jump(tab, 14)
-  grid = tab.bounding_box(css(".grid"))
-  stripes = tab.bounding_boxes(css(".grid .playhead"))
-  expect stripes.map(it => ((it.x - grid.x) * 8.0 / grid.width).round()) == [3.0, 6.0, 1.0]
 }
 
 test "one slip of the finger doesn't throw away the notes that were typed before it" {
@@ -121,12 +82,4 @@ test "a phrase that's typed too long keeps its first sixteen steps" {
   expect tab.is_visible("A phrase has 2 to 16 steps, and this has 18.")
   tab.reload()
   expect tab.value("Notes") == "D4 E4 ".repeat(8).trim()
-}
-
-test "scrolling past the grid with two fingers leaves the phrase alone" {
-  tab = open_tab("/")
-  tab.finger_down(css(".grid"), 2.0, 2.0)
-  tab.finger_down(css(".grid"), 100.0, 2.0, finger: 2)
-  tab.cancel_touch()  // The browser takes over to scroll.
-  expect tab.value("Notes") == "C4 . G4 . C5 . G4 ."
 }

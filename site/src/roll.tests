@@ -1,12 +1,50 @@
 import random
-import test_tabs { BrowserTab, css, open_tab }
+import test_tabs { BrowserTab, css, open_tab, wait }
+import ./controls { jump }
 import ./hands { cell, drag_mouse, open_phone, point, scroll_foot_to, trace_path }
-import ./listener { Listener }
+import ./listener { Listener, keys_heard }
 import ./notation
 import ./speaker { Speaker }
 import ./strokes { Cell, Stroke }
 
 with test_tabs, Speaker = Listener {}
+
+test "a note is drawn where it's dragged, is heard, and goes at a click" {
+  tab = open_tab("/")
+  drag_mouse(tab, cell(tab, 2, 64), cell(tab, 4, 65))
+  expect tab.value("Notes") == "C4 E4 - - C5 . G4 ."
+  (grid, note) = (tab.bounding_box(css(".grid")), tab.bounding_box(css(".note", text: "E")))
+  expect ((note.x - grid.x) * 8.0 / grid.width).round() == 1.0
+  expect (note.width * 8.0 / grid.width).round() == 3.0
+  expect ((note.y - grid.y) * 25.0 / grid.height).round() == 20.0
+  expect (tab.bounding_box(css(".keyboard div", text: "E4")).y - note.y).abs() < 1.0
+
+  point(tab, cell(tab, 3, 64))
+  tab.pointer_down()
+  tab.pointer_up()
+  expect tab.value("Notes") == "C4 . . . C5 . G4 ."
+  expect Speaker.sample.calls.map(call => call.args.tone.key) == [64]
+}
+
+test "a note whose touch is interrupted is neither kept nor played" {
+  tab = open_tab("/")
+  tab.finger_down(css(".grid"), 2.0, 2.0)
+  expect tab.value("Notes") == "C6 . G4 . C5 . G4 ."
+  tab.cancel_touch()
+  expect tab.value("Notes") == "C4 . G4 . C5 . G4 ."
+  tab.click("Set sail")
+  wait(1.1s)
+  expect keys_heard() == [[], [], [60], [], [67]]
+}
+
+// The first three boats begin on pulses 3, 8 and 13.
+test "the grid shows the step that each boat has reached" {
+  tab = open_tab("/")
+  jump(tab, 14)
+  grid = tab.bounding_box(css(".grid"))
+  stripes = tab.bounding_boxes(css(".grid .playhead"))
+  expect stripes.map(it => ((it.x - grid.x) * 8.0 / grid.width).round()) == [3.0, 6.0, 1.0]
+}
 
 fn harsh(tab: BrowserTab) -> Text { tab.texts(css(".harsh-pairings")).join("") }
 

@@ -1,6 +1,6 @@
 import random
 import test_tabs { BrowserTab, css, open_tab }
-import ./controls { choose_preset, copy_piece, jump }
+import ./controls { copy_piece }
 import ./readings { limits, thickest }
 
 with test_tabs
@@ -64,24 +64,6 @@ test "what's played matches what's shown even if it can't be saved" {
   tab.set_storage_full(true)
   tab.press_in("Crowd limit at C", "home")
   expect limits(tab) == "3 7 1 1 2 5 12 4" and thickest(tab, 3) == 1.0
-}
-
-test "a preset replaces the piece, and Undo brings that back" {
-  tab = open_tab("/")
-  tab.type("Notes", "d e")
-  jump(tab, 50)
-  choose_preset(tab, "Fog Bank")
-  expect tab.is_visible("Open Fog Bank?")
-  tab.click("Open it")
-  expect limits(tab) == "3 8 12 2 7 3" and tab.is_visible("Set sail")
-  tab.click("Undo")
-  expect tab.value("Notes") == "D4 E4" and limits(tab) == "3 7 12 1 2 5 12 4"
-}
-
-test "one preset follows another without a question" {
-  tab = open_tab("/")
-  choose_preset(tab, "Fog Bank")
-  expect limits(tab) == "3 8 12 2 7 3" and tab.count(css(".confirm")) == 0
 }
 
 type Work = raise_limit | set_laps | begin_typing

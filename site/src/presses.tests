@@ -1,5 +1,6 @@
+// How a press is told from a scroll, and which pointer a drag belongs to.
 import random
-import test_tabs { BrowserTab, css, wait }
+import test_tabs { BrowserTab, css, open_tab, wait }
 import ./hands { Spot, along, cell, open_phone, scroll, scroll_foot_to, slide, touch, trace_path }
 import ./listener { Listener, keys_heard }
 import ./presets { Preset }
@@ -146,4 +147,43 @@ test "no scroll changes a note of the race that's playing" {
     expect Speaker.pulse.calls.all(call => call.args.length == untouched.piece.pulse_length())
     expect tab.value(stream) == "{untouched.pulse}" and Speaker.hush.calls.size == hushes
   })
+}
+
+test "scrolling past the grid with two fingers leaves the phrase alone" {
+  tab = open_tab("/")
+  tab.finger_down(css(".grid"), 2.0, 2.0)
+  tab.finger_down(css(".grid"), 100.0, 2.0, finger: 2)
+  tab.cancel_touch()  // The browser takes over to scroll.
+  expect tab.value("Notes") == "C4 . G4 . C5 . G4 ."
+}
+
+fn piece_shown(tab: BrowserTab) -> Text { "{limits(tab)} {tab.value("Notes")}" }
+
+fn drag_by_finger(tab: BrowserTab, target: Str, meanwhile: fn()) {
+  tab.finger_down(target, 5.0, 5.0)
+  meanwhile()
+  tab.finger_move(target, 90.0, -22.0)
+  tab.finger_up()
+}
+
+test "a drag belongs to the finger that began it, whatever another finger does there" {
+  set_time_limit(120s)
+  target = each(css(".grid"), "Crowd limit at A")
+  lifts_first = each(true, false)
+  alone = open_tab("/", browser: "alone")
+  before = piece_shown(alone)
+  drag_by_finger(alone, target, () => {})
+  expected = piece_shown(alone)
+  expect expected != before
+
+  tab = open_tab("/")
+  drag_by_finger(tab, target, () => {
+    tab.finger_down(target, 25.0, 18.0, finger: 2)
+    if lifts_first { tab.finger_up(finger: 2) }
+  })
+
+  if not lifts_first { tab.finger_up(finger: 2) }
+  expect piece_shown(tab) == expected
+  tab.click("Undo")
+  expect piece_shown(tab) == before
 }
