@@ -55,6 +55,12 @@ pub fn point(tab: BrowserTab, spot: Spot) {
   tab.point_at(css("html"), it.x, it.y)
 }
 
+pub fn click_mouse(tab: BrowserTab, spot: Spot) {
+  point(tab, spot)
+  tab.pointer_down()
+  tab.pointer_up()
+}
+
 pub fn drag_mouse(tab: BrowserTab, from: Spot, to: Spot) {
   point(tab, from)
   tab.pointer_down()

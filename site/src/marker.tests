@@ -57,6 +57,16 @@ test "the keys set a limit, and the fleet obeys it without starting over" {
   expect tab.count(css(".chart .playing")) == 1 and tab.count(css(".chart .waiting")) == 1
 }
 
+test "a key that can't raise a limit any further isn't a step to undo" {
+  tab = open_tab("/")
+  for (key, limit) in [("end", 12), ("right", 12), ("left", 11), ("ctrl+z", 12), ("ctrl+z", 3)] {
+    tab.press_in("Crowd limit at A", key)
+    expect limits(tab) == "{limit} 7 12 1 2 5 12 4"
+  }
+
+  expect tab.is_disabled("Undo")
+}
+
 test "the chart shows each buoy's settings, whichever is chosen" {
   tab = open_tab("/#a.6.A-~b.1.H-.alone~c.6.C-.x16~d.12.E-.alone.x1~0.120.3.1.1")
   expect tab.texts(css(".marker")).map(it => it.words().list().join(""))

@@ -1,5 +1,5 @@
 import test_tabs { BrowserTab, css, open_tab }
-import ./controls { choose_preset, jump }
+import ./controls { choose_preset, copy_piece, jump }
 import ./presets { Preset }
 import ./readings { limits }
 
@@ -72,4 +72,16 @@ test "nothing replaces a person's own piece until they've been warned, and have 
   tab.click(answer)
   tab.reload()
   expect (tab.value("Notes") == "D4 E4 F4") == (answer == "Keep mine")
+}
+
+test "Escape keeps a person's own piece, and a link to that same piece asks nothing" {
+  tab = open_tab("/")
+  tab.type("Notes", "d e f")
+  choose_preset(tab, "Fog Bank")
+  expect tab.is_visible("Open Fog Bank?")
+  tab.press("escape")
+  expect tab.count(css(".confirm")) == 0 and tab.texts(css(".note")) == ["D", "E", "F"]
+  tab.visit("/#{copy_piece(tab)}")
+  expect tab.count(css(".confirm")) == 0 and tab.texts(css(".note")) == ["D", "E", "F"]
+  expect tab.address() == "/"
 }

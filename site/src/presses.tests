@@ -1,7 +1,9 @@
 // How a press is told from a scroll, and which pointer a drag belongs to.
 import random
 import test_tabs { BrowserTab, css, open_tab, wait }
-import ./hands { Spot, along, cell, open_phone, scroll, scroll_foot_to, slide, touch, trace_path }
+import ./hands {
+  Spot, along, cell, open_phone, point, scroll, scroll_foot_to, slide, touch, trace_path,
+}
 import ./listener { Listener, keys_heard }
 import ./presets { Preset }
 import ./races { Race }
@@ -78,6 +80,30 @@ test "a tap and a sideways drag set a slider, and each is one step to undo" {
     expect tab.value(slider) == earlier
   }
 
+  expect tab.is_disabled("Undo")
+}
+
+test "a mouse sets a slider as it's pressed, and its whole drag is one step to undo" {
+  set_time_limit(120s)
+  tab = open_tab("/")
+  tab.resize(1280, 844)
+  point(tab, along(tab, "Tempo", 0.9))
+  tab.pointer_down()
+  expect readings(tab) == "about 5 repetitions, 171 beats a minute"
+  point(tab, along(tab, "Tempo", 0.2))
+  tab.pointer_up()
+  expect readings(tab) == "about 5 repetitions, 82 beats a minute"
+  tab.press("ctrl+z")
+  expect tab.value("Tempo") == "116" and tab.is_disabled("Undo")
+}
+
+// A page test can only right-click the middle of the grid, where A has its C5.
+test "a right click erases no note, and chooses no buoy" {
+  set_time_limit(120s)
+  tab = open_tab("/")
+  tab.right_click(css(".grid"))
+  tab.right_click("Buoy C")
+  expect tab.is_visible("Remove A") and tab.value("Notes") == "C4 . G4 . C5 . G4 ."
   expect tab.is_disabled("Undo")
 }
 

@@ -1,9 +1,10 @@
 import random
 import test_tabs { BrowserTab, css, open_tab, wait }
-import ./controls { jump }
-import ./hands { cell, drag_mouse, open_phone, point, scroll_foot_to, trace_path }
+import ./controls { jump, open_piece }
+import ./hands { cell, click_mouse, drag_mouse, open_phone, point, scroll_foot_to, trace_path }
 import ./listener { Listener, keys_heard }
 import ./notation
+import ./readings { doings }
 import ./speaker { Speaker }
 import ./strokes { Cell, Stroke }
 
@@ -19,11 +20,26 @@ test "a note is drawn where it's dragged, is heard, and goes at a click" {
   expect ((note.y - grid.y) * 25.0 / grid.height).round() == 20.0
   expect (tab.bounding_box(css(".keyboard div", text: "E4")).y - note.y).abs() < 1.0
 
-  point(tab, cell(tab, 3, 64))
-  tab.pointer_down()
-  tab.pointer_up()
+  click_mouse(tab, cell(tab, 3, 64))
   expect tab.value("Notes") == "C4 . . . C5 . G4 ."
   expect Speaker.sample.calls.map(call => call.args.tone.key) == [64]
+}
+
+test "a note that's drawn is silent during a race, and sounds once in a pause" {
+  set_time_limit(120s)
+  tab = open_piece(link: "a.12.________~b.12.________~1.120.4.1.1")
+  tab.click("Tap the pulse")
+  tab.click("Set sail")
+  wait(1s)
+  tab.click("Buoy B")
+  click_mouse(tab, cell(tab, 2, 72))
+  expect tab.value("Notes") == ". C5 . . . . . ." and doings(tab)[0].starts_with("Playing A")
+  wait(1s)
+  expect tab.is_visible("Pause") and keys_heard() == List.filled(9, List<Int>())
+  expect Speaker.sample.calls.is_empty()
+  tab.click("Pause")
+  click_mouse(tab, cell(tab, 4, 67))
+  expect Speaker.sample.calls.map(call => call.args.tone.key) == [67]
 }
 
 test "a note whose touch is interrupted is neither kept nor played" {

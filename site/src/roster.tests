@@ -76,6 +76,32 @@ test "the fleet falls quiet for D where it is, and goes in again on the pulse af
     and count_doing(tab, "At") == 0
 }
 
+test "boats that keep quiet for several buoys name the first to be heard" {
+  set_time_limit(120s)
+  (letters, at_d, at_e) = each(
+    ("D", "Early, and keeping quiet for D", "At E, keeping quiet for D"),
+    ("DC", "At D, keeping quiet for C", "At E, keeping quiet for C"),
+  )
+
+  tab = open_piece(at: 160)
+  expect times(tab).starts_with("0:41")
+  for letter in letters.chars {
+    tab.click("Edit phrase {letter}")
+    tab.click("Heard alone")
+  }
+
+  sail(tab, 8)
+  for i, crew in Crew.all {
+    it = doings(tab)[i]
+    match crew {
+      :heron | :fulmar | :eider => expect it.starts_with("Playing C")
+      :tern | :petrel => expect it == at_e
+      :dunlin => expect it == "Sailing to E"
+      else => expect it == at_d
+    }
+  }
+}
+
 test "a waiting boat that has reached a lowered number is shown as done, and then as resting" {
   set_time_limit(120s)
   tab = open_piece(at: 240)
