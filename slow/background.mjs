@@ -2,13 +2,12 @@
 // Plays a long silence behind another tab in real time, so that Chromium does its own throttling.
 // Run `stet build`, and then this with SITE=site/tmp/site.
 import assert from "node:assert/strict"
-import { after, test } from "node:test"
 import { setTimeout as sleep } from "node:timers/promises"
-import { openBrowser } from "../test/chromium.mjs"
+import { startBrowser, test } from "../test/harness.mjs"
 import { assertBetween } from "../test/measures.mjs"
+import { longSilence } from "../test/pieces.mjs"
 
-const browser = await openBrowser(process.env.SITE)
-after(browser.close)
+const browser = await startBrowser()
 
 // Lists the second at which each note is struck.
 const listener = `{
@@ -21,8 +20,7 @@ const listener = `{
 }`
 
 test("behind another tab, C comes in on time after 48 seconds of silence", async () => {
-  const link = "a.12.ACEF.x2~b.1.________________.alone.x1~c.12.ACEF.x4~1.120.4.1.1"
-  const tab = await browser.openRealTab(link, listener)
+  const tab = await browser.openRealTab(longSilence, listener)
   await sleep(1000)
   await tab.evaluate(`document.querySelector(".controls input").click()`)
   const start = await tab.evaluate(`document.querySelector(".primary").click(), performance.now()`)

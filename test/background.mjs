@@ -2,29 +2,20 @@
 // Checks that a piece plays behind another tab as it does in front. A hidden tab has no frames, and
 // once it has been silent for half a minute, Chromium runs its timers as seldom as once a minute.
 import assert from "node:assert/strict"
-import { after, test } from "node:test"
-import { openBrowser } from "./chromium.mjs"
+import { timeSoFar } from "./controls.mjs"
+import { startBrowser, test } from "./harness.mjs"
 import { assertBetween } from "./measures.mjs"
+import { longSilence, pileup } from "./pieces.mjs"
 
-const timeLimit = { timeout: 300_000 }
-const browser = await openBrowser(process.env.SITE)
-after(browser.close)
+const browser = await startBrowser()
 
 const throttled = { hasTimers: false, hasEndings: true }
 
-async function setSail(link) {
-  const tab = await browser.openTab(link)
-  await tab.click("Tap the pulse")
-  await tab.click("Set sail")
-  return tab
-}
-
-// A ends after 16 seconds, and C comes in 48 seconds later.
-test("behind another tab, a piece plays on through a long silence", timeLimit, async () => {
-  const tab = await setSail("a.12.ACEF.x2~b.1.________________.alone.x1~c.12.ACEF.x4~1.120.4.1.1")
+test("behind another tab, a piece plays on through a long silence", async () => {
+  const tab = await browser.setSail(longSilence, { hasKnock: false })
   await tab.wait(45)
   await tab.wait(30, throttled)
-  assert.equal(await tab.read(`[aria-label="Place in the piece"]`, "aria-valuetext"), "1:10")
+  assert.equal(await timeSoFar(tab), "1:10")
   const recording = await tab.finish()
 
   assertBetween(0, recording.peak(20, 60), 1e-9, "the level while B plays")
@@ -34,16 +25,16 @@ test("behind another tab, a piece plays on through a long silence", timeLimit, a
 const pieces = {
   "a slow piece that begins in silence": "a.12.________________.alone.x2~b.12.ACE.x1~1.60.8.1.1",
   "a fast one with a silence on each lap": "a.12.AEH.x1~b.12.________________.alone.x4~1.180.8.2.1",
-  "one that's never silent": "a.12.AEH~b.12.CH-J_~c.12.MJHE-CA~1.173.2.1.2",
+  "one that's never silent": pileup,
 }
 
 for (const [title, link] of Object.entries(pieces)) {
-  test(`${title} is the same with no timers or frames as it is in front`, timeLimit, async () => {
+  test(`${title} is the same with no timers or frames as it is in front`, async () => {
     const [front, hidden] = await Promise.all([{ hasFrames: true }, throttled].map(async options => {
-      const tab = await setSail(link)
+      const tab = await browser.setSail(link, { hasKnock: false })
       await tab.wait(0.1)
       await tab.wait(60, options)
-      const place = await tab.read(`[aria-label="Place in the piece"]`, "aria-valuetext")
+      const place = await timeSoFar(tab)
       const { waves } = await tab.finish()
       return { place, notes: waves.map(wave => [wave.hertz, wave.time.toFixed(3)]) }
     }))

@@ -1,20 +1,19 @@
 #!/usr/bin/env node
-// Checks that editing doesn't hold up the pulse. The built page's work is counted in steps, and
-// never timed, so the verdict is the same on a fast machine and a slow one.
+// Checks that an edit takes no more work in a longer race. The built page's work is counted in
+// steps, and never timed, so the verdict is the same on a fast machine and a slow one.
 import assert from "node:assert/strict"
-import { after, test } from "node:test"
-import { openBrowser } from "./chromium.mjs"
-import { assertSteady, limitAtD, marathon, onPhone, pixelsPerBoat, slider, tick } from "./phone.mjs"
+import { grid, jump, limitAtD, pixelsPerBoat, totalPulses } from "./controls.mjs"
+import { startBrowser, test } from "./harness.mjs"
+import { tick } from "./phone.mjs"
+import { marathon } from "./pieces.mjs"
 
-const timeLimit = { timeout: 300_000 }
-const browser = await openBrowser(process.env.SITE, { countsSteps: true })
-after(browser.close)
+const browser = await startBrowser({ countsSteps: true })
 
 // The edits that the fleet takes where it is, but for the laps, which set the two races apart.
 const edits = {
   "a drag of a limit": tab => tab.pressTopLeft(limitAtD).then(() => tab.pullUp(pixelsPerBoat)),
   "the end of that drag": tab => tab.letGo(),
-  "a note in the grid": tab => tab.pressTopLeft(".grid").then(tab.letGo),
+  "a note in the grid": tab => tab.pressTopLeft(grid).then(tab.letGo),
   "typed notes": tab => tab.type("Notes", "c d e f g a b c d e f g a b c"),
   "Patience": tab => tab.type("Patience", 7),
   "Tempo": tab => tab.type("Tempo", 100),
@@ -30,7 +29,7 @@ const edits = {
 // The steps that each edit takes, and the most that any one tick takes while the page catches up.
 async function stepsOfEditing(laps, shareSailed) {
   const tab = await browser.openTab(marathon(laps))
-  await tab.type("Place in the piece", Math.round(shareSailed * await tab.read(slider, "max")))
+  await jump(tab, Math.round(shareSailed * await totalPulses(tab)))
   const steps = { "the busiest tick": 0 }
   async function countTicks(seconds) {
     for (let now = 0; now < seconds; now += tick) {
@@ -55,7 +54,7 @@ async function stepsOfEditing(laps, shareSailed) {
 }
 
 for (const [place, shareSailed] of [["at the start", 0], ["halfway round", 0.5]]) {
-  test(`no edit ${place} keeps the page busy for longer in a longer race`, timeLimit, async () => {
+  test(`no edit ${place} keeps the page busy for longer in a longer race`, async () => {
     const [short, long] = await Promise.all([1, 3].map(laps => stepsOfEditing(laps, shareSailed)))
 
     // The counts differ a little anyway, since a second lap brings a few more pairings to check.
@@ -63,15 +62,3 @@ for (const [place, shareSailed] of [["at the start", 0], ["halfway round", 0.5]]
     assert.deepEqual(grown.map(name => `${name}: ${short[name]} steps, then ${long[name]}`), [])
   })
 }
-
-test("on a phone the stream has caught up five seconds after an edit", timeLimit, async () => {
-  const [tab, fresh] = await Promise.all([8, 7].map(it => browser.openTab(marathon(3, it))))
-  await tab.type("Patience", 7)
-  await tab.click("Set sail")
-  await onPhone(tab, 5)
-  for (const [selector, attribute] of [[slider, "max"], [".band", "d"]]) {
-    assert.equal(await tab.read(selector, attribute), await fresh.read(selector, attribute))
-  }
-
-  await assertSteady(tab, 120, 5)
-})

@@ -2,20 +2,10 @@
 import assert from "node:assert/strict"
 import { gaps, pulseLength, wholePulses } from "./measures.mjs"
 
-// Ten solos of 16 steps, at 120 beats a minute. At the most patience, a lap takes half an hour.
-export function marathon(laps, patience = 8, settings = "") {
-  const buoys = [..."abcdefghij"].map(flag => `${flag}.1.ACEFHJLMACEFHJLM${settings}`)
-  return `${buoys.join("~")}~0.120.${patience}.${laps}.1`
-}
-
 // A little slower than a desktop's Chromium is with its processor slowed four times.
 const phoneStepsPerSecond = 50_000_000
 
 export const tick = 0.02
-
-export const limitAtD = `[aria-label="Crowd limit at D"]`
-export const pixelsPerBoat = 9
-export const slider = `[aria-label="Place in the piece"]`
 
 // Lets time pass, but keeps the page busy for as long as its steps would take on a phone.
 // `act` is called whenever it's free, with the seconds that have passed.

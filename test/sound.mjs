@@ -1,30 +1,22 @@
 #!/usr/bin/env node
-// Listens to the built page. `stet test --scripts` runs this, with the site's folder in SITE.
+// Listens to the built page.
 import assert from "node:assert/strict"
-import { after, test } from "node:test"
-import { openBrowser } from "./chromium.mjs"
+import { grid } from "./controls.mjs"
+import { startBrowser, test } from "./harness.mjs"
 import { assertBetween, gaps, hertzOf, pulseLength, wholePulses } from "./measures.mjs"
+import { pileup } from "./pieces.mjs"
 import { readScore } from "./score.mjs"
 
-// Phrases of 3, 5 and 7 steps with room for every boat, at 173 beats a minute.
-const pileup = "a.12.AEH~b.12.CH-J_~c.12.MJHE-CA~1.173.2.1.2"
+const browser = await startBrowser()
 
 // Each boat in turn plays one A, whose echo has time to die away, at 180 beats a minute.
 const solos = "a.1.J_______________~b.12.__~1.180.1.1.1"
 
+// Every boat holds one A for 16 pulses.
+const longNote = tempo => `a.12.J---------------~b.12.__~1.${tempo}.8.1.1`
+
 // A note's level is 0.05 or more.
 const silence = 0.002
-
-const timeLimit = { timeout: 180_000 }
-const browser = await openBrowser(process.env.SITE)
-after(browser.close)
-
-async function setSail(link, { hasKnock }) {
-  const tab = await browser.openTab(link)
-  if (!hasKnock) await tab.click("Tap the pulse")
-  await tab.click("Set sail")
-  return tab
-}
 
 async function scoreOf(tab) {
   await tab.click("Save MIDI")
@@ -33,8 +25,8 @@ async function scoreOf(tab) {
   return score
 }
 
-test("every note of a whole race starts on the one pulse, and none is too loud", timeLimit, async () => {
-  const tab = await setSail(pileup, { hasKnock: false })
+test("every note of a whole race starts on the one pulse, and none is too loud", async () => {
+  const tab = await browser.setSail(pileup, { hasKnock: false })
   const score = await scoreOf(tab)
   await tab.wait(score.at(-1).pulse * pulseLength(173) + 2)
   const recording = await tab.finish()
@@ -49,8 +41,8 @@ test("every note of a whole race starts on the one pulse, and none is too loud",
   assert.equal(recording.endlessWaves, 0)
 })
 
-test("each of the twelve boats comes out of the loudspeaker, on time and in tune", timeLimit, async () => {
-  const tab = await setSail(solos, { hasKnock: false })
+test("each of the twelve boats comes out of the loudspeaker, on time and in tune", async () => {
+  const tab = await browser.setSail(solos, { hasKnock: false })
   const score = await scoreOf(tab)
   await tab.wait(score.at(-1).pulse * pulseLength(180) + 3)
   const recording = await tab.finish()
@@ -67,8 +59,8 @@ test("each of the twelve boats comes out of the loudspeaker, on time and in tune
   }
 })
 
-test("the knock and the notes keep one pulse through edits and a busy page", timeLimit, async () => {
-  const tab = await setSail(pileup, { hasKnock: true })
+test("the knock and the notes keep one pulse through edits and a busy page", async () => {
+  const tab = await browser.setSail(pileup, { hasKnock: true })
   for (const notes of ["d e", "d e f g", "d e f g x", "c - - - e"]) {
     await tab.wait(1.1)
     await tab.type("Notes", notes)
@@ -92,8 +84,8 @@ const kindsOfTurn = {
 }
 
 for (const [turns, options] of Object.entries(kindsOfTurn)) {
-  test(`the pulse holds on ${turns} alone, through any run of short stalls`, timeLimit, async () => {
-    const tab = await setSail(pileup, { hasKnock: true })
+  test(`the pulse holds on ${turns} alone, through any run of short stalls`, async () => {
+    const tab = await browser.setSail(pileup, { hasKnock: true })
     await tab.wait(1)
     let seconds = 1
     for (let luck = 1; seconds < 15; luck = luck * 48271 % 0x7fffffff) {
@@ -108,8 +100,8 @@ for (const [turns, options] of Object.entries(kindsOfTurn)) {
   })
 }
 
-test("after a long stall the pulse picks up again, and never rushes", timeLimit, async () => {
-  const tab = await setSail(pileup, { hasKnock: true })
+test("after a long stall the pulse picks up again, and never rushes", async () => {
+  const tab = await browser.setSail(pileup, { hasKnock: true })
   await tab.wait(2)
   await tab.stayBusy(1)
   await tab.wait(2)
@@ -121,8 +113,8 @@ test("after a long stall the pulse picks up again, and never rushes", timeLimit,
   assert.deepEqual(lengths.map(length => wholePulses(length, 173)), Array(21).fill(1))
 })
 
-test("a pause cuts a long note short, and the sound comes back afterward", timeLimit, async () => {
-  const tab = await setSail("a.12.J---------------~b.12.__~1.60.8.1.1", { hasKnock: false })
+test("a pause cuts a long note short, and the sound comes back afterward", async () => {
+  const tab = await browser.setSail(longNote(60), { hasKnock: false })
   await tab.wait(7)
   await tab.click("Pause")
   await tab.wait(3)
@@ -137,8 +129,8 @@ test("a pause cuts a long note short, and the sound comes back afterward", timeL
 
 // Curlew's flute strikes a note of 16 pulses on the 13th pulse, and is the last to sound.
 for (const [from, to] of [[60, 180], [180, 60]]) {
-  test(`a held note follows the tempo from ${from} to ${to}`, timeLimit, async () => {
-    const tab = await setSail(`a.12.J---------------~b.12.__~1.${from}.8.1.1`, { hasKnock: false })
+  test(`a held note follows the tempo from ${from} to ${to}`, async () => {
+    const tab = await browser.setSail(longNote(from), { hasKnock: false })
     await tab.wait(12.5 * pulseLength(from))
     await tab.type("Notes", ". .")
     await tab.type("Tempo", to)
@@ -151,8 +143,8 @@ for (const [from, to] of [[60, 180], [180, 60]]) {
   })
 }
 
-test("an interruption piles no pulses up, and a pause leaves no wave running", timeLimit, async () => {
-  const tab = await setSail("a.12.J------~b.12.__~1.120.8.1.1", { hasKnock: true })
+test("an interruption piles no pulses up, and a pause leaves no wave running", async () => {
+  const tab = await browser.setSail("a.12.J------~b.12.__~1.120.8.1.1", { hasKnock: true })
   await tab.wait(3.1)
   await tab.interrupt(2)
   await tab.wait(2)
@@ -163,9 +155,9 @@ test("an interruption piles no pulses up, and a pause leaves no wave running", t
   assert.equal(recording.endlessWaves, 0)
 })
 
-test("a note that's drawn in the grid sounds at once, and stops by itself", timeLimit, async () => {
+test("a note that's drawn in the grid sounds at once, and stops by itself", async () => {
   const tab = await browser.openTab(pileup)
-  await tab.pressTopLeft(".grid")
+  await tab.pressTopLeft(grid)
   await tab.wait(3)
   const recording = await tab.finish()
 

@@ -1,37 +1,35 @@
 #!/usr/bin/env node
 // Checks what a page test's finger can't.
 import assert from "node:assert/strict"
-import { after, test } from "node:test"
-import { openBrowser } from "./chromium.mjs"
+import { canUndo, grid, tempoSlider } from "./controls.mjs"
+import { startBrowser, test } from "./harness.mjs"
 import { assertBetween, hertzOf } from "./measures.mjs"
 
-const timeLimit = { timeout: 180_000 }
-const browser = await openBrowser(process.env.SITE)
-after(browser.close)
+const browser = await startBrowser()
 
-for (const control of [".grid", `[aria-label="Tempo"]`]) {
-  test(`a finger on ${control} that stops the page coasting isn't a tap`, timeLimit, async () => {
+for (const control of [grid, tempoSlider]) {
+  test(`a finger on ${control} that stops the page coasting isn't a tap`, async () => {
     const tab = await browser.openTab("", { hasTouch: true })
     for (const isCoasting of [true, false]) {
       await tab.tap(control, { isCoasting })
       await tab.wait(0.1)
-      assert.equal(await tab.read(`[aria-label="Undo"]`, "disabled") == null, !isCoasting)
+      assert.equal(await canUndo(tab), !isCoasting)
     }
   })
 }
 
 // A browser allows no sound until a finger has lifted, so the first drag on a page can't be heard.
 const waysToStartSound = {
-  "the next note": tab => tab.type("Notes", ". .").then(() => tab.tap(".grid")),
+  "the next note": tab => tab.type("Notes", ". .").then(() => tab.tap(grid)),
   "the race": tab => tab.type("Notes", ". .").then(() => tab.click("Set sail")),
 }
 
 for (const [way, startSound] of Object.entries(waysToStartSound)) {
-  test(`a note that couldn't sound as it was drawn isn't heard with ${way}`, timeLimit, async () => {
+  test(`a note that couldn't sound as it was drawn isn't heard with ${way}`, async () => {
     const [alone, afterMissed] = await Promise.all([false, true].map(async hasMissedNote => {
       const tab = await browser.openTab("a.12.__~b.12.__~1.120.4.1.1", { hasTouch: true })
       await tab.allowSound(false)
-      if (hasMissedNote) await tab.tap(".grid")
+      if (hasMissedNote) await tab.tap(grid)
       await tab.wait(1)
       await tab.allowSound(true)
       await startSound(tab)
