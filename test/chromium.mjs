@@ -60,6 +60,7 @@ function launch(profile, countsSteps) {
 
 export async function openBrowser(site, { countsSteps = false } = {}) {
   const server = (await serve(site)).unref()
+  const origin = `http://127.0.0.1:${server.address().port}`
   const profile = await mkdtemp(join(tmpdir(), "regatta-"))
   const { send, messages, ended } = launch(profile, countsSteps)
 
@@ -78,7 +79,7 @@ export async function openBrowser(site, { countsSteps = false } = {}) {
     }
 
     const loaded = once(messages, `${sessionId} Page.loadEventFired`)
-    const url = `http://127.0.0.1:${server.address().port}/#${link}`
+    const url = `${origin}/#${link}`
     await send("Page.navigate", { url }, sessionId)
     await loaded
 
@@ -118,7 +119,7 @@ export async function openBrowser(site, { countsSteps = false } = {}) {
     await call("wait", 1)
     return {
       click: label => call("click", label),
-      pressTopLeft: selector => call("pressTopLeft", selector),
+      pressTopLeft: (selector, options = {}) => call("pressTopLeft", selector, options),
       pullUp: pixels => call("pullUp", pixels),
       letGo: () => call("letGo"),
       tap: (selector, options = {}) => call("tap", selector, options),
@@ -127,6 +128,8 @@ export async function openBrowser(site, { countsSteps = false } = {}) {
       stayBusy: seconds => call("wait", seconds, { hasTimers: false }),
       countSteps,
       read: (selector, attribute) => call("read", selector, attribute),
+      texts: selector => call("texts", selector),
+      refuseToCopy: () => call("refuseToCopy"),
       allowSound: isAllowed => call("allowSound", isAllowed),
       interrupt: seconds => call("interrupt", seconds),
       download: async () => Buffer.from(await call("download")),
@@ -144,5 +147,5 @@ export async function openBrowser(site, { countsSteps = false } = {}) {
     await rm(profile, { recursive: true, maxRetries: 10 })
   }
 
-  return { openTab, openRealTab, close }
+  return { origin, openTab, openRealTab, close }
 }

@@ -137,8 +137,8 @@
   let grip
 
   function point(type, pixelsUp) {
-    const place = { clientX: grip.x, clientY: grip.y - pixelsUp }
-    grip.element.dispatchEvent(new PointerEvent(type, { bubbles: true, pointerId: 1, ...place }))
+    const pointer = { pointerId: 1, button: grip.button, clientX: grip.x, clientY: grip.y - pixelsUp }
+    grip.element.dispatchEvent(new PointerEvent(type, { bubbles: true, ...pointer }))
   }
 
   window.recorder = {
@@ -163,15 +163,19 @@
 
     allowSound(isAllowed) { isSoundAllowed = isAllowed },
 
+    refuseToCopy() {
+      navigator.clipboard.writeText = async () => { throw new DOMException("", "NotAllowedError") }
+    },
+
     click(label) {
       const isMeant = it => it.innerText.trim() == label || it.ariaLabel == label
       Array.from(document.querySelectorAll("button, label")).find(isMeant).click()
     },
 
-    pressTopLeft(selector) {
+    pressTopLeft(selector, { button = 0 }) {
       const element = document.querySelector(selector)
       const { x, y } = element.getBoundingClientRect()
-      grip = { element, x: x + 2, y: y + 2 }
+      grip = { element, button, x: x + 2, y: y + 2 }
       point("pointerdown", 0)
     },
 
@@ -199,6 +203,8 @@
     },
 
     read: (selector, name) => document.querySelector(selector).getAttribute(name),
+
+    texts: selector => Array.from(document.querySelectorAll(selector), it => it.textContent),
 
     download: async () => [...new Uint8Array(await download.arrayBuffer())],
 

@@ -1,5 +1,5 @@
 #!/usr/bin/env node
-// Checks what a page test's finger can't.
+// Checks the presses that a page test's finger or mouse can't make.
 import assert from "node:assert/strict"
 import { canUndo, grid, tempoSlider } from "./controls.mjs"
 import { startBrowser, test } from "./harness.mjs"
@@ -17,6 +17,16 @@ for (const control of [grid, tempoSlider]) {
     }
   })
 }
+
+test("a right click on an empty cell writes no note, where a left one does", async () => {
+  const tab = await browser.openTab("")
+  for (const button of [2, 0]) {
+    await tab.pressTopLeft(grid, { button })
+    await tab.letGo()
+    await tab.wait(0.1)
+    assert.equal(await canUndo(tab), button == 0)
+  }
+})
 
 // A browser allows no sound until a finger has lifted, so the first drag on a page can't be heard.
 const waysToStartSound = {
