@@ -1,4 +1,7 @@
 // A race is one performance of a piece. It moves a pulse at a time, and only this file can move it.
+//
+// To see how a boat sails, start at `advance`, and skip the lines that begin with `claim`, `spec`,
+// `invariant` or `proof`, which never run. They're here since each is about a step of this code.
 import random
 import ./boats { Boat, Repetition, crowd, queue_before }
 import ./fleet { Crew }
@@ -12,7 +15,9 @@ import ./racing_rules {
   quiet_only_lifts, rests_only_as_needed, sends_the_fleet_back, stops_at_the_most,
   waits_only_for_cause,
 }
-import ./twins
+
+// The proof that a key change moves only pitches. It needs the private methods below.
+part twins
 
 // A panic here would stop the music partway through a race.
 must only panic explicitly
@@ -100,7 +105,8 @@ pub fn Race.advance(edit self) {
   claim (old self).is_over()
     or headway.most_pulses_left(@boats) < headway.most_pulses_left(old @boats)
 
-  // This lets `only_pitches_move` compare two races.
+  // A proof in twins.stet can't follow two races through a loop. So this claim, and those on the
+  // two halves of the pulse, say that the loops do just what its recursions do.
   claim @boats == after_admitting(after_moving(old self, fleet_size), fleet_size).boats
 
   spec before = @boats
@@ -144,7 +150,6 @@ fn Race.move_all(edit self) {
 
   spec before = @boats
   for i in 0..fleet_size {
-    // This ties the loop to the recursion that `moves_agree` reasons about.
     invariant self == after_moving(old self, i)
     invariant every j in 0..i { headway.presses_on(before[j], @boats[j], before) }
     invariant every j in 0..i { rests_only_as_needed(before[j], @boats[j], before, @piece) }
@@ -308,145 +313,4 @@ fn Race.fresh_repetition(self, mark: Size) -> Repetition {
   require mark < @piece.finish()
 
   Repetition { phrase: @piece.buoy_at(mark).phrase, shift: @piece.shift_at(mark), step: 0 }
-}
-
-// A key change moves only pitches. Two races that differ only in key still do after any pulse, so
-// the same boats are on the same steps of the same phrases. Nothing from here on runs.
-pub fn only_pitches_move(edit race: Race, edit twin: Race) -> ProofOnly<Bool> {
-  proved require differ_only_in_key(race, twin)
-
-  claim result
-
-  proof moves_agree(race, twin, fleet_size)
-  proof admissions_agree(after_moving(race, fleet_size), after_moving(twin, fleet_size), fleet_size)
-  race.advance()
-  twin.advance()
-  proof_only(differ_only_in_key(race, twin))
-}
-
-spec fn differ_only_in_key(race: Race, twin: Race) -> Bool {
-  race.pulse == twin.pulse
-    and race.piece == Piece { ..twin.piece, key_change: race.piece.key_change }
-    and twins.are_twins(race.boats, twin.boats)
-}
-
-// The race once this many boats have had their turn in the first half of a pulse.
-spec fn after_moving(race: Race, count: Size) -> Race {
-  require count <= fleet_size
-
-  if count == 0 { race } else { with_move(after_moving(race, count - 1), count - 1) }
-}
-
-spec fn after_admitting(race: Race, count: Size) -> Race {
-  require count <= fleet_size
-
-  if count == 0 { race } else { with_admission(after_admitting(race, count - 1), count - 1) }
-}
-
-// A claim can't call a method that edits, so it calls these two.
-fn with_move(take race: Race, i: Size) -> Race {
-  require i < fleet_size
-
-  // A proof can't follow a call that may panic, as `move` does if a count has no room to grow.
-  boat = race.boats[i]
-  is_counting = boat.activity is :playing(it) and it.is_on_last_step()
-  if is_counting and Size.of(boat.repeats + 1) is none { return race }
-  race.move(i)
-  race
-}
-
-fn with_admission(take race: Race, i: Size) -> Race {
-  require i < fleet_size
-
-  race.admit(i)
-  race
-}
-
-proof fn moves_agree(race: Race, twin: Race, count: Size) {
-  require count <= fleet_size and differ_only_in_key(race, twin)
-
-  claim differ_only_in_key(after_moving(race, count), after_moving(twin, count))
-
-  if count == 0 { return }
-  moves_agree(race, twin, count - 1)
-  one_move_agrees(after_moving(race, count - 1), after_moving(twin, count - 1), count - 1)
-}
-
-proof fn admissions_agree(race: Race, twin: Race, count: Size) {
-  require count <= fleet_size and differ_only_in_key(race, twin)
-
-  claim differ_only_in_key(after_admitting(race, count), after_admitting(twin, count))
-
-  if count == 0 { return }
-  admissions_agree(race, twin, count - 1)
-  one_admission_agrees(
-    after_admitting(race, count - 1),
-    after_admitting(twin, count - 1),
-    count - 1,
-  )
-}
-
-proof fn one_move_agrees(race: Race, twin: Race, i: Size) {
-  require i < fleet_size and differ_only_in_key(race, twin)
-
-  claim differ_only_in_key(with_move(race, i), with_move(twin, i))
-
-  ways_agree(race, twin, i)
-  spec (ours, theirs) = (with_move(race, i), with_move(twin, i))
-  match race.boats[i].activity {
-    :playing(_) => {
-      if Size.of(race.boats[i].repeats + 1) is some(repeats) {
-        choices_agree(race, twin, i, repeats)
-      }
-
-      prove twins.is_same_but_for_key(ours.boats[i], theirs.boats[i])
-    }
-    :resting => prove ours.boats[i] == theirs.boats[i]
-    else => prove ours.boats[i] == theirs.boats[i]
-  }
-}
-
-proof fn choices_agree(race: Race, twin: Race, i: Size, repeats: Size) {
-  require i < fleet_size
-    and differ_only_in_key(race, twin)
-    and race.boats[i].activity is :playing(_)
-  require repeats == race.boats[i].repeats + 1
-
-  claim twins.is_same_but_for_key(race.after_repetition(i), twin.after_repetition(i))
-
-  ways_agree(race, twin, i)
-  twins.counts_agree(race.boats, twin.boats, race.boats[i].mark, 0)
-  outlooks_agree(race, twin, i, repeats, race.luck_of(i).gust)
-}
-
-proof fn outlooks_agree(race: Race, twin: Race, i: Size, repeats: Size, gust: helm.Gust) {
-  require i < fleet_size
-    and differ_only_in_key(race, twin)
-    and race.boats[i].activity is :playing(_)
-
-  claim race.outlook(i, repeats, gust) == twin.outlook(i, repeats, gust)
-
-  twins.counts_agree(race.boats, twin.boats, race.boats[i].mark, 0)
-  twins.counts_agree(race.boats, twin.boats, race.boats[i].mark + 1, 0)
-  prove race.boats.map(it => it.mark) == twin.boats.map(it => it.mark)
-}
-
-proof fn one_admission_agrees(race: Race, twin: Race, i: Size) {
-  require i < fleet_size and differ_only_in_key(race, twin)
-
-  claim differ_only_in_key(with_admission(race, i), with_admission(twin, i))
-
-  :waiting(since) = race.boats[i].activity else return
-  ways_agree(race, twin, i)
-  twins.counts_agree(race.boats, twin.boats, race.boats[i].mark, since)
-}
-
-proof fn ways_agree(race: Race, twin: Race, i: Size) {
-  require i < fleet_size and differ_only_in_key(race, twin)
-
-  spec mark = race.boats[i].mark
-  claim race.is_held(mark) == twin.is_held(mark) and race.luck_of(i) == twin.luck_of(i)
-  claim (race.quiet_for(mark) is none) == (twin.quiet_for(mark) is none)
-
-  prove race.boats.any(boat => boat.mark == mark) and twin.boats.any(boat => boat.mark == mark)
 }
