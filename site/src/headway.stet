@@ -4,7 +4,7 @@
 // the rear never are, so on each pulse one of them gets nearer to leaving. The count never mentions
 // the piece, which is why no edit can set it back.
 import ./boats { Boat }
-import ./helm { most_repeats }
+import ./helm { restless_after }
 import ./phrases { max_steps }
 import ./pieces { Piece, fleet_size, max_buoys, max_laps }
 import ./queues
@@ -18,12 +18,12 @@ const longest_round = max_steps + 2
 // Neither the wait at the moorings nor a leg takes this many pulses.
 const longest_passage = 100
 
-pub const longest_stay = (most_repeats + 1) * longest_round + 2 * longest_passage
+pub const longest_stay = (restless_after + 1) * longest_round + 2 * longest_passage
 
 // The most pulses for which a boat that isn't held can stay at its mark, leaving out those that it
 // spends waiting while others play.
 pub spec fn stay_left(boat: Boat) -> Int {
-  rounds = max(0, most_repeats - boat.repeats) * longest_round
+  rounds = max(0, restless_after - boat.repeats) * longest_round
   match boat.activity {
     :moored(left) => rounds + longest_round + longest_passage + left
     :sailing(left) => rounds + longest_round + left

@@ -3,8 +3,8 @@ import ./pieces { Patience, fleet_size, max_lead }
 
 pub const max_gust = 20
 
-// No boat asks for more repetitions than this, so every race ends.
-pub const most_repeats = 60
+// Even the most patient boat wants to sail after this many repetitions, so every race ends.
+pub const restless_after = 60
 
 // A boat's own patience, as a percentage of the fleet's.
 pub type Temper = Int where 50 <= it <= 150
@@ -29,9 +29,9 @@ pub data Outlook {
 }
 
 pub fn wants_to_sail(outlook: Outlook) -> Bool {
-  claim if outlook.repeats >= most_repeats { result }
+  claim if outlook.repeats >= restless_after { result }
 
-  patience_spent = min(outlook.repeats, most_repeats) * 10_000
+  patience_spent = min(outlook.repeats, restless_after) * 10_000
   patience_spent >= outlook.patience * outlook.temper * willingness(outlook)
 }
 

@@ -10,7 +10,7 @@ pub const max_laps = 3
 pub const max_key_change = 7
 const max_shift = max_key_change * (max_laps - 1)
 pub const max_patience = 8
-pub const max_repetitions = 16
+pub const max_visit_cap = 16
 pub const min_tempo = 60
 pub const max_tempo = 180
 pub const winds = 1_000_000
@@ -18,8 +18,8 @@ pub const winds = 1_000_000
 // The most boats that may play at a buoy at once.
 pub type CrowdLimit = Int where 1 <= it <= fleet_size
 
-// How many times a boat may play a phrase on one visit.
-pub type Repetitions = Int where 1 <= it <= max_repetitions
+// A buoy's cap on how many times a boat may play its phrase on one visit.
+pub type Repetitions = Int where 1 <= it <= max_visit_cap
 
 // The most buoys by which the leader may be ahead of the last boat.
 pub type Lead = Int where 1 <= it <= max_lead

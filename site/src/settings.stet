@@ -1,5 +1,5 @@
 // The chosen buoy's two settings, which make a clear stretch or a short stay.
-import ./pieces { Buoy, Repetitions, max_repetitions }
+import ./pieces { Buoy, Repetitions, max_visit_cap }
 import ./studio
 
 fn set_heard_alone(is_on: Bool) {
@@ -41,7 +41,7 @@ pub view Settings(buoy: Buoy) {
           <option value="">"Off"</option>
 
           // These count down, so the arrow keys don't pass through 1 and put racing boats to rest.
-          for most in reverse 1..=max_repetitions { <option value="{most}">"{most}"</option> }
+          for most in reverse 1..=max_visit_cap { <option value="{most}">"{most}"</option> }
         </select>
       </label>
       <small id="most-hint" class="muted">
