@@ -100,7 +100,7 @@ view Ring(buoy: Buoy, at: Point) {
 // A harsh pairing is a jagged line between its buoys, or a broken circle round a lone one. The
 // chosen buoy's are drawn last, over the others.
 view Discords() {
-  for it in harmony.harsh.sorted_by(pair => pair.has(studio.chosen_index))
+  for it in harmony.discords.sorted_by(pair => pair.has(studio.chosen_index))
       key (it.first, it.second) {
     (from, to) = (@places[it.first], @places[it.second])
     is_chosen = it.has(studio.chosen_index)

@@ -60,24 +60,43 @@ pub fn Friction.verdict(self) -> Verdict {
   if @percent() >= harsh_percent { :harsh } else { :tangy }
 }
 
-// The letters that clash between two phrases, such as "E against F", each pair once. Each phrase
-// is moved by its own shift.
-pub fn culprits(a: Phrase, b: Phrase, a_shift: Int = 0, b_shift: Int = 0) -> List<Text> {
-  var found = List<Text>()
-  others = b.notes()
-  for note in a.notes() {
-    for other in others.filter(it => is_clash(note.pitch + a_shift, it.pitch + b_shift)) {
-      (ours, theirs) = (spelled(note.pitch, a_shift), spelled(other.pitch, b_shift))
-      pair = "{ours} against {theirs}"
-      if not found.has(pair) and not found.has("{theirs} against {ours}") { found.push(pair) }
+// One phrase's notes that clash with the other's. `pitches` has them as they're written, and
+// `pairs` has the letters that clash, such as "E against F", each pair once.
+pub data Blame { pitches: List<Pitch> = [], pairs: List<Text> = [] }
+
+// Which of two phrases is being blamed.
+pub type Side = a | b
+
+// `a`, `b` and `shift` are as in `Friction.between`.
+pub fn Blame.between(a: Phrase, b: Phrase, shift: Int = 0, side: Side = :a) -> Blame {
+  (of_a, of_b) = (sounds(a, shift), sounds(b, 0))
+  (ours, theirs) = if side is :a { (of_a, of_b) } else { (of_b, of_a) }
+  var blame = Blame {}
+  for note in ours {
+    for other in theirs {
+      if is_clash(note.heard, other.heard) { blame.add(note, other) }
     }
   }
 
-  found
+  blame
+}
+
+fn Blame.add(edit self, note: Sound, other: Sound) {
+  if not @pitches.has(note.written) { @pitches.push(note.written) }
+  (ours, theirs) = (note.spelled(), other.spelled())
+  pair = "{ours} against {theirs}"
+  if not @pairs.has(pair) and not @pairs.has("{theirs} against {ours}") { @pairs.push(pair) }
+}
+
+// A note's pitch as it's written, and as it's heard against the other phrase.
+data Sound { written: Pitch, heard: Int }
+
+fn sounds(phrase: Phrase, shift: Int) -> List<Sound> {
+  phrase.notes().map(note => Sound { written: note.pitch, heard: note.pitch + shift })
 }
 
 // The written letter comes first, since that's the one to look for in the grid.
-fn spelled(pitch: Pitch, shift: Int) -> Text {
-  written = pitches.letter(pitch)
-  if shift == 0 { written } else { "{written} (as {pitches.letter(pitch + shift)})" }
+fn Sound.spelled(self) -> Text {
+  letter = pitches.letter(@written)
+  if @heard == @written { letter } else { "{letter} (as {pitches.letter(@heard)})" }
 }

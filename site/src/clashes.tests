@@ -40,14 +40,33 @@ test "the worst lineup has the greatest share, though another clashes as often" 
   expect friction("C4 D4 . . . .", "C#4 . . . . G4") == Friction { clashes: 1, pulses: 2 }
 }
 
+fn blame(a: Str, b: Str, shift: Int = 0, side: Side = :a) -> List<Text> {
+  Blame.between(parse(a), parse(b), shift: shift, side: side).pairs
+}
+
 test "each pair of letters is blamed once" {
-  expect culprits(parse("E4 E5 B4"), parse("F4 G4")) == ["E against F", "B against F"]
-  expect culprits(parse("E4 F4"), parse("E4 F4")) == ["E against F"]
+  expect blame("E4 E5 B4", "F4 G4") == ["E against F", "B against F"]
+  expect blame("E4 F4", "E4 F4") == ["E against F"]
 }
 
 test "a note that's moved is blamed as it's written, and as it's heard" {
-  expect culprits(parse("C4 E4"), parse("C4 ."), a_shift: -1) == ["C (as B) against C"]
-  expect culprits(parse("C4 ."), parse("C4 E4"), b_shift: 2) == ["C against E (as F#)"]
+  expect blame("C4 E4", "C4 .", shift: -1) == ["C (as B) against C"]
+  expect blame("C4 E4", "C4 .", shift: 2, side: :b) == ["C against E (as F#)"]
+}
+
+test "each side's notes are blamed in their own order" {
+  expect blame("E4 B4", "C5 F5") == ["E against F", "B against C", "B against F"]
+  expect blame("E4 B4", "C5 F5", side: :b) == ["C against B", "F against E", "F against B"]
+}
+
+test "either side has notes to blame just if the two aren't sweet" (
+  a: Phrase,
+  b: Phrase,
+  shift: KeyChange,
+) {
+  is_sweet = Friction.between(a, b, shift: shift).verdict() is :sweet
+  found = Blame.between(a, b, shift: shift, side: each(Side.a, :b))
+  expect found.pitches.is_empty() == is_sweet and found.pairs.is_empty() == is_sweet
 }
 
 // What's heard when both loops are played out, with the second this many pulses along.

@@ -1,37 +1,47 @@
 // What the page says about phrases that could be heard together.
 import icons { Icon }
-import ./clashes
+import ./clashes { Blame }
 import ./pairings { Pairing }
 import ./pitches { Pitch }
 import ./studio
 
 live all_pairings = pairings.find(studio.piece)
-live all_harsh = @all_pairings.filter(it => it.friction.verdict() is :harsh)
 
-// Two buoys have one mark, even if they're harsh both within a lap and across the start.
-pub live harsh = @all_harsh.filter(it => {
-  it == @all_harsh.first_where(other => other.first == it.first and other.second == it.second)
+// A discord is what the chart marks. Two buoys have just one, even if they're a harsh pairing both
+// within a lap and across the start.
+pub live discords = first_of_each_two(@all_pairings.filter(it => it.is_harsh()))
+
+fn first_of_each_two(found: [Pairing]) -> List<Pairing> {
+  found.filter(it => {
+    it == found.first_where(other => other.first == it.first and other.second == it.second)
+  })
+}
+
+// These two stay as they are through most edits, so the blame isn't worked out again.
+live own_pairings = @all_pairings.filter(it => it.has(studio.chosen_index))
+live tunes = studio.piece.buoys.map(buoy => buoy.phrase)
+
+// One of the chosen buoy's pairings, and what's to blame there, for the words and for the grid.
+data Meeting { pairing: Pairing, blame: Blame }
+
+live meetings = @own_pairings.map(pairing => {
+  Meeting { pairing, blame: pairing.blame_at(studio.chosen_index, @tunes) }
 })
 
 // Whether this pitch, in the chosen phrase, is to blame for a harsh pairing.
 pub fn is_culprit(pitch: Pitch) -> Bool {
-  @all_harsh.any(it => {
-    if not it.has(studio.chosen_index) { return false }
-    other = it.partner_of(studio.chosen_index)
-    moved = pitch + it.shift_of(studio.chosen_index) - it.shift_of(other)
-    studio.piece.buoys[other].phrase.notes().any(note => clashes.is_clash(moved, note.pitch))
-  })
+  @meetings.any(it => it.blame.pitches.has(pitch) and it.pairing.is_harsh())
 }
 
 // Every harsh pairing on the course. Pressing one chooses each of its buoys in turn.
 pub view HarshPairings() {
   <div class="harsh-pairings row">
-    if @harsh.is_empty() {
+    if @discords.is_empty() {
       <span class="status success">"No harsh pairings"</span>
     } else {
       <span class="harsh">"Harsh together:"</span>
     }
-    for it in @harsh key (it.first, it.second) {
+    for it in @discords key (it.first, it.second) {
       (first, second) = (studio.piece.buoys[it.first].flag, studio.piece.buoys[it.second].flag)
       <button
         class="small harsh"
@@ -46,20 +56,19 @@ pub view HarshPairings() {
 
 // The phrases that could sound along with the chosen one.
 pub view Neighbors() {
-  live own = @all_pairings.filter(it => it.has(studio.chosen_index))
-
   <div>
     <h3>"Could be heard with"</h3>
     <ul class="neighbors">
-      for it in @own key (it.first, it.second, it.shift) { <Neighbor pairing={it}/> }
+      for it in @meetings key (it.pairing.first, it.pairing.second, it.pairing.shift) {
+        <Neighbor pairing={it.pairing} blame={it.blame}/>
+      }
     </ul>
-    if @own.is_empty() { <p class="muted">"Nothing"</p> }
+    if @meetings.is_empty() { <p class="muted">"Nothing"</p> }
   </div>
 }
 
-view Neighbor(pairing: Pairing) {
-  other = pairing.partner_of(studio.chosen_index)
-  partner = studio.piece.buoys.get(other) else return
+view Neighbor(pairing: Pairing, blame: Blame) {
+  partner = studio.piece.buoys.get(pairing.partner_of(studio.chosen_index)) else return
   place = if pairing.shift == 0 { "" } else { " across the start" }
   verdict = pairing.friction.verdict()
 
@@ -69,13 +78,7 @@ view Neighbor(pairing: Pairing) {
     </b>
     <span class={verdict.name}>" {verdict.name} "</span>
     if verdict is not :sweet {
-      culprits = clashes.culprits(
-        studio.chosen.phrase,
-        partner.phrase,
-        a_shift: pairing.shift_of(studio.chosen_index),
-        b_shift: pairing.shift_of(other),
-      )
-      named = if culprits.size > 2 { "Several notes" } else { culprits.join(" and ") }
+      named = if blame.pairs.size > 2 { "Several notes" } else { blame.pairs.join(" and ") }
       <small class="muted">
         "{named}{place}, on up to {pairing.friction.percent()}% of the pulses with a note"
       </small>

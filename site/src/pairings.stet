@@ -1,6 +1,7 @@
 // Which phrases could be heard together, and how they'd sound.
 import ./boats { crowd }
-import ./clashes { Friction }
+import ./clashes { Blame, Friction, Side }
+import ./phrases { Phrase }
 import ./pieces { Piece, fleet_size }
 import ./races { Race }
 import ./racing_rules { is_intruding }
@@ -12,12 +13,17 @@ pub data Pairing { first: Size, second: Size, shift: Int, friction: Friction }
 
 pub fn Pairing.has(self, index: Size) -> Bool { @first == index or @second == index }
 
+pub fn Pairing.is_harsh(self) -> Bool { @friction.verdict() is :harsh }
+
 pub fn Pairing.partner_of(self, index: Size) -> Size {
   if @first == index { @second } else { @first }
 }
 
-pub fn Pairing.shift_of(self, index: Size) -> Int {
-  if @first == index { @shift } else { 0 }
+// What's to blame in the phrase at this index. `tunes` has every buoy's phrase, in order.
+pub fn Pairing.blame_at(self, index: Size, tunes: [Phrase]) -> Blame {
+  if @friction.verdict() is :sweet { return Blame {} }
+  side: Side = if @first == index { :a } else { :b }
+  Blame.between(tunes[@first], tunes[@second], shift: @shift, side: side)
 }
 
 // Whether one boat could be playing at each of these buoys on the same pulse, with the key at `a`
