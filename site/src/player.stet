@@ -1,25 +1,15 @@
 // The race that's being played, and the clock that moves it.
 import runs
 import widgets/toasts
-import ./logbooks { Logbook }
+import ./forecast
 import ./pieces { Piece }
 import ./pitches { Pitch }
 import ./races { Race }
 import ./speaker { Speaker }
-import ./streams { Stream }
 import ./studio
 import ./tones { Tone }
 
-// After an edit, the rest of the race is worked out this many pulses at a time, with a gap for the
-// music before each batch.
-const pulses_per_batch = 1000
-const batch_gap = 10ms
-
 pub var race = Race(studio.piece)
-var logbook = Logbook(@race)
-
-// This lags behind an edit, until the logbook is complete again.
-pub var stream = Stream(@logbook)
 pub var is_playing = false
 pub var has_knock = true
 
@@ -44,44 +34,26 @@ pub fn rewind() {
 
 fn line_up() {
   @race = Race(studio.piece)
-  @logbook = Logbook(@race)
-  @stream = Stream(@logbook)
+  forecast.start_over(@race)
 }
 
 // Takes up an edit to the piece. If the fleet couldn't keep the rules from where it is, it starts
 // over.
 pub fn follow(piece: Piece) {
-  if not @race.is_over() and @race.amend(piece) { return @logbook.revise(@race) }
+  if not @race.is_over() and @race.amend(piece) { return forecast.revise(@race) }
   if @race.pulse == 0 or @race.is_over() { return line_up() }
   rewind()
   toasts.show("The fleet couldn't take that change where it was, so it went back to the start.")
-}
-
-task forecast_in_batches {
-  run while not @logbook.is_complete()
-
-  loop {
-    await sleep(batch_gap)
-    @logbook.forecast(pulses_per_batch)
-    if @logbook.is_complete() { @stream = Stream(@logbook) }
-  }
-}
-
-// Brings the stream up to date at once.
-pub fn catch_up() {
-  if @logbook.is_complete() { return }
-  @logbook.complete()
-  @stream = Stream(@logbook)
 }
 
 // A race only goes forward, so an earlier pulse is reached by sailing a new one. That has any edits
 // from its start, so it may get to the same place sooner or later than the old one did.
 pub fn seek(pulse: Size) {
   // The place is the one that was clicked, even on a stream that hasn't caught up.
-  place = @stream.place_at(pulse)
-  catch_up()
-  if @logbook.pulse_at(place) < @race.pulse { rewind() } else { Speaker.hush() }
-  target = @logbook.pulse_at(place)
+  place = forecast.stream.place_at(pulse)
+  forecast.catch_up()
+  if forecast.pulse_at(place) < @race.pulse { rewind() } else { Speaker.hush() }
+  target = forecast.pulse_at(place)
   while @race.pulse < target and not @race.is_over() { @race.advance() }
   if @race.is_over() { @is_playing = false }
 }

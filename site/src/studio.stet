@@ -1,6 +1,7 @@
 // The piece that's being written. Every edit goes through here, and is passed on to the player.
 import storage
 import extra/undo
+import ./forecast
 import ./phrases { Phrase }
 import ./pieces { Buoy, CrowdLimit, Flag, Piece }
 import ./player
@@ -98,7 +99,7 @@ pub fn decline_offer() { @offer = none }
 fn replace_with(other: Piece) {
   player.rewind()
   change(it => it = other)
-  player.catch_up()
+  forecast.catch_up()
   choose(other.buoys[0].flag)
 }
 

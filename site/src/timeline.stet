@@ -1,11 +1,12 @@
 // The shape of the whole piece, which is also the control for moving about in it.
+import ./forecast
 import ./player
 import ./range { Range }
 import ./streams
 
-live outlines = player.stream.bands.map(band => band.outline())
+live outlines = forecast.stream.bands.map(band => band.outline())
 
-pub live pulses = player.stream.pulses
+pub live pulses = forecast.stream.pulses
 
 // How long this many pulses last, as in "2:05".
 pub fn clock(pulses: Size) -> Text {
