@@ -1,7 +1,7 @@
-// The race that's being played, and the clock that moves it.
-import runs
+// The race that's being played, and all that starts, stops or moves it.
 import widgets/toasts
 import ./forecast
+import ./metronome
 import ./pieces { Piece }
 import ./pitches { Pitch }
 import ./races { Race }
@@ -73,29 +73,9 @@ task keep_time {
     @race.advance()
     Speaker.pulse(tones.struck(@race), @race.piece.pulse_length(), @has_knock)
     if @race.is_over() { break }
-
-    // After a stall that's heard, the music picks up where it was, and doesn't rush to catch up.
-    now = Clock.monotonic()
-    if now - due > tones.cushion { due = now }
-    due += @race.piece.pulse_length()
-    await reach(due)
+    due = metronome.next_due(due, @race.piece.pulse_length())
+    await metronome.reach(due)
   }
 
   @is_playing = false
-}
-
-// During a drag, a busy browser puts its timers off in favor of frames. A hidden tab has no frames,
-// and hardly any timers once it has been silent for a while, but its audio clock runs on.
-fn reach(due: MonotonicTime) {
-  await runs.race(
-    () => await sleep(due - Clock.monotonic()),
-    () => await runs.race(
-      () => {
-        while Clock.monotonic() < due { _ = await Window.next_frame() }
-      },
-      () => {
-        while Clock.monotonic() < due { await speaker.hold_silence(due - Clock.monotonic()) }
-      },
-    ),
-  )
 }

@@ -125,7 +125,9 @@ fn fade_out() {
   it.next_pulse = 0.0
 }
 
-// Lets about this long pass on the audio clock, if there is one.
+// Lets about this long pass on the audio clock, if there is one. This isn't in the Speaker port,
+// since it makes no sound to listen for, and a test's stand-in runs outside the page, where it
+// can't wait on the page's clock. test/background.mjs tests it instead.
 pub fn hold_silence(time: Duration) {
   context = @rig?.context else return await sleep(time)
   silence = ConstantSourceNode(context, offset: 0)
