@@ -31,9 +31,7 @@ var rig: Rig? = none
 
 fn ready_rig() -> Rig? {
   if @rig is none { @rig = open_rig() }
-  it = try @rig
-  if it.context.state is not :running { wake(it.context) }
-  it
+  @rig
 }
 
 fn open_rig() -> Rig? {
@@ -89,6 +87,7 @@ fn play(struck: [Tone], length: Duration, has_knock: Bool) {
   if it.context.state is :running {
     it.sound_pulse(struck, length, has_knock)
   } else {
+    wake(it.context)
     it.release_all()
   }
 
