@@ -7,14 +7,23 @@ import ./studio
 
 live all_pairings = pairings.find(studio.piece)
 
-// A discord is what the chart marks. Two buoys have just one, even if they're a harsh pairing both
-// within a lap and across the start.
-pub live discords = first_of_each_two(@all_pairings.filter(it => it.is_harsh()))
+// Two buoys that the chart marks as harsh, by their places on the course. They have one discord
+// even if they're a harsh pairing both within a lap and across the start.
+pub data Discord { first: Size, second: Size }
 
-fn first_of_each_two(found: [Pairing]) -> List<Pairing> {
-  found.filter(it => {
-    it == found.first_where(other => other.first == it.first and other.second == it.second)
-  })
+pub fn Discord.has(self, index: Size) -> Bool { @first == index or @second == index }
+
+pub live discords = discords_among(@all_pairings)
+
+// The pairings of the same two buoys are next to each other.
+fn discords_among(listed: [Pairing]) -> List<Discord> {
+  var found = List<Discord>()
+  for it in listed {
+    discord = Discord { first: it.first, second: it.second }
+    if it.is_harsh() and found.last() != discord { found.push(discord) }
+  }
+
+  found
 }
 
 // These two stay as they are through most edits, so the blame isn't worked out again.
