@@ -1,38 +1,35 @@
 // A buoy on the chart, with the tag on its ring that sets its crowd limit. Either can be dragged.
 import icons { Icon }
 import ./pieces { Buoy, CrowdLimit, fleet_size }
+import ./presses { Drag, Outcome, Press }
 import ./seas { Point, Sea, ring_radius }
 import ./studio
 
 const pixels_per_boat = 9.0
 
-data Grip { pointer: Int, y: F64, limit: CrowdLimit }
-
 pub view Marker(buoy: Buoy, at: Point, sea: Sea) {
-  var grip: Grip? = none
+  var press = Press(:buoy)
+  var limit_when_grabbed: CrowdLimit = 1
 
-  // A drag belongs to the finger that began it.
-  fn is_bystander(event: PointerEvent) -> Bool { @grip is some(it) and event.id != it.pointer }
+  fn respond(outcome: Outcome) {
+    match outcome {
+      :accepted(_) => grab()
+      :dragged(drag) => pull(drag)
+      :let_go => studio.commit()
+      :given_up => studio.cancel()
+      // A buoy doesn't scroll, so its press is accepted as it lands, and is never a tap.
+      :tapped(_) | :nothing => {}
+    }
+  }
 
-  fn grab(event: PointerEvent) {
-    if event.button != 0 or is_bystander(event) { return }
+  fn grab() {
     studio.choose(buoy.flag)
-    @grip = Grip { pointer: event.id, y: event.client_y, limit: buoy.limit }
+    @limit_when_grabbed = buoy.limit
   }
 
-  fn pull(event: PointerEvent) {
-    start = @grip else return
-    if is_bystander(event) { return }
-    wanted = F64(start.limit) + (start.y - event.client_y) / pixels_per_boat
+  fn pull(drag: Drag) {
+    wanted = F64(@limit_when_grabbed) + drag.pixels_up() / pixels_per_boat
     studio.preview_limit(buoy.flag, wanted.round().to_int_clamped(1, fleet_size))
-  }
-
-  fn let_go(event: PointerEvent) {
-    if not is_bystander(event) and @grip.take() is not none { studio.commit() }
-  }
-
-  fn give_up() {
-    if @grip.take() is not none { studio.cancel() }
   }
 
   fn open_phrase() {
@@ -48,11 +45,11 @@ pub view Marker(buoy: Buoy, at: Point, sea: Sea) {
   <div
     class="marker"
     style.color={buoy.flag.color}
-    on.pointerdown={grab(event)}
-    on.pointermove={pull(event)}
-    on.pointerup={let_go(event)}
-    on.pointercancel={give_up()}
-    on.keydown.escape={give_up()}
+    on.pointerdown={respond(@press.land(event))}
+    on.pointermove={respond(@press.move(event))}
+    on.pointerup={respond(@press.lift(event))}
+    on.pointercancel={respond(@press.give_up())}
+    on.keydown.escape={respond(@press.give_up())}
   >
     <button
       class="plain buoy"

@@ -28,13 +28,13 @@ fn scroll_from_all_four(tab: BrowserTab) {
   scroll_from(tab, cell(tab, 2, 78))
 }
 
-fn readings(tab: BrowserTab) -> Text { tab.texts(css(".reading")).join(", ") }
+fn slider_readings(tab: BrowserTab) -> Text { tab.texts(css(".reading")).join(", ") }
 
 test "a scroll from a slider, the stream or the grid changes nothing, and sounds no note" {
   set_time_limit(120s)
   tab = open_phone()
   scroll_from_all_four(tab)
-  expect readings(tab) == "about 5 repetitions, 116 beats a minute"
+  expect slider_readings(tab) == "about 5 repetitions, 116 beats a minute"
   expect ["Tempo", "Patience", stream].map(it => tab.value(it)) == ["116", "5", "0"]
   expect times(tab) == "0:00 / 2:11" and tab.value("Notes") == "C4 . G4 . C5 . G4 ."
   expect tab.is_disabled("Undo") and Speaker.sample.calls.is_empty()
@@ -52,7 +52,8 @@ test "a race plays on through those scrolls, from where it was" {
   scroll_from_all_four(tab)
   wait(1s)
   expect tab.is_visible("Pause") and tab.value(stream) == "{Speaker.pulse.calls.size}"
-  expect readings(tab) == "about 5 repetitions, 116 beats a minute" and tab.is_disabled("Undo")
+  expect slider_readings(tab) == "about 5 repetitions, 116 beats a minute"
+    and tab.is_disabled("Undo")
 }
 
 test "a second finger that lands on a slider during a scroll leaves it alone" {
@@ -89,10 +90,10 @@ test "a mouse sets a slider as it's pressed, and its whole drag is one step to u
   tab.resize(1280, 844)
   point(tab, along(tab, "Tempo", 0.9))
   tab.pointer_down()
-  expect readings(tab) == "about 5 repetitions, 171 beats a minute"
+  expect slider_readings(tab) == "about 5 repetitions, 171 beats a minute"
   point(tab, along(tab, "Tempo", 0.2))
   tab.pointer_up()
-  expect readings(tab) == "about 5 repetitions, 82 beats a minute"
+  expect slider_readings(tab) == "about 5 repetitions, 82 beats a minute"
   tab.press("ctrl+z")
   expect tab.value("Tempo") == "116" and tab.is_disabled("Undo")
 }

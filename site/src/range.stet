@@ -1,54 +1,51 @@
 // A range input that a scroll leaves alone. The browser's own takes a new value as a finger lands.
 import browser
-import ./touches
-
-// `wanted` is the value that's under a finger, while it isn't known what that finger is doing.
-type Touch = in_doubt(start: PointerEvent, wanted: Int?) | scrolling
+import ./presses { Outcome, Press }
 
 pub view Range(amount: Int, on.slide: Int, on.let_go, ...input) {
-  var touch: Touch? = none
+  var press = Press(:slider)
 
-  // A second finger that lands during a scroll has had no pointerdown.
-  fn land(touchstart: EventHandle) {
-    if @touch is none or touches.stops_a_scroll(touchstart) { @touch = :scrolling }
+  // The value that's under a finger, which is held back until its press is accepted.
+  var wanted: Int? = none
+
+  fn respond(outcome: Outcome) {
+    if outcome is :accepted(_) | :tapped(_) and @wanted is some(it) { on.slide(it) }
   }
 
-  fn take_in(wanted: Int, handle: EventHandle) {
-    it = @touch else return on.slide(wanted)
-    if it is :in_doubt(start, _) { @touch = :in_doubt(start, wanted) }
+  fn land(event: PointerEvent) {
+    @wanted = none
+    @press.land(event)
+  }
+
+  fn take_in(value: Int, handle: EventHandle) {
+    if not @press.may_be_a_scroll() { return on.slide(value) }
+    @wanted = value
 
     // The browser has already moved the thumb.
     field = browser.event_of(handle)?.target?.as<HTMLInputElement>() else return
     field.value = "{amount}"
   }
 
-  fn settle_doubt() {
-    some(:in_doubt(_, wanted)) = copy @touch else return
-    @touch = none
-    if wanted is some(it) { on.slide(it) }
-  }
-
-  fn finish() {
-    settle_doubt()
-    if @touch is none { on.let_go() }
+  // This follows both a pointerup and a change, since a key has only the second.
+  fn let_go() {
+    if not @press.may_be_a_scroll() { on.let_go() }
   }
 
   <input
     type="range"
     value={amount}
-    on.pointerdown={@touch = if touches.can_scroll(event) { :in_doubt(event, none) } else { none }}
-    on.touchstart={land(event.handle)}
+    on.pointerdown={land(event)}
+    on.touchstart={@press.check_landing(event.handle)}
     on.input={take_in(value, event.handle)}
-    on.pointermove={
-      if @touch is some(:in_doubt(start, _)) and touches.has_gone_sideways(event, start) {
-        settle_doubt()
-      }
+    on.pointermove={respond(@press.move(event))}
+    on.pointerup={
+      respond(@press.lift(event))
+      let_go()
     }
-    on.pointercancel={if @touch is not none { @touch = :scrolling }}
-    on.pointerup={finish()}
-    on.change={if @touch is none { on.let_go() }}
-    on.touchend={@touch = none}
-    on.touchcancel={@touch = none}
+    on.pointercancel={@press.give_up()}
+    on.touchend={@press.forget()}
+    on.touchcancel={@press.forget()}
+    on.change={let_go()}
     ...
   />
 }
