@@ -140,35 +140,3 @@ fn Drag.beyond_slip(self, pixels: F64) -> F64 {
   slip = if @start.touch { finger_slip } else { mouse_slip }
   if pixels.abs() <= slip { 0.0 } else { pixels }
 }
-
-fn finger(id: Int, x: F64 = 0.0, y: F64 = 0.0) -> PointerEvent {
-  PointerEvent { id, touch: true, client_x: x, client_y: y }
-}
-
-test "a finger on a slider is in doubt until it has gone 16 pixels, and more across than down" {
-  var press = Press(:slider)
-  expect press.land(finger(1)) is :nothing
-  expect press.move(each(finger(1, x: 15.0), finger(1, x: 20.0, y: 20.0))) is :nothing
-  expect press.move(finger(1, x: -16.0)) is :accepted(_) and press.lift(finger(1)) is :let_go
-}
-
-test "a finger that has scrolled does nothing more until it's forgotten" {
-  var press = Press(:slider)
-  press.land(finger(1))
-  expect press.give_up() is :nothing
-  expect press.move(finger(1, x: 99.0)) is :nothing and press.lift(finger(1)) is :nothing
-  expect press.may_be_a_scroll()
-  press.forget()
-  expect not press.may_be_a_scroll()
-}
-
-test "a second finger takes over a slider, but not a buoy" {
-  var slider = Press(:slider), buoy = Press(:buoy)
-  for id in [1, 2] {
-    slider.land(finger(id))
-    buoy.land(finger(id))
-  }
-
-  expect slider.lift(finger(2)) is :tapped(drag) and drag.start.id == 2
-  expect buoy.lift(finger(2)) is :nothing and buoy.lift(finger(1)) is :let_go
-}

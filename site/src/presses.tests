@@ -13,6 +13,38 @@ import ./tones
 
 with test_tabs, Speaker = Listener {}
 
+fn by_finger(id: Int, x: F64 = 0.0, y: F64 = 0.0) -> PointerEvent {
+  PointerEvent { id, touch: true, client_x: x, client_y: y }
+}
+
+test "a finger on a slider is in doubt until it has gone 16 pixels, and more across than down" {
+  var press = Press(:slider)
+  expect press.land(by_finger(1)) is :nothing
+  expect press.move(each(by_finger(1, x: 15.0), by_finger(1, x: 20.0, y: 20.0))) is :nothing
+  expect press.move(by_finger(1, x: -16.0)) is :accepted(_) and press.lift(by_finger(1)) is :let_go
+}
+
+test "a finger that has scrolled does nothing more until it's forgotten" {
+  var press = Press(:slider)
+  press.land(by_finger(1))
+  expect press.give_up() is :nothing
+  expect press.move(by_finger(1, x: 99.0)) is :nothing and press.lift(by_finger(1)) is :nothing
+  expect press.may_be_a_scroll()
+  press.forget()
+  expect not press.may_be_a_scroll()
+}
+
+test "a second finger takes over a slider, but not a buoy" {
+  var slider = Press(:slider), buoy = Press(:buoy)
+  for id in [1, 2] {
+    slider.land(by_finger(id))
+    buoy.land(by_finger(id))
+  }
+
+  expect slider.lift(by_finger(2)) is :tapped(drag) and drag.start.id == 2
+  expect buoy.lift(by_finger(2)) is :nothing and buoy.lift(by_finger(1)) is :let_go
+}
+
 fn scrolled(tab: BrowserTab) -> F64 { -tab.bounding_box(css("html")).y }
 
 // Tempo is so near the foot that the page stops short of the whole swipe.
