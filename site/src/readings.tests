@@ -16,6 +16,10 @@ pub fn total_pulses(tab: BrowserTab) -> Int {
 // What the fleet's list says of each boat, from Tern to Eider.
 pub fn doings(tab: BrowserTab) -> List<Text> { tab.texts(css(".roster small")) }
 
+pub fn count_doing(tab: BrowserTab, start: Str) -> Int {
+  doings(tab).count(it => it.starts_with(start))
+}
+
 // The stream lags behind an edit, but for no longer than this in a piece of a preset's length.
 pub fn let_stream_catch_up() { wait(100ms) }
 

@@ -1,7 +1,7 @@
 import test_tabs { BrowserTab, css, open_tab, wait }
 import ./controls { harbor_pulse, jump, open_piece, sail }
 import ./listener { Listener }
-import ./readings { doings, let_stream_catch_up, stream, times }
+import ./readings { count_doing, doings, let_stream_catch_up, stream, times }
 import ./speaker { Speaker }
 
 with test_tabs, Speaker = Listener {}
@@ -29,10 +29,6 @@ test "the leaders are held while the last boats get through the solo" {
   expect tab.texts(css(".summary")) == ["8 playing, and the leader is 2 buoys ahead."]
   expect tab.count(css(".roster small", text: "Playing F, held for the last boat")) == 5
   expect tab.count(css(".grid .playhead")) == 0
-}
-
-fn count_doing(tab: BrowserTab, start: Str) -> Int {
-  doings(tab).count(it => it.starts_with(start))
 }
 
 test "the list says who is early for a phrase that's heard alone, and who is beyond it" {
