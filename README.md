@@ -90,8 +90,8 @@ A rule that's marked "proved" holds for every piece and every pulse.
 - Early boats wait outside the buoy's ring, as they do for room, and go in on the pulse that the way
   clears. Echoes may ring over.
 - A boat that's kept quiet by several buoys is shown as keeping quiet for the first to be heard.
-- Such a phrase is checked for harshness only against itself. Two others can meet only by a way
-  round that has no such buoy between them.
+- A phrase that's heard alone is checked for harshness only against itself. Two others can meet only
+  by a way round that has no such buoy between them.
 - If you turn it on during a race, a boat that may no longer play finishes its repetition. Then it
   sails on, or waits and keeps its count. If that buoy is playing, the boats behind it don't stop
   for the rest of its repetition.
